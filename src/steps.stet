@@ -1,0 +1,50 @@
+// The steps by which ingredients move around the kitchen.
+
+// Anything that an ingredient can be in.
+pub type Place = lot(Text) | batch(Text) | kettle(Text)
+
+pub type Kind =
+  | pour      // from a lot into a batch
+  | transfer  // from one batch into another: a split, a blend or a reused leftover
+  | start     // a batch begins, and picks up whatever its kettle holds
+  | finish    // a batch ends, and leaves a residue in its kettle
+  | cleaning  // of a kettle, which is both `from` and `into`
+
+// What the journal knows about whether a step happened.
+pub type Outcome =
+  | open         // it's saved, and its cook has yet to confirm it
+  | interrupted  // it was still open when the machine went down
+  | unsure       // its cook couldn't confirm it
+  | confirmed    // by its cook
+  | ruled_in     // a supervisor found that it happened
+  | ruled_out    // a supervisor found that it didn't, or for a start, that the kettle was clean
+
+pub data Step { kind: Kind, from: Place, into: Place, outcome: Outcome }
+
+pub type Certainty = definite | possible
+
+pub table Outcome.is_vouched_for(self) -> Bool {
+  :confirmed or :ruled_in                        => true
+  :open or :interrupted or :unsure or :ruled_out => false
+}
+
+// Whether what was in `from` is now in `into` too, with this certainty.
+pub fn Step.carries(self, certainty: Certainty) -> Bool {
+  match @kind {
+    :cleaning => false
+    :start | :finish => certainty == :possible and @outcome != :ruled_out
+    :pour | :transfer => match certainty {
+      :definite => @outcome.is_vouched_for()
+      :possible => @outcome != :ruled_out
+    }
+  }
+}
+
+// Whether `from` is known to have nothing in it after this step.
+pub fn Step.empties(self) -> Bool {
+  match @kind {
+    :cleaning => @outcome.is_vouched_for()
+    :start => @outcome == :ruled_out
+    :pour | :transfer | :finish => false
+  }
+}

@@ -1,0 +1,67 @@
+// Follows ingredients through the kitchen's steps. Order matters: what goes into a batch after part
+// of it was taken out doesn't reach that part.
+import ./steps { Certainty, Place, Step }
+
+// The kitchen's rule for when something from `source` is in `place`, after these steps. Every claim
+// about a trace is stated in these terms, so it shares no helper with the code.
+pub spec fn reaches(steps: [Step], certainty: Certainty, source: Place, place: Place) -> Bool {
+  last = steps.last() else return source == place
+  earlier = steps[..steps.size - 1]
+  if shows_clean(last) and place == last.from { return false }
+  reaches(earlier, certainty, source, place)
+    or (passes_on(last, certainty)
+      and place == last.into
+      and reaches(earlier, certainty, source, last.from))
+}
+
+pub spec fn shows_clean(step: Step) -> Bool {
+  (step.kind == :cleaning and step.outcome is :confirmed | :ruled_in)
+    or (step.kind == :start and step.outcome == :ruled_out)
+}
+
+pub spec fn passes_on(step: Step, certainty: Certainty) -> Bool {
+  match certainty {
+    :possible => step.kind != :cleaning and step.outcome != :ruled_out
+    :definite => step.kind is :pour | :transfer and step.outcome is :confirmed | :ruled_in
+  }
+}
+
+// Returns the places that hold something from any of the sources.
+pub fn downstream(steps: [Step], certainty: Certainty, sources: Set<Place>) -> Set<Place> {
+  claim every place: Place {
+    result.has(place) == any source in sources { reaches(steps, certainty, source, place) }
+  }
+
+  var places = copy sources
+  for at, step in steps {
+    invariant every place: Place {
+      places.has(place) == any source in sources { reaches(steps[..at], certainty, source, place) }
+    }
+
+    if not places.has(step.from) { continue }
+    if step.empties() { _ = places.swap_remove(step.from) }
+    if step.carries(certainty) { places.add(step.into) }
+  }
+
+  places
+}
+
+// Returns the places whose original contents are in the target.
+pub fn upstream(steps: [Step], certainty: Certainty, target: Place) -> Set<Place> {
+  claim every source: Place {
+    result.has(source) == reaches(steps, certainty, source, target)
+  }
+
+  var places = Set.of([target])
+  for at, step in reverse steps {
+    invariant every source: Place {
+      reaches(steps, certainty, source, target)
+        == any place in places { reaches(steps[..at], certainty, source, place) }
+    }
+
+    if step.empties() { _ = places.swap_remove(step.from) }
+    if step.carries(certainty) and places.has(step.into) { places.add(step.from) }
+  }
+
+  places
+}
