@@ -28,6 +28,20 @@ pub table Outcome.is_vouched_for(self) -> Bool {
   :open or :interrupted or :unsure or :ruled_out => false
 }
 
+pub table Outcome.words(self) -> Str {
+  :open        => "waiting for its cook"
+  :interrupted => "in doubt after a power cut or restart"
+  :unsure      => "marked unsure"
+  :confirmed   => "confirmed"
+  :ruled_in    => "ruled in"
+  :ruled_out   => "ruled out"
+}
+
+// Whether it matters which of two steps happens first.
+pub fn Step.depends_on_order(self, other: Step) -> Bool {
+  @into == other.from or @from == other.into
+}
+
 // Whether what was in `from` is now in `into` too, with this certainty.
 pub fn Step.carries(self, certainty: Certainty) -> Bool {
   match @kind {

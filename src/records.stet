@@ -1,0 +1,41 @@
+// What the journal saves. Everything else is worked out by replaying these.
+import json { Json }
+
+// The name of a lot, a batch, a kettle or a jar, or a supervisor's note. It's compared exactly.
+pub type Label = Text where is_label(it), "has to be one line, with no space at either end"
+
+fn is_label(text: Str) -> Bool {
+  not text.is_empty() and text == text.trim() and not text.chars.any(c => c.is_unsafe_to_print())
+}
+
+// A Linux user id.
+pub type User = Int where 0 <= it < 0xffff_ffff
+
+// Steps are numbered from 1, in the order that they were saved.
+pub type StepNumber = Int where it >= 1
+
+pub type Event =
+  | found
+  | appoint(user: User)
+  | dismiss(user: User)
+  | add_kettle(kettle: Label)
+  | start(batch: Label, kettle: Label)
+  | pour(batch: Label, lot: Label)
+  | transfer(from: Label, into: Label)
+  | clean(kettle: Label)
+  | confirm(step: StepNumber)
+  | unsure(step: StepNumber)
+  | finish(batch: Label)
+
+// `boot` is the kernel's id for the time between two restarts. The order of the records is what
+// counts, so `at` is only shown, and a clock that's wrong after a power cut does no harm.
+pub data Record { at: Moment, boot: Text, user: User, event: Event }
+
+pub Record is Json { is_saved = true }
+
+pub table Event.needs_supervisor(self) -> Bool {
+  :appoint(_) or :dismiss(_) or :add_kettle(_) => true
+  :found or :start(_, _) or :finish(_)         => false
+  :pour(_, _) or :transfer(_, _) or :clean(_)  => false
+  :confirm(_) or :unsure(_)                    => false
+}

@@ -1,0 +1,35 @@
+// Why the kitchen won't record something, in words that tell the user what to do next.
+import ./steps { Outcome }
+
+pub type Refusal =
+  | already_founded
+  | not_supervisor(user: Int)
+  | already_supervisor(user: Int)
+  | last_supervisor
+  | unknown(noun: Text, name: Text)
+  | name_taken(noun: Text, name: Text)
+  | kettle_in_use(kettle: Text, batch: Text)
+  | already_finished(batch: Text)
+  | into_itself
+  | waiting_for(step: Int)
+  | not_open(step: Int, outcome: Outcome)
+  | not_your_step(step: Int)
+
+pub fn Refusal.message(self) -> Text {
+  match self {
+    :already_founded => "there's already a journal here"
+    :not_supervisor(user) => "user {user} isn't a supervisor"
+    :already_supervisor(user) => "user {user} is already a supervisor"
+    :last_supervisor => "the kitchen would have no supervisor left"
+    :unknown(noun, name) => "the journal has no {noun} {name}"
+    :name_taken(noun, name) => "there's already a {noun} {name}"
+    :kettle_in_use(kettle, batch) => "batch {batch} is still cooking in kettle {kettle}"
+    :already_finished(batch) => "batch {batch} is already finished"
+    :into_itself => "a batch can't be transferred into itself"
+    :waiting_for(step) => "step {step} is still open, so first confirm it or mark it unsure"
+    :not_open(step, :confirmed) => "step {step} is already confirmed"
+    :not_open(step, outcome) =>
+      "step {step} is {outcome.words()}, so tell a supervisor what happened"
+    :not_your_step(step) => "step {step} belongs to another cook"
+  }
+}
