@@ -2,16 +2,19 @@
 import ./records { Record, StepNumber, User }
 import ./refusals { Refusal }
 import ./steps { Kind, Outcome, Place, Step }
+import ./tracing
 
-pub type Stage = cooking | finished
+pub type Stage = cooking | finished | released
 pub data Batch { kettle: Text, stage: Stage }
 
 pub type Kitchen {
   pub readonly steps: List<Step> = [],
   pub readonly supervisors: Set<User> = Set(),
   pub readonly batches: Map<Text, Batch> = Map(),
+  pub readonly jars: Map<Text, Text> = Map(),  // the batch that each was filled from
+  pub readonly approved: Map<Text, Text> = Map(),  // each lot's certificate
   kettles: Map<Text, Text?> = Map(),  // the batch that's cooking in each
-  open: Map<Size, User> = Map(),      // the cook of each open step, by its index in `steps`
+  open: Map<Size, User> = Map(),  // the cook of each open step, by its index in `steps`
   boot: Text = "",
 }
 
@@ -25,7 +28,18 @@ pub fn Kitchen.notice_boot(edit self, boot: Str) {
   @boot = boot
 }
 
-// Applies a record, or fails with the reason that it isn't allowed.
+// Applies a new record, or fails with the reason that it isn't allowed.
+pub fn Kitchen.admit(edit self, record: Record) {
+  if record.event is :release(batch) {
+    lots = @unapproved_in(batch)
+    if not lots.is_empty() { fail Refusal.held(batch, lots) }
+  }
+
+  @apply(record)
+}
+
+// Applies a record without judging a release. That takes a pass over every step, which is too slow
+// to repeat for each release in a journal that's being read.
 pub fn Kitchen.apply(edit self, record: Record) {
   @notice_boot(record.boot)
   user = record.user
@@ -43,11 +57,27 @@ pub fn Kitchen.apply(edit self, record: Record) {
     :confirm(number) => @confirm(number, user)
     :unsure(number) => @mark_unsure(number, user)
     :finish(batch) => @finish(batch)
+    :fill(batch, jars) => @fill(batch, jars)
+    :approve(lot, certificate) => @approved[lot] = certificate
+    :withdraw(lot, _) => @withdraw(lot)
+    :rule_in(number, _) => @rule(number, :ruled_in)
+    :rule_out(number, _) => @rule(number, :ruled_out)
+    :release(batch) => @release(batch)
   }
 }
 
 pub fn Kitchen.batch(self, name: Str) -> read Batch {
   @batches.get(name) else fail Refusal.unknown("batch", name)
+}
+
+// Returns the lots that may be in a batch and aren't on the approval list.
+pub fn Kitchen.unapproved_in(self, batch: Str) -> List<Text> {
+  var lots = List<Text>()
+  for place in tracing.upstream(@steps, :possible, :batch(batch)) {
+    if place is :lot(lot) and not @approved.has(lot) { lots.push(lot) }
+  }
+
+  lots.sorted()
 }
 
 fn Kitchen.check_supervisor(self, user: User) {
@@ -93,6 +123,7 @@ fn Kitchen.start(edit self, batch: Str, kettle: Str) {
   @kettles[kettle] = batch
 }
 
+// An unapproved lot is recorded like any other, since it may be in the kettle already.
 fn Kitchen.pour(edit self, batch: Str, lot: Str, cook: User) {
   @check_cooking(batch)
   @add_step(:pour, :lot(lot), :batch(batch), cook)
@@ -160,4 +191,37 @@ fn Kitchen.mark_unsure(edit self, number: StepNumber, user: User) {
 fn Kitchen.close(edit self, index: Size, outcome: Outcome) {
   @steps[index].outcome = outcome
   _ = @open.swap_remove(index)
+}
+
+// The latest ruling stands, and may overturn a cook's word or an earlier ruling.
+fn Kitchen.rule(edit self, number: StepNumber, outcome: Outcome) {
+  index = @index_of(number)
+  if @steps[index].kind == :finish { fail Refusal.nothing_to_rule(number) }
+  if @open.has(index) { fail Refusal.waiting_for(number) }  // Its cook may be about to pour.
+  @steps[index].outcome = outcome
+}
+
+fn Kitchen.withdraw(edit self, lot: Str) {
+  if @approved.swap_remove(lot) is none { fail Refusal.not_approved(lot) }
+}
+
+// A batch has to be finished first, so that each of its jars holds just what it does.
+fn Kitchen.fill(edit self, batch: Str, jars: [Text]) {
+  if @batch(batch).stage == :cooking { fail Refusal.still_cooking(batch) }
+  var seen = Set<Text>()
+  for jar in jars {
+    if @jars.has(jar) or seen.has(jar) { fail Refusal.name_taken("jar", jar) }
+    seen.add(jar)
+  }
+
+  for jar in jars { @jars[jar] = batch }
+}
+
+fn Kitchen.release(edit self, name: Str) {
+  edit batch = @batches.get(name) else fail Refusal.unknown("batch", name)
+  match batch.stage {
+    :cooking => fail Refusal.still_cooking(name)
+    :finished => batch.stage = :released
+    :released => fail Refusal.already_released(name)
+  }
 }

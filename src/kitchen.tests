@@ -5,7 +5,7 @@ const cook = 2
 const other_cook = 3
 
 fn Kitchen.tell(edit self, user: User, event: Event, boot: Str = "first") {
-  @apply(Record { at: Moment.epoch(), boot, user, event })
+  @admit(Record { at: Moment.epoch(), boot, user, event })
 }
 
 // Batch A is cooking in K1 and B in K2, which took steps 1 and 2. K3 is free.
@@ -77,4 +77,55 @@ test "an open step holds up just the steps whose order matters" {
   kitchen.tell(other_cook, :pour("A", "salt"))
   kitchen.tell(cook, :clean("K3"))
   expect kitchen.tell(cook, :start("C", "K3")) fails :waiting_for(6)
+}
+
+test "a doubtful pour holds a later batch until it's ruled out" {
+  var kitchen = busy_kitchen()
+  kitchen.tell(cook, :pour("A", "wine"))
+  kitchen.tell(cook, :unsure(3))
+  kitchen.tell(cook, :transfer("A", "B"))
+  kitchen.tell(cook, :confirm(4))
+  kitchen.tell(cook, :finish("B"))
+  expect kitchen.tell(supervisor, :release("B")) fails :held("B", ["wine"])
+  expect kitchen.tell(cook, :rule_out(3, "sealed")) fails :not_supervisor(2)
+  kitchen.tell(supervisor, :rule_out(3, "sealed"))
+  expect kitchen.tell(cook, :release("B")) fails :not_supervisor(2)
+  kitchen.tell(supervisor, :release("B"))
+  expect kitchen.tell(supervisor, :release("B")) fails :already_released("B")
+
+  kitchen.tell(supervisor, :rule_in(3, "that was another bottle"))
+  expect kitchen.unapproved_in("B") == ["wine"]
+}
+
+test "a release goes by the approval list as it is now" {
+  var kitchen = busy_kitchen()
+  kitchen.tell(supervisor, :approve("soy", "JAKIM 1"))
+  kitchen.tell(cook, :pour("A", "soy"))
+  expect kitchen.tell(supervisor, :release("A")) fails :still_cooking("A")
+  kitchen.tell(cook, :unsure(3))
+  kitchen.tell(cook, :finish("A"))
+  kitchen.tell(supervisor, :withdraw("soy", "lapsed"))
+  expect kitchen.tell(supervisor, :withdraw("soy", "lapsed")) fails :not_approved("soy")
+  expect kitchen.tell(supervisor, :release("A")) fails :held("A", ["soy"])
+  expect kitchen.tell(cook, :approve("soy", "JAKIM 2")) fails :not_supervisor(2)
+  kitchen.tell(supervisor, :approve("soy", "JAKIM 2"))
+  kitchen.tell(supervisor, :release("A"))
+}
+
+test "there's no ruling on an open step or a finish" {
+  var kitchen = busy_kitchen()
+  kitchen.tell(cook, :pour("A", "soy"))
+  kitchen.tell(cook, :finish("B"))
+  expect kitchen.tell(supervisor, :rule_out(3, "no")) fails :waiting_for(3)
+  expect kitchen.tell(supervisor, :rule_out(4, "no")) fails :nothing_to_rule(4)
+}
+
+test "a jar is filled once, from a finished batch" {
+  var kitchen = busy_kitchen()
+  expect kitchen.tell(cook, :fill("A", ["J1"])) fails :still_cooking("A")
+  kitchen.tell(cook, :finish("A"))
+  expect kitchen.tell(cook, :fill("A", ["J1", "J1"])) fails :name_taken("jar", "J1")
+  kitchen.tell(cook, :fill("A", ["J1"]))
+  expect kitchen.tell(cook, :fill("A", ["J2", "J1"])) fails :name_taken("jar", "J1")
+  expect kitchen.jars.keys() == ["J1"]
 }

@@ -14,6 +14,8 @@ pub type User = Int where 0 <= it < 0xffff_ffff
 // Steps are numbered from 1, in the order that they were saved.
 pub type StepNumber = Int where it >= 1
 
+pub type Jars = List<Label> where it.size > 0
+
 pub type Event =
   | found
   | appoint(user: User)
@@ -26,6 +28,12 @@ pub type Event =
   | confirm(step: StepNumber)
   | unsure(step: StepNumber)
   | finish(batch: Label)
+  | fill(batch: Label, jars: Jars)
+  | approve(lot: Label, certificate: Label)
+  | withdraw(lot: Label, reason: Label)
+  | rule_in(step: StepNumber, reason: Label)
+  | rule_out(step: StepNumber, reason: Label)
+  | release(batch: Label)
 
 // `boot` is the kernel's id for the time between two restarts. The order of the records is what
 // counts, so `at` is only shown, and a clock that's wrong after a power cut does no harm.
@@ -34,8 +42,10 @@ pub data Record { at: Moment, boot: Text, user: User, event: Event }
 pub Record is Json { is_saved = true }
 
 pub table Event.needs_supervisor(self) -> Bool {
-  :appoint(_) or :dismiss(_) or :add_kettle(_) => true
-  :found or :start(_, _) or :finish(_)         => false
-  :pour(_, _) or :transfer(_, _) or :clean(_)  => false
-  :confirm(_) or :unsure(_)                    => false
+  :appoint(_) or :dismiss(_) or :add_kettle(_)        => true
+  :approve(_, _) or :withdraw(_, _) or :release(_)    => true
+  :rule_in(_, _) or :rule_out(_, _)                   => true
+  :found or :start(_, _) or :finish(_) or :fill(_, _) => false
+  :pour(_, _) or :transfer(_, _) or :clean(_)         => false
+  :confirm(_) or :unsure(_)                           => false
 }

@@ -14,6 +14,11 @@ pub type Refusal =
   | waiting_for(step: Int)
   | not_open(step: Int, outcome: Outcome)
   | not_your_step(step: Int)
+  | nothing_to_rule(step: Int)
+  | not_approved(lot: Text)
+  | still_cooking(batch: Text)
+  | already_released(batch: Text)
+  | held(batch: Text, lots: List<Text>)
 
 pub fn Refusal.message(self) -> Text {
   match self {
@@ -31,5 +36,10 @@ pub fn Refusal.message(self) -> Text {
     :not_open(step, outcome) =>
       "step {step} is {outcome.words()}, so tell a supervisor what happened"
     :not_your_step(step) => "step {step} belongs to another cook"
+    :nothing_to_rule(step) => "step {step} only ends a batch, so there's nothing to rule on"
+    :not_approved(lot) => "lot {lot} isn't on the approval list"
+    :still_cooking(batch) => "batch {batch} isn't finished yet"
+    :already_released(batch) => "batch {batch} is already released"
+    :held(batch, lots) => "batch {batch} is held, as it may contain unapproved {lots.join(", ")}"
   }
 }
