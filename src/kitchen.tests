@@ -1,4 +1,6 @@
+import random
 import ./records { Event }
+import ./steps { Certainty }
 
 const supervisor = 1
 const cook = 2
@@ -128,4 +130,132 @@ test "a jar is filled once, from a finished batch" {
   kitchen.tell(cook, :fill("A", ["J1"]))
   expect kitchen.tell(cook, :fill("A", ["J2", "J1"])) fails :name_taken("jar", "J1")
   expect kitchen.jars.keys() == ["J1"]
+}
+
+// A model of the real kitchen, which knows what the journal can't: whether and when each step was
+// carried out. Its people forget things and lose power, but don't lie.
+type Chore = pour(lot: Text, batch: Text) | transfer(from: Text, into: Text) | clean(kettle: Text)
+type Task { number: StepNumber, chore: Chore, is_done: Bool = false, is_abandoned: Bool = false }
+
+type World {
+  kitchen: Kitchen,
+  lots_in: Map<Text, Set<Text>> = Map(),  // for each batch and kettle
+  kettle_of: Map<Text, Text> = Map.of_pairs([("A", "K1"), ("B", "K2")]),
+  tasks: List<Task> = [],
+  boots: Int = 0,
+}
+
+fn World.is_accepted(edit self, user: User, event: Event) -> Bool {
+  @kitchen.tell(user, event, boot: "{@boots}") catch _ { return false }
+  true
+}
+
+fn World.contents(self, vessel: Str) -> Set<Text> { @lots_in.get(vessel) else Set<Text>() }
+
+fn World.mix(edit self, from: Str, into: Str) {
+  @lots_in[into] = @contents(into).union(@contents(from))
+}
+
+fn World.plan(edit self, event: Event, take chore: Chore) {
+  if @is_accepted(cook, event) { @tasks.push(Task { number: @kitchen.steps.size, chore }) }
+}
+
+fn World.carry_out(edit self, index: Int) {
+  if @tasks[index].is_done or @tasks[index].is_abandoned { return }
+  @tasks[index].is_done = true
+  match copy @tasks[index].chore {
+    :pour(lot, batch) => @lots_in.get_or_insert(batch, Set()).add(lot)
+    :transfer(from, into) => @mix(from, into)
+    :clean(kettle) => @lots_in[kettle] = Set()
+  }
+}
+
+fn World.report(edit self, index: Int, remembers: Bool) {
+  task = copy @tasks[index]
+  event: Event = if task.is_done and remembers {
+    :confirm(task.number)
+  } else {
+    :unsure(task.number)
+  }
+
+  if @is_accepted(cook, event) { @tasks[index].is_abandoned = true }
+}
+
+fn World.investigate(edit self, index: Int) {
+  task = copy @tasks[index]
+  ruling: Event = if task.is_done {
+    :rule_in(task.number, "seen")
+  } else {
+    :rule_out(task.number, "seen")
+  }
+
+  _ = @is_accepted(supervisor, ruling)
+}
+
+fn World.cut_power(edit self) {
+  @boots += 1
+  for edit task in @tasks { task.is_abandoned = true }
+}
+
+// Mostly picks one of the latest few, so that things meet.
+fn recent(edit rng: random.Rng, count: Int) -> Int {
+  if rng.below(5) == 0 { rng.below(count) } else { count - 1 - rng.below(min(count, 3)) }
+}
+
+fn World.act(edit self, edit rng: random.Rng) {
+  names = @kettle_of.keys()
+  (batch, other) = (names[recent(edit rng, names.size)], names[recent(edit rng, names.size)])
+  (kettle, lot) = ("K{1 + rng.below(3)}", "L{rng.below(12)}")
+  match rng.below(24) {
+    0..=2 => @plan(:pour(batch, lot), :pour(lot, batch))
+    3..=4 => @plan(:transfer(other, batch), :transfer(other, batch))
+    5..=6 => @plan(:clean(kettle), :clean(kettle))
+    7..=8 => {
+      name = "batch {names.size}"
+      if @is_accepted(cook, :start(name, kettle)) {
+        @kettle_of[name] = kettle
+        @mix(kettle, name)
+      }
+    }
+    9..=10 => if @is_accepted(cook, :finish(batch)) { @mix(batch, copy @kettle_of[batch]) }
+    11 => @cut_power()
+    12 => _ = @is_accepted(supervisor, :approve(lot, "certificate"))
+    13 => if @is_accepted(supervisor, :release(batch)) {
+      expect @contents(batch).all(each_lot => @kitchen.approved.has(each_lot))
+    }
+    else => if not @tasks.is_empty() {
+      index = recent(edit rng, @tasks.size)
+      match rng.below(8) {
+        0..=3 => @carry_out(index)
+        4..=6 => @report(index, remembers: rng.below(4) > 0)
+        else => @investigate(index)
+      }
+    }
+  }
+}
+
+fn World.traced(self, batch: Str, certainty: Certainty) -> Set<Text> {
+  var lots = Set<Text>()
+  for place in tracing.upstream(@kitchen.steps, certainty, :batch(batch)) {
+    if place is :lot(lot) { lots.add(lot) }
+  }
+
+  lots
+}
+
+test "what's really in a batch lies between its definite and possible lots" (seed: u64) {
+  var world = World { kitchen: busy_kitchen() }, rng = random.new(seed)
+  for _ in 0..200 {
+    world.act(edit rng)
+    batch = world.kettle_of.keys()[recent(edit rng, world.kettle_of.size)]
+    expect world.traced(batch, :possible).has_all(world.contents(batch))
+    expect world.contents(batch).has_all(world.traced(batch, :definite))
+  }
+
+  // Once every doubt is settled, the trace has nothing extra.
+  world.cut_power()
+  for index in 0..world.tasks.size { world.investigate(index) }
+  for batch, _ in world.kettle_of {
+    expect world.traced(batch, :possible) == world.contents(batch)
+  }
 }
