@@ -17,11 +17,59 @@ pub type Kitchen {
   open: Map<Size, User> = Map(),  // the cook of each open step, by its index in `steps`
   boot: Text = "",
 }
+  claim every step in @steps {
+    if step.kind is :cleaning | :start { step.from is :kettle(_) }
+  }
+  claim every step in @steps {
+    if step.kind == :cleaning { step.into == step.from }
+  }
+  claim every index, _ in @open { index < @steps.size and @steps[index].outcome == :open }
+  // Nothing is taken from a place while a step into it is open.
+  claim every index, _ in @open {
+    every later in index + 1..@steps.size { @steps[later].from != @steps[index].into }
+  }
+
+spec fn may_hold(steps: [Step], place: Place, source: Place) -> Bool {
+  tracing.reaches(steps, :possible, source, place)
+}
+
+// Whatever may have been in `from` before may be in `into` now.
+spec fn is_carried(was: [Step], from: Place, now: [Step], into: Place) -> Bool {
+  every source: Place {
+    if may_hold(was, from, source) { may_hold(now, into, source) }
+  }
+}
+
+spec fn is_kept(was: [Step], now: [Step], place: Place) -> Bool {
+  is_carried(was, place, now, place)
+}
+
+spec fn is_cleaning_of(steps: [Step], number: Int, place: Place) -> Bool {
+  steps.get(number - 1) is some(step)
+    and step.kind == :cleaning
+    and step.from == place
+    and place is :kettle(_)
+}
 
 pub fn Kitchen.new() -> Kitchen { Kitchen {} }
 
 // Once the machine has restarted, the steps that were open are for a supervisor to decide.
 pub fn Kitchen.notice_boot(edit self, boot: Str) {
+  // A power cut changes no list of possible ingredients.
+  claim every source: Place, place: Place {
+    may_hold(@steps, place, source) == may_hold(old @steps, place, source)
+  } by {
+    tracing.doubt_loses_nothing(old @steps, @steps, source, place)
+  }
+
+  claim @steps.size == old @steps.size
+  claim every i, step in old @steps {
+    @steps[i] == step
+      or (step.outcome == :open and @steps[i] == Step { ..step, outcome: :interrupted })
+  }
+
+  claim identical(self, Kitchen { ..old self, steps: @steps, open: @open, boot: @boot })
+
   if boot == @boot { return }
   for index, _ in @open { @steps[index].outcome = :interrupted }
   @open.clear()
@@ -30,6 +78,20 @@ pub fn Kitchen.notice_boot(edit self, boot: Str) {
 
 // Applies a new record, or fails with the reason that it isn't allowed.
 pub fn Kitchen.admit(edit self, record: Record) {
+  // **No batch is released with an unapproved possible ingredient.**
+  claim if succeeds and record.event is :release(batch) {
+    every lot: Text {
+      if may_hold(@steps, :batch(batch), :lot(lot)) { @approved.has(lot) }
+    }
+  }
+
+  // Nothing else releases a batch.
+  claim every name, batch in @batches {
+    if batch.stage == :released and (old @batches).get(name)?.stage != :released {
+      succeeds and record.event is :release(released) and released == name
+    }
+  }
+
   if record.event is :release(batch) {
     lots = @unapproved_in(batch)
     if not lots.is_empty() { fail Refusal.held(batch, lots) }
@@ -41,6 +103,34 @@ pub fn Kitchen.admit(edit self, record: Record) {
 // Applies a record without judging a release. That takes a pass over every step, which is too slow
 // to repeat for each release in a journal that's being read.
 pub fn Kitchen.apply(edit self, record: Record) {
+  // **A possible ingredient stays until a supervisor rules it out.** The only other thing that
+  // removes one is a cook's confirmation of a cleaning, and then only from that kettle.
+  claim every place: Place {
+    is_kept(old @steps, @steps, place)
+      or (record.event is :rule_in(_, _) | :rule_out(_, _) and (old @supervisors).has(record.user))
+      or (record.event is :confirm(number) and is_cleaning_of(old @steps, number, place))
+  }
+
+  // It's there as soon as it's scanned, and follows each transfer and each use of a kettle.
+  claim if succeeds {
+    match record.event {
+      :pour(batch, lot) => may_hold(@steps, :batch(batch), :lot(lot))
+      :transfer(from, into) => is_carried(old @steps, :batch(from), @steps, :batch(into))
+      :finish(batch) => (old @batches).get(batch) is some(cooked)
+        and is_carried(old @steps, :batch(batch), @steps, :kettle(cooked.kettle))
+      :start(batch, kettle) => is_carried(old @steps, :kettle(kettle), @steps, :batch(batch))
+      else => true
+    }
+  }
+
+  // A pour, a transfer or a cleaning only counts as done once someone vouches for that very step.
+  claim every i, step in @steps {
+    if step.kind is :pour | :transfer | :cleaning and step.outcome is :confirmed | :ruled_in {
+      (old @steps).get(i) == step
+        or (record.event is :confirm(number) | :rule_in(number, _) and number == i + 1)
+    }
+  }
+
   @notice_boot(record.boot)
   user = record.user
   if record.event.needs_supervisor() { @check_supervisor(user) }
@@ -72,12 +162,11 @@ pub fn Kitchen.batch(self, name: Str) -> read Batch {
 
 // Returns the lots that may be in a batch and aren't on the approval list.
 pub fn Kitchen.unapproved_in(self, batch: Str) -> List<Text> {
-  var lots = List<Text>()
-  for place in tracing.upstream(@steps, :possible, :batch(batch)) {
-    if place is :lot(lot) and not @approved.has(lot) { lots.push(lot) }
+  claim every lot: Text {
+    result.has(lot) == (may_hold(@steps, :batch(batch), :lot(lot)) and not @approved.has(lot))
   }
 
-  lots.sorted()
+  tracing.lots_in(@steps, :possible, batch).filter(lot => not @approved.has(lot))
 }
 
 fn Kitchen.check_supervisor(self, user: User) {
@@ -125,6 +214,7 @@ fn Kitchen.start(edit self, batch: Str, kettle: Str) {
 
 // An unapproved lot is recorded like any other, since it may be in the kettle already.
 fn Kitchen.pour(edit self, batch: Str, lot: Str, cook: User) {
+  proof tracing.lot_holds_itself(@steps, :lot(lot))
   @check_cooking(batch)
   @add_step(:pour, :lot(lot), :batch(batch), cook)
 }
@@ -154,6 +244,25 @@ fn Kitchen.finish(edit self, batch: Str) {
 // but is traced from where it was saved. So no step may come in between if their order would
 // matter.
 fn Kitchen.add_step(edit self, kind: Kind, take from: Place, take into: Place, cook: User?) {
+  proved require if kind is :cleaning | :start { from is :kettle(_) }
+  proved require if kind == :cleaning { into == from and cook is not none }
+  claim every place: Place { is_kept(old @steps, @steps, place) }
+  claim if succeeds and kind != :cleaning { is_carried(old @steps, old from, @steps, old into) }
+  claim if fails { identical(self, old self) }
+  claim if succeeds {
+    @steps
+      == old @steps + [
+        Step {
+          kind,
+          from: old from,
+          into: old into,
+          outcome: if cook is none { :confirmed } else { :open },
+        },
+      ]
+  }
+
+  claim identical(self, Kitchen { ..old self, steps: @steps, open: @open })
+
   step = Step { kind, from, into, outcome: if cook is none { :confirmed } else { :open } }
   for index, _ in @open {
     if step.depends_on_order(@steps[index]) { fail Refusal.waiting_for(index + 1) }
@@ -189,6 +298,21 @@ fn Kitchen.mark_unsure(edit self, number: StepNumber, user: User) {
 }
 
 fn Kitchen.close(edit self, index: Size, outcome: Outcome) {
+  proved require @open.has(index) and outcome is :confirmed | :unsure
+  claim @steps == (old @steps).with_item_at(index, Step { ..old @steps[index], outcome })
+  claim identical(self, Kitchen { ..old self, steps: @steps, open: @open })
+  claim every source: Place, place: Place {
+    if not (outcome == :confirmed and is_cleaning_of(old @steps, index + 1, place)) {
+      may_hold(@steps, place, source) == may_hold(old @steps, place, source)
+    }
+  } by {
+    if outcome == :confirmed and @steps[index].kind == :cleaning {
+      tracing.cleaning_stays_in_kettle(old @steps, @steps, index, source, place)
+    } else {
+      tracing.doubt_loses_nothing(old @steps, @steps, source, place)
+    }
+  }
+
   @steps[index].outcome = outcome
   _ = @open.swap_remove(index)
 }

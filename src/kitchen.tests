@@ -235,12 +235,7 @@ fn World.act(edit self, edit rng: random.Rng) {
 }
 
 fn World.traced(self, batch: Str, certainty: Certainty) -> Set<Text> {
-  var lots = Set<Text>()
-  for place in tracing.upstream(@kitchen.steps, certainty, :batch(batch)) {
-    if place is :lot(lot) { lots.add(lot) }
-  }
-
-  lots
+  Set.of(tracing.lots_in(@kitchen.steps, certainty, batch))
 }
 
 test "what's really in a batch lies between its definite and possible lots" (seed: u64) {

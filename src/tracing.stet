@@ -1,5 +1,7 @@
 // Follows ingredients through the kitchen's steps. Order matters: what goes into a batch after part
 // of it was taken out doesn't reach that part.
+part proofs/tracing
+
 import ./steps { Certainty, Place, Step }
 
 // The kitchen's rule for when something from `source` is in `place`, after these steps. Every claim
@@ -64,4 +66,23 @@ pub fn upstream(steps: [Step], certainty: Certainty, target: Place) -> Set<Place
   }
 
   places
+}
+
+// Returns the lots in a batch, sorted by name.
+pub fn lots_in(steps: [Step], certainty: Certainty, batch: Str) -> List<Text> {
+  claim every lot: Text {
+    result.has(lot) == reaches(steps, certainty, :lot(lot), :batch(batch))
+  }
+
+  places = upstream(steps, certainty, :batch(batch))
+  var lots = List<Text>()
+  for place in places {
+    invariant every lot: Text {
+      lots.has(lot) == (places.has(:lot(lot)) and not _rest.has(:lot(lot)))
+    }
+
+    if place is :lot(lot) { lots.push(lot) }
+  }
+
+  lots.sorted()
 }
