@@ -1,0 +1,60 @@
+import ./records { Event }
+
+fn record_of(event: Event) -> Record { Record { at: Moment.epoch(), boot: "b", user: 1, event } }
+
+// Returns a journal, and the marks before and after each of its records.
+fn journal_of(events: [Event]) -> (List<u8>, List<Mark>) {
+  var journal = List<u8>(), marks: List<Mark> = [Mark {}]
+  for at, event in events {
+    (line, end) = marks[at].next_line(record_of(event))
+    journal.extend(line)
+    marks.push(end)
+  }
+
+  (journal, marks)
+}
+
+fn events_in(journal: [u8], seal: Mark) -> List<Event> {
+  var events = List<Event>()
+  _ = read_records(journal, seal, (_, record) => events.push(record.event))
+  events
+}
+
+const sample: List<Event> = [:found, :pour("A", "kicap manis"), :confirm(2)]
+
+test "records and seals read back" (events: List<Event>) {
+  (journal, marks) = journal_of(events)
+  for mark in marks {
+    expect parse_seal(mark.seal()) == mark
+    expect events_in(journal, mark) == events
+  }
+}
+
+test "a cut or a flipped bit is damage if it's sealed, and loses only the last record if not" {
+  (journal, marks) = journal_of(sample)
+  for at in 0..journal.size {
+    var versions: List<List<u8>> = [copy journal[..at]]
+    for bit in 0..8 {
+      var flipped = copy journal
+      flipped[at] ^= u8(1 << bit)
+      versions.push(flipped)
+    }
+
+    for damaged in versions {
+      expect events_in(damaged, marks[3]) fails :bad_line(_)
+      if at >= marks[2].size { expect events_in(damaged, marks[2]) == sample[..2] }
+    }
+  }
+}
+
+test "a dropped line, or another journal's seal, is noticed" {
+  (journal, marks) = journal_of(sample)
+  expect events_in(journal[..marks[1].size] + journal[marks[2].size..], marks[3]) fails :bad_line(2)
+  expect events_in(journal, Mark { ..marks[2], checksum: 7 }) fails :bad_seal
+}
+
+test "a record from a later version isn't taken for a torn write" {
+  body = `{"at":"2027-01-09T00:00:00Z","boot":"b","user":1,"event":"taste"}`
+  journal = "{crc.crc32(0, body).hex(8)} {body}\n"
+  expect events_in(journal, Mark {}) fails :unreadable_record(1)
+}
