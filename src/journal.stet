@@ -1,0 +1,90 @@
+// The journal's folder. Every change goes through `add`, and runs take turns by a lock on the
+// folder, which the kernel drops if its holder dies.
+import io
+import unix { Process }
+import ./kitchen { Kitchen }
+import ./lines { Damage, Mark }
+import ./records { Event, Record }
+
+pub type Trouble = no_journal | maybe_saved(io.Error)
+
+// The folder's files, as they were at one moment.
+type Snapshot { journal: List<u8>, seal: Mark }
+
+// Starts a journal, with this user as its supervisor.
+pub fn create(folder: Path) -> Kitchen {
+  io.make_folders(folder)
+  add(folder, :found)
+}
+
+// Records an event, and returns the kitchen that results. It's on the disk when this returns.
+pub fn add(folder: Path, take event: Event) -> Kitchen {
+  _lock = lock(folder, shared: false)
+  found = snapshot(folder)
+  var kitchen = Kitchen.new()
+  end = replay(found, edit kitchen, ignore)
+  if end.size == 0 and event != :found { fail Trouble.no_journal }
+
+  record = Record { at: Clock.now(), boot: boot_id(), user: Process.user(), event }
+  kitchen.admit(record)
+  append(folder, found, end, record) catch e { fail Trouble.maybe_saved(e) }
+  kitchen
+}
+
+// Returns the kitchen as it is now. `visit` gets each record, and the kitchen just after it.
+pub fn load(folder: Path, visit: fn(Record, Kitchen) = ignore) -> Kitchen {
+  var kitchen = Kitchen.new()
+  end = replay(snapshot_between_writes(folder), edit kitchen, visit)
+  if end.size == 0 { fail Trouble.no_journal }
+  kitchen.notice_boot(boot_id())
+  kitchen
+}
+
+pub fn ignore(_record: Record, _kitchen: Kitchen) {}
+
+// Linux draws a new id each time that it starts, which is how a power cut is noticed.
+fn boot_id() -> Text { io.read_text("/proc/sys/kernel/random/boot_id").trim() }
+
+fn lock(folder: Path, shared: Bool) -> io.Lock {
+  io.lock("{folder}/", shared: shared) catch io.Error { reason: :missing, .. } {
+    fail Trouble.no_journal
+  }
+}
+
+fn snapshot_between_writes(folder: Path) -> Snapshot {
+  _lock = lock(folder, shared: true)
+  snapshot(folder)
+}
+
+fn snapshot(folder: Path) -> Snapshot {
+  journal = io.read("{folder}/journal") catch io.Error { reason: :missing, .. } { [] }
+  seal = io.read("{folder}/seal") catch io.Error { reason: :missing, .. } {
+    if not journal.is_empty() { fail Damage.bad_seal }
+    return Snapshot { journal, seal: Mark {} }
+  }
+
+  Snapshot { journal, seal: lines.parse_seal(seal) else fail Damage.bad_seal }
+}
+
+fn replay(found: Snapshot, edit kitchen: Kitchen, visit: fn(Record, Kitchen)) -> Mark {
+  lines.read_records(found.journal, found.seal, (number, record) => {
+    kitchen.apply(record) catch _ { fail Damage.unreadable_record(number) }
+    visit(record, kitchen)
+  })
+}
+
+// Writes a record at `end`, in place of anything torn, and then moves the seal past it.
+fn append(folder: Path, found: Snapshot, end: Mark, record: Record) {
+  // A journal never has bytes before it has a seal, so a missing seal is always damage.
+  if end.size == 0 { io.save("{folder}/seal", end.seal()) }
+
+  (line, new_end) = end.next_line(record)
+  file = io.open_to_write("{folder}/journal")
+  if found.journal.size > end.size { file.resize(end.size) }
+
+  // Records past the seal are written again. If their own sync failed, Linux still reads them from
+  // its cache, but takes them for clean and would never put them on the disk.
+  file.write_at(found.seal.size, concat([found.journal[found.seal.size..end.size], line]))
+  file.sync()
+  io.save("{folder}/seal", new_end.seal())
+}

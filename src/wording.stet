@@ -1,0 +1,82 @@
+// Puts records and steps into words.
+import time
+import ./kitchen { Kitchen }
+import ./records { Event, Record }
+import ./steps { Place, Step }
+
+pub fn place_name(place: Place) -> Text {
+  match place {
+    :lot(name) => "lot {name}"
+    :batch(name) => "batch {name}"
+    :kettle(name) => "kettle {name}"
+  }
+}
+
+pub fn step_title(steps: [Step], number: Int) -> Text {
+  step = steps[number - 1]
+  (from, into) = (place_name(step.from), place_name(step.into))
+  what = match step.kind {
+    :pour => "pour {from} into {into}"
+    :transfer => "transfer from {from} into {into}"
+    :start => "start {into} in {from}"
+    :finish => "finish {from} in {into}"
+    :cleaning => "clean {from}"
+  }
+
+  "step {number}: {what}"
+}
+
+// Describes an event, given the kitchen just after it.
+fn describe(event: Event, kitchen: Kitchen) -> Text {
+  steps = kitchen.steps
+  match event {
+    :found => "began the journal"
+    :appoint(user) => "appointed user {user} as a supervisor"
+    :dismiss(user) => "dismissed user {user} as a supervisor"
+    :add_kettle(kettle) => "added kettle {kettle}"
+    :start(_, _) | :pour(_, _) | :transfer(_, _) | :clean(_) | :finish(_) =>
+      step_title(steps, steps.size)
+    :confirm(number) => "confirmed {step_title(steps, number)}"
+    :unsure(number) => "unsure of {step_title(steps, number)}"
+    :fill(batch, jars) => "filled from batch {batch}: {jars.join(", ")}"
+    :approve(lot, certificate) => "approved lot {lot} ({certificate})"
+    :withdraw(lot, reason) => "withdrew lot {lot} ({reason})"
+    :rule_in(number, reason) => "ruled in {subject_of_ruling(steps, number)} ({reason})"
+    :rule_out(number, reason) => "ruled out {subject_of_ruling(steps, number)} ({reason})"
+    :release(batch) => "released batch {batch}"
+  }
+}
+
+fn subject_of_ruling(steps: [Step], number: Int) -> Text {
+  title = step_title(steps, number)
+  if steps[number - 1].kind == :start { "residue at {title}" } else { title }
+}
+
+pub fn history_line(record: Record, kitchen: Kitchen) -> Text {
+  "{time.format(record.at)}  user {record.user}  {describe(record.event, kitchen)}\n"
+}
+
+// What the user is told once an event is saved.
+pub fn receipt(event: Event, kitchen: Kitchen) -> Text {
+  var text = "{describe(event, kitchen)}\n"
+  match event {
+    :pour(_, lot) => text += go_ahead(if kitchen.approved.has(lot) { [] } else { [lot] })
+    :transfer(from, _) => text += go_ahead(kitchen.unapproved_in(from))
+    :clean(_) => text += go_ahead([])
+    :start(batch, _) => {
+      lots = kitchen.unapproved_in(batch)
+      if not lots.is_empty() { text += stop(lots) }
+    }
+    else => {}
+  }
+
+  text
+}
+
+fn go_ahead(unapproved: [Text]) -> Text {
+  if unapproved.is_empty() { "Saved. Go ahead, and then confirm it.\n" } else { stop(unapproved) }
+}
+
+fn stop(unapproved: [Text]) -> Text {
+  "STOP and call a supervisor. Not on the approval list: {unapproved.join(", ")}\n"
+}
