@@ -24,10 +24,11 @@ pub fn add(folder: Path, take event: Event) -> Kitchen {
   var kitchen = Kitchen.new()
   end = replay(found, edit kitchen, ignore)
   if end.size == 0 and event != :found { fail Trouble.no_journal }
+  if end != found.seal { settle(folder, found.journal[..end.size], end) }
 
   record = Record { at: Clock.now(), boot: boot_id(), user: Process.user(), event }
   kitchen.admit(record)
-  append(folder, found, end, record) catch e { fail Trouble.maybe_saved(e) }
+  append(folder, end, record) catch e { fail Trouble.maybe_saved(e) }
   kitchen
 }
 
@@ -73,18 +74,24 @@ fn replay(found: Snapshot, edit kitchen: Kitchen, visit: fn(Record, Kitchen)) ->
   })
 }
 
+// Makes sure of whole records that a run left past the seal, before anything is decided from them.
+// It takes a new copy of the file: if their sync failed, Linux still reads them from its cache, but
+// no later sync would put them on the disk.
+fn settle(folder: Path, whole_records: [u8], end: Mark) {
+  io.save("{folder}/journal", whole_records)
+  io.save("{folder}/seal", end.seal())
+}
+
 // Writes a record at `end`, in place of anything torn, and then moves the seal past it.
-fn append(folder: Path, found: Snapshot, end: Mark, record: Record) {
+fn append(folder: Path, end: Mark, record: Record) {
   // A journal never has bytes before it has a seal, so a missing seal is always damage.
   if end.size == 0 { io.save("{folder}/seal", end.seal()) }
 
   (line, new_end) = end.next_line(record)
-  file = io.open_to_write("{folder}/journal")
-  if found.journal.size > end.size { file.resize(end.size) }
-
-  // Records past the seal are written again. If their own sync failed, Linux still reads them from
-  // its cache, but takes them for clean and would never put them on the disk.
-  file.write_at(found.seal.size, concat([found.journal[found.seal.size..end.size], line]))
-  file.sync()
+  var log = io.open_appender("{folder}/journal")
+  if log.size < end.size { fail log.file.error(:changed) }
+  log.cut_to(end.size)
+  log.add(line)
+  log.sync()
   io.save("{folder}/seal", new_end.seal())
 }

@@ -1,5 +1,9 @@
 // These tests run the real main on a simulated machine.
-import server/scenarios { CommandResult, power_loss, read_file, run_command, write_file }
+import tasks
+import server/scenarios {
+  CommandResult, check_concurrent, power_loss, read_file, remove_file, run_command, start_command,
+  write_file,
+}
 
 const boot_id_file: Str = "/proc/sys/kernel/random/boot_id"
 
@@ -83,5 +87,121 @@ test "a refused command saves nothing" with scenarios {
     expect run_command("--journal elsewhere start A K1")
       == failure(3, "there's no journal in elsewhere: `kettle init` begins one")
     expect read_file("books/journal") == saved
+  })
+}
+
+test "whatever fails, a scan that the cook was told about is kept" with scenarios {
+  in_kitchen(() => {
+    run_all(["start A K1"])
+    outcomes = simulate(() => [run_command("scan A soy"), run_command("scan A chilli")])
+    last = output_of("scan A salt").lines()[0]
+    cut_power()
+
+    saved = events()
+    expect saved.has(last)
+    for outcome in outcomes {
+      if outcome.stdout.lines().first() is some(receipt) { expect saved.has(receipt) }
+    }
+  })
+}
+
+test "whatever fails, a journal can still be begun" with scenarios {
+  scenarios.run(main, autostart: false, settings: ["KETTLE_JOURNAL=books"], () => {
+    write_file(boot_id_file, "first\n")
+    first = simulate(() => run_command("init"))
+    write_file(boot_id_file, "first\n")
+    second = run_command("init")
+    if first.exit_code == 0 or second.exit_code != 0 {
+      expect second == failure(1, "there's already a journal here")
+    }
+
+    run_all(["add-kettle K1"])
+    power_loss()
+    expect events() == ["began the journal", "added kettle K1"]
+  })
+}
+
+test "cooks who scan at once each get a step of their own" with scenarios {
+  in_kitchen(() => {
+    run_all(["start A K1"])
+    receipts = simulate(only: [], () => tasks.map_index(3, cook => output_of("scan A L{cook}")))
+    expect events()[6..] == receipts.map(receipt => copy receipt.lines()[0]).sorted()
+  })
+}
+
+test "a release and a withdrawal at once act as if one came first" with scenarios {
+  in_kitchen(() => {
+    run_all(["start A K1", "scan A soy", "confirm 2", "finish A"])
+    check_concurrent("release A", "withdraw soy --reason lapsed", reads: ["release A"])
+  })
+}
+
+test "a torn write is replaced, and nothing before it is lost" with scenarios {
+  in_kitchen(() => {
+    whole = read_file("books/journal") else panic("init made it")
+    before = events()
+    write_file("books/journal", whole + each("0123", "\0\0\0\}\n", "x".repeat(900)))
+    expect events() == before
+    run_all(["start A K1"])
+    expect events() == before + ["step 1: start batch A in kettle K1"]
+    expect read_file("books/journal")?.ends_with("\}\n") == true
+  })
+}
+
+test "a damaged journal is neither believed nor written over" with scenarios {
+  in_kitchen(() => {
+    whole = read_file("books/journal") else panic("init made it")
+    var problem = "line 5 is missing or has been changed"
+    match each(0..5) {
+      0 => write_file("books/journal", whole.replace("soy", "soi"))
+      1 => write_file("books/journal", whole.lines()[..4].join("\n") + "\n")
+      2 => {
+        remove_file("books/journal")
+        problem = "line 1 is missing or has been changed"
+      }
+      kind => {
+        if kind == 3 { remove_file("books/seal") } else { write_file("books/seal", "") }
+        problem = "its seal is missing, or doesn't match it"
+      }
+    }
+
+    damaged = read_file("books/journal")
+    for command in ["history", "start A K1", "init"] {
+      expect run_command(command) == failure(3, "the journal is damaged: {problem}")
+    }
+
+    expect read_file("books/journal") == damaged
+  })
+}
+
+test "a receipt that can't be printed has its own exit code" with scenarios {
+  in_kitchen(() => {
+    process = start_command("start A K1")
+    process.close_output()
+    expect process.wait_for_exit(1m) == 4
+    expect events().has("step 1: start batch A in kettle K1")
+  })
+}
+
+test "whatever fails, a withdrawal that's said to be done stays done" with scenarios {
+  in_kitchen(() => {
+    _ = simulate(() => run_command("withdraw soy --reason lapsed"))
+    again = run_command("withdraw soy --reason lapsed")
+    if again.exit_code != 0 {
+      expect again == failure(1, "lot soy isn't on the approval list")
+    }
+
+    cut_power()
+    expect events().count(event => event == "withdrew lot soy (lapsed)") == 1
+  })
+}
+
+test "a seal that's out of date loses nothing" with scenarios {
+  in_kitchen(() => {
+    old_seal = read_file("books/seal") else panic("init made it")
+    run_all(["start A K1", "scan A soy"])
+    write_file("books/seal", old_seal)
+    run_all(["confirm 2"])
+    expect events().size == 8
   })
 }
