@@ -169,6 +169,16 @@ pub fn Kitchen.unapproved_in(self, batch: Str) -> List<Text> {
   tracing.lots_in(@steps, :possible, batch).filter(lot => not @approved.has(lot))
 }
 
+// Follows all the unapproved lots at once, to find every batch that's held or has to be recalled.
+pub fn Kitchen.trace_unapproved(self) -> tracing.Trace {
+  var lots = Set<Place>()
+  for step in @steps {
+    if step.from is :lot(lot) and not @approved.has(lot) { lots.add(step.from) }
+  }
+
+  tracing.downstream(@steps, :possible, lots)
+}
+
 fn Kitchen.check_supervisor(self, user: User) {
   if not @supervisors.has(user) { fail Refusal.not_supervisor(user) }
 }

@@ -7,6 +7,7 @@ import ./journal { Trouble }
 import ./lines { Damage }
 import ./records { Event, Jars, Label, StepNumber, User }
 import ./refusals { Refusal }
+import ./reports
 import ./wording
 
 // Records each ingredient before it's poured, and traces which lots reached each jar.
@@ -25,6 +26,7 @@ type Command =
   | unsure(step: StepNumber)  // leave a step that you can't confirm to a supervisor
   | finish(batch: Label)  // end a batch, and free its kettle
   | fill(batch: Label, jars: Jars)  // fill jars from a finished batch
+  | trace(Subject)  // print what's in a jar or a batch, or where a lot went
   | history  // print every record
   | add_kettle(kettle: Label)  // supervisor: declare a kettle, or any vessel that's used again
   | approve(lot: Label, Certificate)  // supervisor: put a lot on the approval list
@@ -35,6 +37,11 @@ type Command =
   | release(batch: Label)  // supervisor: let a batch and its jars go
   | appoint(uid: User)     // supervisor: make a Linux user a supervisor
   | dismiss(uid: User)     // supervisor: undo that
+
+type Subject =
+  | jar(jar: Label)      // print a jar's definite and possible lots
+  | batch(batch: Label)  // print a batch's definite and possible lots
+  | lot(lot: Label)      // print the batches and jars that a lot definitely or possibly reached
 
 data Certificate { certificate: Label }
 data Reason { reason: Label }
@@ -54,6 +61,9 @@ fn run(folder: Path, command: Command) {
     :unsure(step) => record(folder, :unsure(step))
     :finish(batch) => record(folder, :finish(batch))
     :fill(batch, jars) => record(folder, :fill(batch, jars))
+    :trace(:jar(jar)) => print(reports.of_jar(journal.load(folder), jar))
+    :trace(:batch(batch)) => print(reports.of_batch(journal.load(folder), batch))
+    :trace(:lot(lot)) => print(reports.of_lot(journal.load(folder), lot))
     :history => print(history(folder))
     :add_kettle(kettle) => record(folder, :add_kettle(kettle))
     :approve(lot, given) => record(folder, :approve(lot, given.certificate))

@@ -33,7 +33,7 @@ fn failure(exit_code: Int, message: Str) -> CommandResult {
 
 fn cut_power() {
   power_loss()
-  write_file(boot_id_file, "second\n")
+  write_file(boot_id_file, "boot at {Clock.now()}\n")
 }
 
 // The history, without its times and users.
@@ -203,5 +203,80 @@ test "a seal that's out of date loses nothing" with scenarios {
     write_file("books/seal", old_seal)
     run_all(["confirm 2"])
     expect events().size == 8
+  })
+}
+
+// A's wine is in doubt. Some of A goes into B before that, and its leftover goes into C after it.
+// D follows C in K1, after a cleaning that the power cut interrupted too.
+fn cook_through_power_cuts() {
+  run_all(["start A K1", "scan A chilli", "confirm 2", "start B K2", "transfer A B", "confirm 4"])
+  run_all(["scan A wine"])
+  cut_power()
+  run_all([
+    "finish A", "finish B", "start C K2", "transfer A C", "confirm 9", "finish C", "clean K2",
+  ])
+  cut_power()
+  run_all(["start D K2", "scan D soy", "confirm 13", "finish D"])
+  run_all(["fill B B1", "fill C C1 C2", "fill D D1"])
+}
+
+test "a doubt follows the sauce through a leftover and a kettle into a jar" with scenarios {
+  in_kitchen(() => {
+    cook_through_power_cuts()
+    expect output_of("trace jar D1") == """
+      jar D1 was filled from batch D: HELD
+      Definite:
+        lot soy: approved (C2)
+      Possible:
+        lot chilli: approved (C1)
+        lot wine: NOT APPROVED
+      Doubts on the way:
+        step 5: pour lot wine into batch A: in doubt after a power cut or restart
+        step 8: start batch C in kettle K2: no confirmed cleaning since batch B
+        step 11: clean kettle K2: in doubt after a power cut or restart
+        step 12: start batch D in kettle K2: no confirmed cleaning since batch C
+
+      """
+    expect output_of("trace batch B") == """
+      batch B: ready for release
+      Definite:
+        lot chilli: approved (C1)
+      Jars:
+        B1
+
+      """
+    expect output_of("trace lot wine") == """
+      lot wine: NOT APPROVED
+      Possibly in:
+        batch A: HELD
+        batch C: HELD; jars C1, C2
+        batch D: HELD; jars D1
+        kettle K1
+        kettle K2
+      Doubts on the way:
+        step 5: pour lot wine into batch A: in doubt after a power cut or restart
+        step 11: clean kettle K2: in doubt after a power cut or restart
+        step 12: start batch D in kettle K2: no confirmed cleaning since batch C
+
+      """
+  })
+}
+
+test "each way of settling the doubt lets the batch go" with scenarios {
+  in_kitchen(() => {
+    cook_through_power_cuts()
+    expect run_command("release D").exit_code == 1
+    run_all([each("rule-out 5 --reason R", "rule-in 11 --reason R", "rule-out 12 --reason R")])
+    expect not output_of("trace jar D1").contains("wine")
+    run_all(["release D"])
+    expect output_of("trace jar D1").starts_with("jar D1 was filled from batch D: released\n")
+  })
+}
+
+test "a mistyped name isn't reported as an empty trace" with scenarios {
+  in_kitchen(() => {
+    noun = each("jar", "batch", "lot")
+    expect run_command("trace {noun} X") == failure(1, "the journal has no {noun} X")
+    expect output_of("trace lot soy") == "lot soy: approved (C2)\nIt's in no batch.\n"
   })
 }

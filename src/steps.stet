@@ -28,6 +28,11 @@ pub table Outcome.is_vouched_for(self) -> Bool {
   :open or :interrupted or :unsure or :ruled_out => false
 }
 
+pub table Outcome.is_unsettled(self) -> Bool {
+  :open or :interrupted or :unsure      => true
+  :confirmed or :ruled_in or :ruled_out => false
+}
+
 pub table Outcome.words(self) -> Str {
   :open        => "waiting for its cook"
   :interrupted => "in doubt after a power cut or restart"

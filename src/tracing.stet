@@ -28,44 +28,50 @@ pub spec fn passes_on(step: Step, certainty: Certainty) -> Bool {
   }
 }
 
+// `route` has the index of each step that was met on the way, in order. It explains a trace, and
+// has no part in deciding one.
+pub data Trace { places: Set<Place>, route: List<Size> }
+
 // Returns the places that hold something from any of the sources.
-pub fn downstream(steps: [Step], certainty: Certainty, sources: Set<Place>) -> Set<Place> {
+pub fn downstream(steps: [Step], certainty: Certainty, sources: Set<Place>) -> Trace {
   claim every place: Place {
-    result.has(place) == any source in sources { reaches(steps, certainty, source, place) }
+    result.places.has(place) == any source in sources { reaches(steps, certainty, source, place) }
   }
 
-  var places = copy sources
+  var places = copy sources, route = List<Size>()
   for at, step in steps {
     invariant every place: Place {
       places.has(place) == any source in sources { reaches(steps[..at], certainty, source, place) }
     }
 
     if not places.has(step.from) { continue }
+    route.push(at)
     if step.empties() { _ = places.swap_remove(step.from) }
     if step.carries(certainty) { places.add(step.into) }
   }
 
-  places
+  Trace { places, route }
 }
 
 // Returns the places whose original contents are in the target.
-pub fn upstream(steps: [Step], certainty: Certainty, target: Place) -> Set<Place> {
+pub fn upstream(steps: [Step], certainty: Certainty, target: Place) -> Trace {
   claim every source: Place {
-    result.has(source) == reaches(steps, certainty, source, target)
+    result.places.has(source) == reaches(steps, certainty, source, target)
   }
 
-  var places = Set.of([target])
+  var places = Set.of([target]), route = List<Size>()
   for at, step in reverse steps {
     invariant every source: Place {
       reaches(steps, certainty, source, target)
         == any place in places { reaches(steps[..at], certainty, source, place) }
     }
 
+    if places.has(step.into) or (step.empties() and places.has(step.from)) { route.push(at) }
     if step.empties() { _ = places.swap_remove(step.from) }
     if step.carries(certainty) and places.has(step.into) { places.add(step.from) }
   }
 
-  places
+  Trace { places, route: route.reversed() }
 }
 
 // Returns the lots in a batch, sorted by name.
@@ -74,7 +80,7 @@ pub fn lots_in(steps: [Step], certainty: Certainty, batch: Str) -> List<Text> {
     result.has(lot) == reaches(steps, certainty, :lot(lot), :batch(batch))
   }
 
-  places = upstream(steps, certainty, :batch(batch))
+  places = upstream(steps, certainty, :batch(batch)).places
   var lots = List<Text>()
   for place in places {
     invariant every lot: Text {
