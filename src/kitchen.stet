@@ -4,7 +4,7 @@ import ./refusals { Refusal }
 import ./steps { Kind, Outcome, Place, Step }
 import ./tracing
 
-pub type Stage = cooking | finished | released
+pub type Stage = cooking | finished | released | discarded
 pub data Batch { kettle: Text, stage: Stage }
 
 pub type Kitchen {
@@ -153,6 +153,7 @@ pub fn Kitchen.apply(edit self, record: Record) {
     :rule_in(number, _) => @rule(number, :ruled_in)
     :rule_out(number, _) => @rule(number, :ruled_out)
     :release(batch) => @release(batch)
+    :discard(batch, _) => @discard(batch)
   }
 }
 
@@ -214,6 +215,14 @@ fn Kitchen.check_cooking(self, batch: Str) {
   if @batch(batch).stage != :cooking { fail Refusal.already_finished(batch) }
 }
 
+fn Kitchen.check_in_stock(self, batch: Str) {
+  match @batch(batch).stage {
+    :cooking => fail Refusal.still_cooking(batch)
+    :discarded => fail Refusal.discarded(batch)
+    :finished | :released => {}
+  }
+}
+
 fn Kitchen.start(edit self, batch: Str, kettle: Str) {
   if @batches.has(batch) { fail Refusal.name_taken("batch", batch) }
   @check_free(kettle)
@@ -232,7 +241,7 @@ fn Kitchen.pour(edit self, batch: Str, lot: Str, cook: User) {
 // The source may be finished, which is how a leftover is reused.
 fn Kitchen.transfer(edit self, from: Str, into: Str, cook: User) {
   if from == into { fail Refusal.into_itself }
-  _ = @batch(from)
+  if @batch(from).stage == :discarded { fail Refusal.discarded(from) }
   @check_cooking(into)
   @add_step(:transfer, :batch(from), :batch(into), cook)
 }
@@ -341,7 +350,7 @@ fn Kitchen.withdraw(edit self, lot: Str) {
 
 // A batch has to be finished first, so that each of its jars holds just what it does.
 fn Kitchen.fill(edit self, batch: Str, jars: [Text]) {
-  if @batch(batch).stage == :cooking { fail Refusal.still_cooking(batch) }
+  @check_in_stock(batch)
   var seen = Set<Text>()
   for jar in jars {
     if @jars.has(jar) or seen.has(jar) { fail Refusal.name_taken("jar", jar) }
@@ -351,11 +360,14 @@ fn Kitchen.fill(edit self, batch: Str, jars: [Text]) {
   for jar in jars { @jars[jar] = batch }
 }
 
-fn Kitchen.release(edit self, name: Str) {
-  edit batch = @batches.get(name) else fail Refusal.unknown("batch", name)
-  match batch.stage {
-    :cooking => fail Refusal.still_cooking(name)
-    :finished => batch.stage = :released
-    :released => fail Refusal.already_released(name)
-  }
+fn Kitchen.release(edit self, batch: Str) {
+  @check_in_stock(batch)
+  if @batch(batch).stage == :released { fail Refusal.already_released(batch) }
+  @batches[batch].stage = :released
+}
+
+// This ends a hold or a recall. What the batch passed on to others stays in their traces.
+fn Kitchen.discard(edit self, batch: Str) {
+  @check_in_stock(batch)
+  @batches[batch].stage = :discarded
 }

@@ -132,6 +132,17 @@ test "a jar is filled once, from a finished batch" {
   expect kitchen.jars.keys() == ["J1"]
 }
 
+test "a discarded batch is of no more use" {
+  var kitchen = busy_kitchen()
+  expect kitchen.tell(supervisor, :discard("A", "burnt")) fails :still_cooking("A")
+  kitchen.tell(cook, :finish("A"))
+  expect kitchen.tell(cook, :discard("A", "burnt")) fails :not_supervisor(2)
+  kitchen.tell(supervisor, :discard("A", "burnt"))
+  expect kitchen.tell(supervisor, :release("A")) fails :discarded("A")
+  expect kitchen.tell(cook, :fill("A", ["J1"])) fails :discarded("A")
+  expect kitchen.tell(cook, :transfer("A", "B")) fails :discarded("A")
+}
+
 // A model of the real kitchen, which knows what the journal can't: whether and when each step was
 // carried out. Its people forget things and lose power, but don't lie.
 type Chore = pour(lot: Text, batch: Text) | transfer(from: Text, into: Text) | clean(kettle: Text)

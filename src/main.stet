@@ -34,9 +34,10 @@ type Command =
   | rule_in(step: StepNumber, Reason)  // supervisor: the step happened
   // supervisor: it didn't, or at a start, the kettle was clean
   | rule_out(step: StepNumber, Reason)
-  | release(batch: Label)  // supervisor: let a batch and its jars go
-  | appoint(uid: User)     // supervisor: make a Linux user a supervisor
-  | dismiss(uid: User)     // supervisor: undo that
+  | release(batch: Label)          // supervisor: let a batch and its jars go
+  | discard(batch: Label, Reason)  // supervisor: a batch and its jars were destroyed
+  | appoint(uid: User)             // supervisor: make a Linux user a supervisor
+  | dismiss(uid: User)             // supervisor: undo that
 
 type Subject =
   | jar(jar: Label)      // print a jar's definite and possible lots
@@ -71,6 +72,7 @@ fn run(folder: Path, command: Command) {
     :rule_in(step, given) => record(folder, :rule_in(step, given.reason))
     :rule_out(step, given) => record(folder, :rule_out(step, given.reason))
     :release(batch) => record(folder, :release(batch))
+    :discard(batch, given) => record(folder, :discard(batch, given.reason))
     :appoint(user) => record(folder, :appoint(user))
     :dismiss(user) => record(folder, :dismiss(user))
   }

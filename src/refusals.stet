@@ -18,6 +18,7 @@ pub type Refusal =
   | not_approved(lot: Text)
   | still_cooking(batch: Text)
   | already_released(batch: Text)
+  | discarded(batch: Text)
   | held(batch: Text, lots: List<Text>)
 
 pub fn Refusal.message(self) -> Text {
@@ -40,6 +41,7 @@ pub fn Refusal.message(self) -> Text {
     :not_approved(lot) => "lot {lot} isn't on the approval list"
     :still_cooking(batch) => "batch {batch} isn't finished yet"
     :already_released(batch) => "batch {batch} is already released"
+    :discarded(batch) => "batch {batch} has been discarded"
     :held(batch, lots) => "batch {batch} is held, as it may contain unapproved {lots.join(", ")}"
   }
 }

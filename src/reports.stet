@@ -7,12 +7,13 @@ import ./wording
 
 // A stage is never shown alone, since a ruling or a withdrawal can taint a batch after its release.
 table status(stage: Stage, has_unapproved: Bool) -> Str {
-  :cooking  | false => "cooking"
-  :cooking  | true  => "cooking, HELD"
-  :finished | false => "ready for release"
-  :finished | true  => "HELD"
-  :released | false => "released"
-  :released | true  => "RECALL"
+  :cooking   | false => "cooking"
+  :cooking   | true  => "cooking, HELD"
+  :finished  | false => "ready for release"
+  :finished  | true  => "HELD"
+  :released  | false => "released"
+  :released  | true  => "RECALL"
+  :discarded | _     => "discarded"
 }
 
 pub fn of_jar(kitchen: Kitchen, jar: Str) -> Text {

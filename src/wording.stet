@@ -44,6 +44,7 @@ fn describe(event: Event, kitchen: Kitchen) -> Text {
     :rule_in(number, reason) => "ruled in {subject_of_ruling(steps, number)} ({reason})"
     :rule_out(number, reason) => "ruled out {subject_of_ruling(steps, number)} ({reason})"
     :release(batch) => "released batch {batch}"
+    :discard(batch, reason) => "discarded batch {batch} ({reason})"
   }
 }
 
