@@ -27,6 +27,8 @@ type Command =
   | finish(batch: Label)  // end a batch, and free its kettle
   | fill(batch: Label, jars: Jars)  // fill jars from a finished batch
   | trace(Subject)  // print what's in a jar or a batch, or where a lot went
+  | holds  // print what a supervisor has to resolve
+  | approved  // print the approval list
   | history  // print every record
   | add_kettle(kettle: Label)  // supervisor: declare a kettle, or any vessel that's used again
   | approve(lot: Label, Certificate)  // supervisor: put a lot on the approval list
@@ -65,6 +67,8 @@ fn run(folder: Path, command: Command) {
     :trace(:jar(jar)) => print(reports.of_jar(journal.load(folder), jar))
     :trace(:batch(batch)) => print(reports.of_batch(journal.load(folder), batch))
     :trace(:lot(lot)) => print(reports.of_lot(journal.load(folder), lot))
+    :holds => print(reports.holds(journal.load(folder)))
+    :approved => print(reports.approval_list(journal.load(folder)))
     :history => print(history(folder))
     :add_kettle(kettle) => record(folder, :add_kettle(kettle))
     :approve(lot, given) => record(folder, :approve(lot, given.certificate))

@@ -280,3 +280,44 @@ test "a mistyped name isn't reported as an empty trace" with scenarios {
     expect output_of("trace lot soy") == "lot soy: approved (C2)\nIt's in no batch.\n"
   })
 }
+
+test "holds lists what's left to resolve, until nothing is" with scenarios {
+  in_kitchen(() => {
+    cook_through_power_cuts()
+    run_all(["clean K1"])
+    expect output_of("holds") == """
+      Batches that may contain an unapproved lot:
+        batch A: HELD
+        batch C: HELD; jars C1, C2
+        batch D: HELD; jars D1
+      Unapproved lots behind these holds:
+        lot wine
+      Doubts behind these holds:
+        step 5: pour lot wine into batch A: in doubt after a power cut or restart
+        step 11: clean kettle K2: in doubt after a power cut or restart
+        step 12: start batch D in kettle K2: no confirmed cleaning since batch C
+      Kettles that may hold an unapproved lot:
+        kettle K1
+        kettle K2
+      Other unconfirmed steps:
+        step 15: clean kettle K1: waiting for its cook
+
+      """
+
+    // Discarding a batch clears nothing that it passed on.
+    run_all(["confirm 15", "rule-in 5 --reason R", "discard A --reason R", "discard C --reason R"])
+    expect run_command("release D").exit_code == 1
+    run_all(["rule-in 11 --reason R"])
+    expect output_of("holds") == "Nothing is held or in doubt.\n"
+  })
+}
+
+test "withdrawing a lot calls back the batches that were released with it" with scenarios {
+  in_kitchen(() => {
+    run_all(["start A K1", "scan A soy", "confirm 2", "finish A", "fill A J1", "release A"])
+    run_all(["withdraw soy --reason forged"])
+    expect output_of("holds").lines()[1] == "  batch A: RECALL; jars J1"
+    expect output_of("trace jar J1").lines()[0] == "jar J1 was filled from batch A: RECALL"
+    expect output_of("approved") == "lot chilli: approved (C1)\n"
+  })
+}

@@ -1,4 +1,4 @@
-// The reports that people read: what's in a jar or a batch, and where a lot went.
+// The reports that people read: what's in a jar or a batch, where a lot went, and what's held.
 import ./kitchen { Kitchen, Stage }
 import ./refusals { Refusal }
 import ./steps { Place, Step }
@@ -30,7 +30,7 @@ fn contents(kitchen: Kitchen, batch: Str) -> Text {
   stage = kitchen.batch(batch).stage
   lots = tracing.lots_in(kitchen.steps, :possible, batch)
   definite = Set.of(tracing.lots_in(kitchen.steps, :definite, batch))
-  route = tracing.upstream(kitchen.steps, :possible, :batch(batch)).route
+  route = tracing.upstream(kitchen.steps, :possible, Set.of([Place.batch(batch)])).route
 
   var text = "batch {batch}: {status(stage, lots.any(lot => not kitchen.approved.has(lot)))}\n"
   if lots.is_empty() { text += "It has no recorded ingredients.\n" }
@@ -56,15 +56,52 @@ pub fn of_lot(kitchen: Kitchen, lot: Str) -> Text {
   held = kitchen.trace_unapproved().places
   surely = batch_lines(kitchen, definite, held)
   maybe = batch_lines(kitchen, possible.places.difference(definite), held)
-  kettles =
-    possible.places.filter_map(place => if place is :kettle(name) { "kettle {name}" } else { none })
 
   var text = "{lot_line(kitchen, lot)}\n"
   if surely.is_empty() and maybe.is_empty() { text += "It's in no batch.\n" }
   text += section("Definitely in", surely)
-  text += section("Possibly in", maybe + kettles.sorted())
+  text += section("Possibly in", maybe + kettle_lines(possible.places))
   text + section("Doubts on the way", doubts(kitchen.steps, possible.route))
 }
+
+pub fn holds(kitchen: Kitchen) -> Text {
+  tainted = kitchen.trace_unapproved()
+  var held = Set<Place>()
+  for name, batch in kitchen.batches {
+    if batch.stage != :discarded and tainted.places.has(:batch(name)) { held.add(:batch(name)) }
+  }
+
+  // A step is behind a hold if it's both after an unapproved lot and before a held batch.
+  origins = tracing.upstream(kitchen.steps, :possible, held)
+  after_unapproved = Set.of(tainted.route)
+  behind = doubts(kitchen.steps, origins.route.filter(index => after_unapproved.has(index)))
+  lots = origins.places.filter(place => place is :lot(lot) and not kitchen.approved.has(lot))
+
+  listed = Set.of(behind)
+  var others = List<Text>()
+  for index, step in kitchen.steps {
+    if not step.outcome.is_unsettled() { continue }
+    line = step_line(kitchen.steps, index)
+    if not listed.has(line) { others.push(line) }
+  }
+
+  var text = section("Batches that may contain an unapproved lot", batch_lines(kitchen, held, held))
+  text += section("Unapproved lots behind these holds", sorted_names(lots))
+  text += section("Doubts behind these holds", behind)
+  text += section("Kettles that may hold an unapproved lot", kettle_lines(tainted.places))
+  text += section("Other unconfirmed steps", others)
+  if text.is_empty() { "Nothing is held or in doubt.\n" } else { text }
+}
+
+pub fn approval_list(kitchen: Kitchen) -> Text {
+  kitchen.approved.keys().sorted().map(lot => "{lot_line(kitchen, lot)}\n").join("")
+}
+
+fn kettle_lines(places: Set<Place>) -> List<Text> {
+  sorted_names(places.filter(place => place is :kettle(_)))
+}
+
+fn sorted_names(places: Set<Place>) -> List<Text> { places.map(wording.place_name).sorted() }
 
 fn lot_line(kitchen: Kitchen, lot: Str) -> Text {
   match kitchen.approved.get(lot) {

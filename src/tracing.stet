@@ -53,16 +53,16 @@ pub fn downstream(steps: [Step], certainty: Certainty, sources: Set<Place>) -> T
   Trace { places, route }
 }
 
-// Returns the places whose original contents are in the target.
-pub fn upstream(steps: [Step], certainty: Certainty, target: Place) -> Trace {
+// Returns the places whose original contents are in any of the targets.
+pub fn upstream(steps: [Step], certainty: Certainty, targets: Set<Place>) -> Trace {
   claim every source: Place {
-    result.places.has(source) == reaches(steps, certainty, source, target)
+    result.places.has(source) == any target in targets { reaches(steps, certainty, source, target) }
   }
 
-  var places = Set.of([target]), route = List<Size>()
+  var places = copy targets, route = List<Size>()
   for at, step in reverse steps {
     invariant every source: Place {
-      reaches(steps, certainty, source, target)
+      (any target in targets { reaches(steps, certainty, source, target) })
         == any place in places { reaches(steps[..at], certainty, source, place) }
     }
 
@@ -80,7 +80,7 @@ pub fn lots_in(steps: [Step], certainty: Certainty, batch: Str) -> List<Text> {
     result.has(lot) == reaches(steps, certainty, :lot(lot), :batch(batch))
   }
 
-  places = upstream(steps, certainty, :batch(batch)).places
+  places = upstream(steps, certainty, Set.of([Place.batch(batch)])).places
   var lots = List<Text>()
   for place in places {
     invariant every lot: Text {
