@@ -211,7 +211,7 @@ fn Kitchen.check_free(self, kettle: Str) {
   if contents is some(batch) { fail Refusal.kettle_in_use(kettle, batch) }
 }
 
-fn Kitchen.check_cooking(self, batch: Str) {
+pub fn Kitchen.check_cooking(self, batch: Str) {
   if @batch(batch).stage != :cooking { fail Refusal.already_finished(batch) }
 }
 

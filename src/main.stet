@@ -5,9 +5,11 @@ import settings
 import system
 import ./journal { Trouble }
 import ./lines { Damage }
+import ./output { OutputLost, print }
 import ./records { Event, Jars, Label, StepNumber, User }
 import ./refusals { Refusal }
 import ./reports
+import ./station
 import ./wording
 
 // Records each ingredient before it's poured, and traces which lots reached each jar.
@@ -20,6 +22,7 @@ type Command =
   | init  // begin a journal, with you as its supervisor
   | start(batch: Label, kettle: Label)  // begin a batch
   | scan(batch: Label, lot: Label)  // say that you're about to pour a lot
+  | station(batch: Label)  // read lots from a barcode scanner, each followed by OK
   | transfer(from: Label, into: Label)  // say that you're about to split, blend or reuse a batch
   | clean(kettle: Label)  // say that you're about to clean a kettle
   | confirm(step: StepNumber)  // say that you've done it
@@ -51,13 +54,12 @@ data Reason { reason: Label }
 
 Options is cli.Cli { journal as "--journal DIR", command as "COMMAND" }
 
-data OutputLost {}
-
 fn run(folder: Path, command: Command) {
   match command {
     :init => print(wording.receipt(:found, journal.create(folder)))
     :start(batch, kettle) => record(folder, :start(batch, kettle))
     :scan(batch, lot) => record(folder, :pour(batch, lot))
+    :station(batch) => station.run(folder, batch)
     :transfer(from, into) => record(folder, :transfer(from, into))
     :clean(kettle) => record(folder, :clean(kettle))
     :confirm(step) => record(folder, :confirm(step))
@@ -93,10 +95,6 @@ fn history(folder: Path) -> Text {
   })
 
   text
-}
-
-fn print(text: Str) {
-  io.write_stdout(text) catch _ { fail OutputLost {} }
 }
 
 fn report(exit_code: u8, message: Str) -> u8 {

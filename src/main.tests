@@ -1,8 +1,8 @@
 // These tests run the real main on a simulated machine.
 import tasks
 import server/scenarios {
-  CommandResult, check_concurrent, power_loss, read_file, remove_file, run_command, start_command,
-  write_file,
+  CommandResult, becomes_true, check_concurrent, power_loss, read_file, remove_file, run_command,
+  start_command, write_file,
 }
 
 const boot_id_file: Str = "/proc/sys/kernel/random/boot_id"
@@ -319,5 +319,44 @@ test "withdrawing a lot calls back the batches that were released with it" with 
     expect output_of("holds").lines()[1] == "  batch A: RECALL; jars J1"
     expect output_of("trace jar J1").lines()[0] == "jar J1 was filled from batch A: RECALL"
     expect output_of("approved") == "lot chilli: approved (C1)\n"
+  })
+}
+
+test "a station confirms only the pour just before an OK" with scenarios {
+  in_kitchen(() => {
+    run_all(["start A K1"])
+    outcome = run_command("station A", input: "soy\r\n\r\nOK\r\nchilli\nbad\tcode\nOK\nwine\n")
+    expect outcome.stdout == """
+      Batch A: scan a lot, pour it, and then scan OK.
+      step 2: pour lot soy into batch A
+      Saved. Go ahead, and then confirm it.
+      confirmed step 2: pour lot soy into batch A
+      step 3: pour lot chilli into batch A
+      Saved. Go ahead, and then confirm it.
+      unsure of step 3: pour lot chilli into batch A
+      NOT SAVED: that isn't a lot's code, so scan it again
+      NOT SAVED: no pour is waiting for an OK
+      step 4: pour lot wine into batch A
+      STOP and call a supervisor. Not on the approval list: wine
+      unsure of step 4: pour lot wine into batch A
+
+      """
+    expect outcome.exit_code == 1 and outcome.stderr == "kettle: 2 lines couldn't be saved\n"
+    expect run_command("station B") == failure(1, "the journal has no batch B")
+  })
+}
+
+test "others work while a station waits, and a power cut leaves its pour in doubt" with scenarios {
+  in_kitchen(() => {
+    run_all(["start A K1"])
+    process = start_command("station A")
+    process.type_text("soy\n")
+    expect becomes_true(1s, () => process.stdout().contains("step 2"))
+    run_all(["confirm 2"])
+    process.type_text("chilli\n")
+    expect becomes_true(1s, () => process.stdout().contains("step 3"))
+    cut_power()
+    expect output_of("holds").lines()[1..]
+      == ["  step 3: pour lot chilli into batch A: in doubt after a power cut or restart"]
   })
 }

@@ -19,6 +19,9 @@ pub type Refusal =
   | still_cooking(batch: Text)
   | already_released(batch: Text)
   | discarded(batch: Text)
+  | nothing_to_confirm
+  | unreadable_code
+  | lines_not_saved(count: Int)
   | held(batch: Text, lots: List<Text>)
 
 pub fn Refusal.message(self) -> Text {
@@ -42,6 +45,9 @@ pub fn Refusal.message(self) -> Text {
     :still_cooking(batch) => "batch {batch} isn't finished yet"
     :already_released(batch) => "batch {batch} is already released"
     :discarded(batch) => "batch {batch} has been discarded"
+    :nothing_to_confirm => "no pour is waiting for an OK"
+    :unreadable_code => "that isn't a lot's code, so scan it again"
+    :lines_not_saved(count) => "{count.with_noun("line", "lines")} couldn't be saved"
     :held(batch, lots) => "batch {batch} is held, as it may contain unapproved {lots.join(", ")}"
   }
 }
