@@ -19,6 +19,14 @@ pub fn create(folder: Path) -> Kitchen {
 
 // Records an event, and returns the kitchen that results. It's on the disk when this returns.
 pub fn add(folder: Path, take event: Event) -> Kitchen {
+  // Only a record that the kitchen's rules admitted is written, and it's synced before anyone is
+  // told.
+  claim before append(_, _, written) {
+    last Kitchen.admit(_, judged) returned _ and judged == written
+  }
+
+  claim if succeeds { append returned _ }
+
   _lock = lock(folder, shared: false)
   found = snapshot(folder)
   var kitchen = Kitchen.new()
@@ -84,6 +92,9 @@ fn settle(folder: Path, whole_records: [u8], end: Mark) {
 
 // Writes a record at `end`, in place of anything torn, and then moves the seal past it.
 fn append(folder: Path, end: Mark, record: Record) {
+  claim if succeeds { io.Appender.sync returned _ }
+  claim after io.Appender.add(_, _) returned _ { io.Appender.sync called }
+
   // A journal never has bytes before it has a seal, so a missing seal is always damage.
   if end.size == 0 { io.save("{folder}/seal", end.seal()) }
 

@@ -85,6 +85,14 @@ pub fn Kitchen.admit(edit self, record: Record) {
     }
   }
 
+  // A supervisor can always release a finished batch whose possible lots are all approved.
+  claim if record.event is :release(batch)
+      and (old @supervisors).has(record.user)
+      and (old @batches).get(batch)?.stage == :finished
+      and (old self).unapproved_in(batch).is_empty() {
+    succeeds
+  }
+
   // Nothing else releases a batch.
   claim every name, batch in @batches {
     if batch.stage == :released and (old @batches).get(name)?.stage != :released {
@@ -131,6 +139,13 @@ pub fn Kitchen.apply(edit self, record: Record) {
     }
   }
 
+  // A ruling on one step settles no other.
+  claim every i, step in @steps {
+    if step.outcome is :ruled_in | :ruled_out and (old @steps).get(i) != step {
+      record.event is :rule_in(number, _) | :rule_out(number, _) and number == i + 1
+    }
+  }
+
   @notice_boot(record.boot)
   user = record.user
   if record.event.needs_supervisor() { @check_supervisor(user) }
@@ -172,8 +187,20 @@ pub fn Kitchen.unapproved_in(self, batch: Str) -> List<Text> {
 
 // Follows all the unapproved lots at once, to find every batch that's held or has to be recalled.
 pub fn Kitchen.trace_unapproved(self) -> tracing.Trace {
+  claim every batch: Text, lot: Text {
+    if may_hold(@steps, :batch(batch), :lot(lot)) and not @approved.has(lot) {
+      result.places.has(:batch(batch))
+    }
+  } by {
+    tracing.leaves_by_a_step(@steps, :lot(lot), :batch(batch))
+  }
+
   var lots = Set<Place>()
-  for step in @steps {
+  for at, step in @steps {
+    invariant every i in 0..at {
+      if @steps[i].from is :lot(lot) and not @approved.has(lot) { lots.has(@steps[i].from) }
+    }
+
     if step.from is :lot(lot) and not @approved.has(lot) { lots.add(step.from) }
   }
 

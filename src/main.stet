@@ -12,6 +12,9 @@ import ./reports
 import ./station
 import ./wording
 
+// No command writes the journal in any other way.
+claim never uses files except [journal.add, files.read, io.lock, io.make_folders]
+
 // Records each ingredient before it's poured, and traces which lots reached each jar.
 data Options {
   journal: cli.File?,  // the journal's folder, or else $KETTLE_JOURNAL, or else /var/lib/kettle

@@ -56,3 +56,40 @@ pub proof fn lot_holds_itself(steps: [Step], lot: Place) {
 
   if steps.size > 0 { lot_holds_itself(steps[..steps.size - 1], lot) }
 }
+
+// Whatever is somewhere new has left its source by some step.
+pub proof fn leaves_by_a_step(steps: [Step], source: Place, place: Place) {
+  require reaches(steps, :possible, source, place) and source != place
+  claim any step in steps { step.from == source }
+
+  last = steps.size - 1
+  if reaches(steps[..last], :possible, source, place) {
+    leaves_by_a_step(steps[..last], source, place)
+  } else if steps[last].from != source {
+    leaves_by_a_step(steps[..last], source, steps[last].from)
+  }
+}
+
+// **An unconfirmed cleaning never breaks the chain.** What a batch left in its kettle is still
+// there after any steps, unless one is a cleaning that someone vouched for, or a start at which a
+// supervisor found the kettle clean. It's worded by outcomes, so that it checks `shows_clean` too.
+pub proof fn residue_stays(steps: [Step], finish: Int, source: Place) {
+  require 0 <= finish < steps.size
+  require steps[finish].kind == :finish and steps[finish].outcome == :confirmed
+  require reaches(steps[..finish], :possible, source, steps[finish].from)
+  require every i in finish + 1..steps.size {
+    if steps[i].from == steps[finish].into {
+      (steps[i].kind == :cleaning
+          and steps[i].outcome is :open | :interrupted | :unsure | :ruled_out)
+        or (steps[i].kind == :start and steps[i].outcome != :ruled_out)
+    }
+  }
+
+  claim reaches(steps, :possible, source, steps[finish].into)
+
+  last = steps.size - 1
+  if finish < last {
+    prove steps[..last][..finish] == steps[..finish]
+    residue_stays(steps[..last], finish, source)
+  }
+}
