@@ -8,6 +8,9 @@
   approved. The doubt stays in its trace, and on the supervisor's list.
 - **Does an ordinary cleaning clear every kind of residue?** We take any confirmed cleaning to break
   the chain. The journal doesn't know which residues call for a ritual cleansing (sertu).
+- **What about work that's done while the journal is down?** We assume that nothing is poured
+  unscanned, and that a step in doubt happened, if at all, before the next step that's recorded for
+  its batch or kettle. A lot can't be added to a finished batch afterward.
 - **Who is a supervisor?** A Linux user whom another supervisor has appointed. Cooks have to be able
   to write the journal's files, so this stops mistakes, and not forgery.
 
@@ -19,3 +22,24 @@
 4. A lot is only called definite if someone vouched for every step of its way.
 5. Once a cook has been told to pour, no crash or power cut makes the journal forget it.
 6. A damaged journal is never taken for a shorter one.
+
+## Other rules that a user would notice
+- A step is open from when it's saved until it's confirmed, marked unsure, or the machine restarts.
+  After that only a supervisor can settle it. A killed command leaves its step open.
+- Only the user who saved a step can confirm it. They or a supervisor can mark it unsure.
+- While a step is open, any step whose order against it would matter is refused: taking from or
+  finishing a batch that's being added to, adding to one that's being taken from, or using a kettle
+  that's being cleaned. Several pours into one batch may be open at once.
+- What goes into a batch after a split doesn't reach the part that was split off.
+- An unapproved lot is recorded like any other. The cook is told to stop, and the exit code is 0.
+- A residue is only ever possible, never definite. A new kettle counts as clean.
+- A supervisor can rule on any step but an open one or a finish, even if it was confirmed. The latest
+  ruling stands, and a released batch that it taints is shown as RECALL.
+- A batch has to be finished before it's put in jars, released or discarded, and then takes nothing
+  more in. Its leftovers can be reused, even while it's held, until it's discarded.
+- Discarding a batch takes it off the holds, and clears nothing that it passed on.
+- Names are compared exactly, including case. Those of batches and jars are never reused.
+- Approving a lot again replaces its certificate. The last supervisor can't be dismissed.
+- At a station, a pour that gets no OK before the next line or the end of input is marked unsure. A
+  line that's refused doesn't stop the station, which exits with 1 at the end.
+- Times are in UTC, and are only shown. The order of the records is what counts.
