@@ -40,8 +40,6 @@ pub proof fn cleaning_stays_in_kettle(
   if at < last {
     cleaning_stays_in_kettle(was[..last], now[..last], at, source, place)
     cleaning_stays_in_kettle(was[..last], now[..last], at, source, was[last].from)
-  } else {
-    prove was[..last] == now[..last]
   }
 }
 
@@ -88,8 +86,5 @@ pub proof fn residue_stays(steps: [Step], finish: Int, source: Place) {
   claim reaches(steps, :possible, source, steps[finish].into)
 
   last = steps.size - 1
-  if finish < last {
-    prove steps[..last][..finish] == steps[..finish]
-    residue_stays(steps[..last], finish, source)
-  }
+  if finish < last { residue_stays(steps[..last], finish, source) }
 }
