@@ -1,5 +1,5 @@
 // The state of the kitchen, and the rules for what may be recorded next.
-import ./records { Record, StepNumber, User }
+import ./records { Event, Record, StepNumber, User }
 import ./refusals { Refusal }
 import ./steps { Kind, Outcome, Place, Step }
 import ./tracing
@@ -51,6 +51,20 @@ spec fn is_cleaning_of(steps: [Step], number: Int, place: Place) -> Bool {
     and place is :kettle(_)
 }
 
+// All that someone who isn't a supervisor may record. It's kept apart from `needs_supervisor`,
+// which it checks.
+spec fn is_open_to_cooks(event: Event) -> Bool {
+  event is :found | :start(_, _) | :finish(_) | :fill(_, _)
+    or event is :pour(_, _) | :transfer(_, _) | :clean(_) | :confirm(_) | :unsure(_)
+}
+
+// The kitchen that a later command gets by replaying a record. Only claims use this.
+fn replayed(kitchen: Kitchen, record: Record) -> Kitchen {
+  var next = copy kitchen
+  next.apply(record)
+  next
+}
+
 pub fn Kitchen.new() -> Kitchen { Kitchen {} }
 
 // Once the machine has restarted, the steps that were open are for a supervisor to decide.
@@ -100,6 +114,9 @@ pub fn Kitchen.admit(edit self, record: Record) {
     }
   }
 
+  // A new record does just what it will do when it's replayed, so `apply`'s claims hold here too.
+  claim if succeeds { identical(self, replayed(old self, record)) }
+
   if record.event is :release(batch) {
     lots = @unapproved_in(batch)
     if not lots.is_empty() { fail Refusal.held(batch, lots) }
@@ -143,6 +160,41 @@ pub fn Kitchen.apply(edit self, record: Record) {
   claim every i, step in @steps {
     if step.outcome is :ruled_in | :ruled_out and (old @steps).get(i) != step {
       record.event is :rule_in(number, _) | :rule_out(number, _) and number == i + 1
+    }
+  }
+
+  // Only a supervisor's approval or withdrawal changes the approval list, and only for its own lot.
+  claim every lot: Text {
+    @approved.get(lot) == match record.event {
+      :approve(named, certificate) if succeeds and named == lot => some(certificate)
+      :withdraw(named, _) if succeeds and named == lot => none
+      else => (old @approved).get(lot)
+    }
+  }
+
+  // Only the founding, an appointment or a dismissal changes who is a supervisor.
+  claim every user: User {
+    @supervisors.has(user) == match record.event {
+      :found if succeeds => user == record.user
+      :appoint(named) if succeeds and named == user => true
+      :dismiss(named) if succeeds and named == user => false
+      else => (old @supervisors).has(user)
+    }
+  }
+
+  // A kitchen is only founded once, so nobody can take it over that way.
+  claim if not (old @supervisors).is_empty() {
+    not @supervisors.is_empty() and (fails or record.event != :found)
+  }
+
+  claim if succeeds and not (old @supervisors).has(record.user) { is_open_to_cooks(record.event) }
+
+  // A supervisor can always approve a lot, or withdraw one that's on the list.
+  claim if (old @supervisors).has(record.user) {
+    match record.event {
+      :approve(_, _) => succeeds
+      :withdraw(lot, _) => succeeds == (old @approved).has(lot)
+      else => true
     }
   }
 
@@ -335,6 +387,8 @@ fn Kitchen.confirm(edit self, number: StepNumber, user: User) {
 
 // A supervisor may do this for a cook who has gone home.
 fn Kitchen.mark_unsure(edit self, number: StepNumber, user: User) {
+  claim every place: Place { is_kept(old @steps, @steps, place) }
+
   index = @index_of(number)
   if user != @cook_of_open_step(index) and not @supervisors.has(user) {
     fail Refusal.not_your_step(number)

@@ -1,5 +1,4 @@
 import random
-import ./records { Event }
 import ./steps { Certainty }
 
 const supervisor = 1
@@ -112,6 +111,15 @@ test "a release goes by the approval list as it is now" {
   expect kitchen.tell(cook, :approve("soy", "JAKIM 2")) fails :not_supervisor(2)
   kitchen.tell(supervisor, :approve("soy", "JAKIM 2"))
   kitchen.tell(supervisor, :release("A"))
+}
+
+test "ruling in a pour says that it happened, and not that its lot is approved" {
+  var kitchen = busy_kitchen()
+  kitchen.tell(cook, :pour("A", "wine"))
+  kitchen.tell(cook, :unsure(3))
+  kitchen.tell(cook, :finish("A"))
+  kitchen.tell(supervisor, :rule_in(3, "the bottle is empty"))
+  expect kitchen.tell(supervisor, :release("A")) fails :held("A", ["wine"])
 }
 
 test "there's no ruling on an open step or a finish" {
