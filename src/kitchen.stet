@@ -4,7 +4,7 @@ import ./refusals { Refusal }
 import ./steps { Kind, Outcome, Place, Step }
 import ./tracing
 
-pub type Stage = cooking | finished | released | discarded
+pub type Stage = cooking | finished | released | discarded  // in the order that they come
 pub data Batch { kettle: Text, stage: Stage }
 
 pub type Kitchen {
@@ -28,6 +28,21 @@ pub type Kitchen {
   claim every index, _ in @open {
     every later in index + 1..@steps.size { @steps[later].from != @steps[index].into }
   }
+  claim every _, name in @jars {
+    @batches.get(name) is some(batch) and batch.stage != :cooking
+  }
+  // **A jar keeps its batch for good,** so it can always be traced, and its name is never reused.
+  claim every method {
+    every jar, batch in old @jars { @jars.get(jar) == batch }
+  }
+  // A batch is never forgotten, moved to another kettle or sent back to an earlier stage.
+  claim every method {
+    every name, was in old @batches {
+      @batches.get(name) is some(now)
+        and now.kettle == was.kettle
+        and Int(now.stage) >= Int(was.stage)
+    }
+  }
 
 spec fn may_hold(steps: [Step], place: Place, source: Place) -> Bool {
   tracing.reaches(steps, :possible, source, place)
@@ -49,6 +64,12 @@ spec fn is_cleaning_of(steps: [Step], number: Int, place: Place) -> Bool {
     and step.kind == :cleaning
     and step.from == place
     and place is :kettle(_)
+}
+
+// The jars that were named, and no others, have been added, and each is from this batch.
+spec fn is_filled(was: Map<Text, Text>, batch: Str, jars: [Text], now: Map<Text, Text>) -> Bool {
+  (every jar in jars { not was.has(jar) and now.get(jar) == batch })
+    and every jar, _ in now { was.has(jar) or jars.has(jar) }
 }
 
 // All that someone who isn't a supervisor may record. It's kept apart from `needs_supervisor`,
@@ -160,6 +181,23 @@ pub fn Kitchen.apply(edit self, record: Record) {
   claim every i, step in @steps {
     if step.outcome is :ruled_in | :ruled_out and (old @steps).get(i) != step {
       record.event is :rule_in(number, _) | :rule_out(number, _) and number == i + 1
+    }
+  }
+
+  // A jar comes from the batch that it was filled from.
+  claim match record.event {
+    :fill(batch, jars) if succeeds => is_filled(old @jars, batch, jars, @jars)
+    else => identical(@jars, old @jars)
+  }
+
+  // A batch only moves on by a record that names it.
+  claim every name: Text {
+    @batches.get(name)?.stage == match record.event {
+      :start(named, _) if succeeds and named == name => some(Stage.cooking)
+      :finish(named) if succeeds and named == name => some(Stage.finished)
+      :release(named) if succeeds and named == name => some(Stage.released)
+      :discard(named, _) if succeeds and named == name => some(Stage.discarded)
+      else => (old @batches).get(name)?.stage
     }
   }
 
@@ -431,6 +469,10 @@ fn Kitchen.withdraw(edit self, lot: Str) {
 
 // A batch has to be finished first, so that each of its jars holds just what it does.
 fn Kitchen.fill(edit self, batch: Str, jars: [Text]) {
+  claim if succeeds { is_filled(old @jars, batch, jars, @jars) }
+  claim if fails { identical(self, old self) }
+  claim identical(self, Kitchen { ..old self, jars: @jars })
+
   @check_in_stock(batch)
   var seen = Set<Text>()
   for jar in jars {

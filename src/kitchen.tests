@@ -151,6 +151,16 @@ test "a discarded batch is of no more use" {
   expect kitchen.tell(cook, :transfer("A", "B")) fails :discarded("A")
 }
 
+test "a discarded batch keeps its name, and so do its jars" {
+  var kitchen = busy_kitchen()
+  for batch in ["A", "B"] { kitchen.tell(cook, :finish(batch)) }
+  kitchen.tell(cook, :fill("A", ["J1"]))
+  kitchen.tell(supervisor, :discard("A", "burnt"))
+  expect kitchen.jars.get("J1") == "A"
+  expect kitchen.tell(cook, :fill("B", ["J1"])) fails :name_taken("jar", "J1")
+  expect kitchen.tell(cook, :start("A", "K1")) fails :name_taken("batch", "A")
+}
+
 // A model of the real kitchen, which knows what the journal can't: whether and when each step was
 // carried out. Its people forget things and lose power, but don't lie.
 type Chore = pour(lot: Text, batch: Text) | transfer(from: Text, into: Text) | clean(kettle: Text)
