@@ -24,6 +24,9 @@ pub type Kitchen {
     if step.kind == :cleaning { step.into == step.from }
   }
   claim every index, _ in @open { index < @steps.size and @steps[index].outcome == :open }
+  claim every index, step in @steps {
+    if step.outcome == :open { @open.has(index) }
+  }
   // Nothing is taken from a place while a step into it is open.
   claim every index, _ in @open {
     every later in index + 1..@steps.size { @steps[later].from != @steps[index].into }
@@ -66,6 +69,38 @@ spec fn is_cleaning_of(steps: [Step], number: Int, place: Place) -> Bool {
     and place is :kettle(_)
 }
 
+// The step that an event stands for. A start or a finish needs no confirmation.
+spec fn step_of(event: Event, batches: Map<Text, Batch>) -> Step? {
+  match event {
+    :pour(batch, lot) => Step { kind: :pour, from: :lot(lot), into: :batch(batch), outcome: :open }
+    :transfer(from, into) => Step {
+      kind: :transfer,
+      from: :batch(from),
+      into: :batch(into),
+      outcome: :open,
+    }
+    :clean(kettle) => Step {
+      kind: :cleaning,
+      from: :kettle(kettle),
+      into: :kettle(kettle),
+      outcome: :open,
+    }
+    :start(batch, kettle) => Step {
+      kind: :start,
+      from: :kettle(kettle),
+      into: :batch(batch),
+      outcome: :confirmed,
+    }
+    :finish(batch) if batches.get(batch) is some(cooked) => Step {
+      kind: :finish,
+      from: :batch(batch),
+      into: :kettle(cooked.kettle),
+      outcome: :confirmed,
+    }
+    else => none
+  }
+}
+
 // The jars that were named, and no others, have been added, and each is from this batch.
 spec fn is_filled(was: Map<Text, Text>, batch: Str, jars: [Text], now: Map<Text, Text>) -> Bool {
   (every jar in jars { not was.has(jar) and now.get(jar) == batch })
@@ -103,6 +138,9 @@ pub fn Kitchen.notice_boot(edit self, boot: Str) {
       or (step.outcome == :open and @steps[i] == Step { ..step, outcome: :interrupted })
   }
 
+  // A restart interrupts every open step, and nothing else does.
+  claim if boot == old @boot { identical(self, old self) } else { @open.is_empty() }
+  claim @boot == boot
   claim identical(self, Kitchen { ..old self, steps: @steps, open: @open, boot: @boot })
 
   if boot == @boot { return }
@@ -182,6 +220,42 @@ pub fn Kitchen.apply(edit self, record: Record) {
     if step.outcome is :ruled_in | :ruled_out and (old @steps).get(i) != step {
       record.event is :rule_in(number, _) | :rule_out(number, _) and number == i + 1
     }
+  }
+
+  // No step is ever dropped or rewritten. Only its outcome changes, by a restart or by a record
+  // that names it, and then to just what that record says.
+  claim @steps.size >= old @steps.size
+  claim every i, step in old @steps {
+    @steps[i] == Step {
+      ..step,
+      outcome: match record.event {
+        :confirm(number) if succeeds and number == i + 1 => :confirmed
+        :unsure(number) if succeeds and number == i + 1 => :unsure
+        :rule_in(number, _) if succeeds and number == i + 1 => :ruled_in
+        :rule_out(number, _) if succeeds and number == i + 1 => :ruled_out
+        else => if step.outcome == :open and record.boot != old @boot {
+          :interrupted
+        } else {
+          step.outcome
+        }
+      },
+    }
+  }
+
+  // A record adds the one step that it describes, if any.
+  claim if succeeds and step_of(record.event, @batches) is some(step) {
+    @steps.size == old @steps.size + 1 and @steps.last() == step
+  } else {
+    @steps.size == old @steps.size
+  }
+
+  // A step can only be confirmed by the cook who saved it, and before the machine restarts.
+  claim if succeeds and record.event is :confirm(number) {
+    (old @open).get(number - 1) == record.user and record.boot == old @boot
+  }
+
+  claim every index, cook in @open {
+    if index < old @steps.size { (old @open).get(index) == cook } else { cook == record.user }
   }
 
   // A jar comes from the batch that it was filled from.
@@ -397,6 +471,10 @@ fn Kitchen.add_step(edit self, kind: Kind, take from: Place, take into: Place, c
       ]
   }
 
+  claim every index, user in @open {
+    if index < old @steps.size { (old @open).get(index) == user } else { cook == user }
+  }
+
   claim identical(self, Kitchen { ..old self, steps: @steps, open: @open })
 
   step = Step { kind, from, into, outcome: if cook is none { :confirmed } else { :open } }
@@ -438,6 +516,7 @@ fn Kitchen.mark_unsure(edit self, number: StepNumber, user: User) {
 fn Kitchen.close(edit self, index: Size, outcome: Outcome) {
   proved require @open.has(index) and outcome is :confirmed | :unsure
   claim @steps == (old @steps).with_item_at(index, Step { ..old @steps[index], outcome })
+  claim every other, cook in @open { (old @open).get(other) == cook }
   claim identical(self, Kitchen { ..old self, steps: @steps, open: @open })
   claim every source: Place, place: Place {
     if not (outcome == :confirmed and is_cleaning_of(old @steps, index + 1, place)) {
@@ -457,6 +536,8 @@ fn Kitchen.close(edit self, index: Size, outcome: Outcome) {
 
 // The latest ruling stands, and may overturn a cook's word or an earlier ruling.
 fn Kitchen.rule(edit self, number: StepNumber, outcome: Outcome) {
+  proved require outcome is :ruled_in | :ruled_out
+
   index = @index_of(number)
   if @steps[index].kind == :finish { fail Refusal.nothing_to_rule(number) }
   if @open.has(index) { fail Refusal.waiting_for(number) }  // Its cook may be about to pour.
