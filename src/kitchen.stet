@@ -31,6 +31,12 @@ pub type Kitchen {
   claim every index, _ in @open {
     every later in index + 1..@steps.size { @steps[later].from != @steps[index].into }
   }
+  // A kettle has just one batch at a time, so whatever passes between two goes by way of a residue.
+  claim every name, batch in @batches {
+    if batch.stage == :cooking {
+      @kettles.get(batch.kettle) is some(some(cooking)) and cooking == name
+    }
+  }
   claim every _, name in @jars {
     @batches.get(name) is some(batch) and batch.stage != :cooking
   }
@@ -264,6 +270,19 @@ pub fn Kitchen.apply(edit self, record: Record) {
     else => identical(@jars, old @jars)
   }
 
+  // Once a batch is finished, only a ruling changes what may be in it, and so in its jars.
+  claim every name: Text, source: Place {
+    if (old @batches).get(name) is some(batch)
+        and batch.stage != :cooking
+        and record.event is not :rule_in(_, _) | :rule_out(_, _) {
+      may_hold(@steps, :batch(name), source) == may_hold(old @steps, :batch(name), source)
+    }
+  }
+
+  claim if succeeds and record.event is :start(batch, kettle) {
+    @batches.get(batch)?.kettle == kettle
+  }
+
   // A batch only moves on by a record that names it.
   claim every name: Text {
     @batches.get(name)?.stage == match record.event {
@@ -458,6 +477,12 @@ fn Kitchen.add_step(edit self, kind: Kind, take from: Place, take into: Place, c
   proved require if kind == :cleaning { into == from and cook is not none }
   claim every place: Place { is_kept(old @steps, @steps, place) }
   claim if succeeds and kind != :cleaning { is_carried(old @steps, old from, @steps, old into) }
+  claim every source: Place, place: Place {
+    if place != old into {
+      may_hold(@steps, place, source) == may_hold(old @steps, place, source)
+    }
+  }
+
   claim if fails { identical(self, old self) }
   claim if succeeds {
     @steps

@@ -88,3 +88,30 @@ pub proof fn residue_stays(steps: [Step], finish: Int, source: Place) {
   last = steps.size - 1
   if finish < last { residue_stays(steps[..last], finish, source) }
 }
+
+// That residue is then in the kettle's next batch for good, whatever steps follow.
+pub proof fn residue_reaches_next_batch(steps: [Step], finish: Int, start: Int, source: Place) {
+  require 0 <= finish < start < steps.size
+  require steps[finish].kind == :finish and steps[finish].outcome == :confirmed
+  require reaches(steps[..finish], :possible, source, steps[finish].from)
+  require every i in finish + 1..start {
+    if steps[i].from == steps[finish].into {
+      steps[i].kind == :cleaning and steps[i].outcome is :open | :interrupted | :unsure | :ruled_out
+    }
+  }
+
+  require steps[start].kind == :start and steps[start].outcome != :ruled_out
+  require steps[start].from == steps[finish].into and steps[start].into is :batch(_)
+  require every step in steps {
+    if step.kind is :cleaning | :start { step.from is :kettle(_) }
+  }
+
+  claim reaches(steps, :possible, source, steps[start].into)
+
+  last = steps.size - 1
+  if start < last {
+    residue_reaches_next_batch(steps[..last], finish, start, source)
+  } else {
+    residue_stays(steps[..last], finish, source)
+  }
+}
