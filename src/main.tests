@@ -322,6 +322,24 @@ test "withdrawing a lot calls back the batches that were released with it" with 
   })
 }
 
+test "a batch is on the holds while it's still cooking" with scenarios {
+  in_kitchen(() => {
+    run_all(["start A K1", "scan A wine", "confirm 2"])
+    expect output_of("holds").lines()[1] == "  batch A: cooking, HELD"
+  })
+}
+
+test "a discarded batch and its jars can still be traced" with scenarios {
+  in_kitchen(() => {
+    run_all(["start A K1", "scan A wine", "confirm 2", "finish A", "fill A J1 J2"])
+    run_all(["discard A --reason wine"])
+    expect output_of("trace lot wine").lines()[1..3]
+      == ["Definitely in:", "  batch A: discarded; jars J1, J2"]
+    expect output_of("trace jar J2")
+      == "jar J2 was filled from batch A: discarded\nDefinite:\n  lot wine: NOT APPROVED\n"
+  })
+}
+
 test "a station confirms only the pour just before an OK" with scenarios {
   in_kitchen(() => {
     run_all(["start A K1"])

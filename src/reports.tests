@@ -1,0 +1,223 @@
+// Compares every report, word for word, with a slow and plain model's, on random histories.
+import random
+import ./records { Event, Record }
+
+// What the model knows of a place. A doubt is the number of a step.
+data Load { definite: Set<Text> = Set(), possible: Set<Text> = Set(), doubts: Set<Int> = Set() }
+
+// `exposed` has the lots that may have been where the step took from.
+data Doubt { number: Int, line: Text, exposed: Set<Text> }
+
+// The model goes forward once, and carries everything along. It uses none of the tracing code.
+type Model {
+  kitchen: Kitchen,
+  loads: Map<Place, Load> = Map(),
+  residues: Map<Place, Place> = Map(),  // the batch that left each dirty kettle
+  doubts: List<Doubt> = [],
+}
+
+fn Model.of(kitchen: Kitchen) -> Model {
+  var model = Model { kitchen }
+  for index, step in kitchen.steps { model.follow(index + 1, step) }
+  model
+}
+
+fn Model.load(self, place: Place) -> Load {
+  if place is :lot(lot) {
+    return Load { definite: Set.of([lot]), possible: Set.of([lot]) }
+  }
+
+  @loads.get(place) else Load {}
+}
+
+fn Model.follow(edit self, number: Int, step: Step) {
+  is_vouched_for = step.outcome is :confirmed | :ruled_in
+  if (step.kind == :cleaning and is_vouched_for)
+      or (step.kind == :start and step.outcome == :ruled_out) {
+    @loads[step.from] = Load {}
+    _ = @residues.swap_remove(step.from)
+    return
+  }
+
+  if step.outcome == :ruled_out { return }
+  from = @load(step.from)
+  var into = @load(step.into)
+  into.possible.add_all(from.possible)
+  into.doubts.add_all(from.doubts)
+  if step.kind is :pour | :transfer and is_vouched_for { into.definite.add_all(from.definite) }
+  if step.kind == :finish { @residues[step.into] = step.from }
+
+  residue = @residues.get(step.from)
+  reason: Text? = match step.kind {
+    :start if residue is some(:batch(batch)) => "no confirmed cleaning since batch {batch}"
+    :cleaning if residue is not none => step.outcome.words()
+    :pour | :transfer if not is_vouched_for => step.outcome.words()
+    else => none
+  }
+
+  if reason is some(words) {
+    line = "{wording.step_title(@kitchen.steps, number)}: {words}"
+    @doubts.push(Doubt { number, line, exposed: from.possible })
+    into.doubts.add(number)
+  }
+
+  @loads[step.into] = into
+}
+
+fn Model.unapproved(self, lots: Set<Text>) -> Set<Text> {
+  lots.filter(lot => not @kitchen.approved.has(lot))
+}
+
+fn Model.is_tainted(self, place: Place) -> Bool {
+  not @unapproved(@load(place).possible).is_empty()
+}
+
+fn Model.heading(self, name: Str) -> Text {
+  is_tainted = @is_tainted(:batch(name))
+  words = match @kitchen.batches[name].stage {
+    :cooking => if is_tainted { "cooking, HELD" } else { "cooking" }
+    :finished => if is_tainted { "HELD" } else { "ready for release" }
+    :released => if is_tainted { "RECALL" } else { "released" }
+    :discarded => "discarded"
+  }
+
+  "batch {name}: {words}"
+}
+
+fn Model.jars(self, name: Str) -> List<Text> {
+  @kitchen.jars.keys().filter(jar => @kitchen.jars[jar] == name)
+}
+
+fn Model.batch_line(self, name: Str) -> Text {
+  @heading(name) + if @jars(name).is_empty() { "" } else { "; jars {@jars(name).join(", ")}" }
+}
+
+fn Model.lot_line(self, lot: Str) -> Text {
+  "lot {lot}: {@kitchen.approved.get(lot).map(given => "approved ({given})") else "NOT APPROVED"}"
+}
+
+fn Model.doubt_lines(self, is_wanted: fn(Doubt) -> Bool) -> List<Text> {
+  @doubts.filter(is_wanted).map(doubt => copy doubt.line)
+}
+
+fn titled(title: Str, lines: [Text]) -> Text {
+  if lines.is_empty() { "" } else { "{title}:\n" + lines.map(line => "  {line}\n").join("") }
+}
+
+fn Model.contents(self, name: Str) -> Text {
+  load = @load(:batch(name))
+  only_possible = load.possible.difference(load.definite)
+  "{@heading(name)}\n"
+    + (if load.possible.is_empty() { "It has no recorded ingredients.\n" } else { "" })
+    + titled("Definite", load.definite.keys().sorted().map(lot => @lot_line(lot)))
+    + titled("Possible", only_possible.keys().sorted().map(lot => @lot_line(lot)))
+    + titled("Doubts on the way", @doubt_lines(doubt => load.doubts.has(doubt.number)))
+}
+
+fn Model.spread(self, lot: Str) -> Text {
+  reached = @kitchen.batches.keys().filter(name => @load(:batch(name)).possible.has(lot))
+  surely = reached.filter(name => @load(:batch(name)).definite.has(lot))
+  maybe = reached.filter(name => not surely.has(name)).map(name => @batch_line(name))
+  dirty = kettles.filter(name => @load(:kettle(name)).possible.has(lot))
+  "{@lot_line(lot)}\n"
+    + (if reached.is_empty() { "It's in no batch.\n" } else { "" })
+    + titled("Definitely in", surely.map(name => @batch_line(name)))
+    + titled("Possibly in", maybe + dirty.map(name => "kettle {name}"))
+    + titled("Doubts on the way", @doubt_lines(doubt => doubt.exposed.has(lot)))
+}
+
+fn Model.holds(self) -> Text {
+  held = @kitchen.batches.keys()
+    .filter(name => @kitchen.batches[name].stage != :discarded and @is_tainted(:batch(name)))
+  lots = Set.of(held.flat_map(name => @unapproved(@load(:batch(name)).possible).keys()))
+  dirty = kettles.filter(name => @is_tainted(:kettle(name)))
+  behind = @doubt_lines(
+    doubt => not @unapproved(doubt.exposed).is_empty()
+      and held.any(name => @load(:batch(name)).doubts.has(doubt.number))
+  )
+
+  var others = List<Text>()
+  for index, step in @kitchen.steps {
+    line = "{wording.step_title(@kitchen.steps, index + 1)}: {step.outcome.words()}"
+    if step.outcome is :open | :interrupted | :unsure and not behind.has(line) { others.push(line) }
+  }
+
+  text = titled("Batches that may contain an unapproved lot", held.map(name => @batch_line(name)))
+    + titled("Unapproved lots behind these holds", lots.keys().sorted().map(lot => "lot {lot}"))
+    + titled("Doubts behind these holds", behind)
+    + titled("Kettles that may hold an unapproved lot", dirty.map(name => "kettle {name}"))
+    + titled("Other unconfirmed steps", others)
+  if text.is_empty() { "Nothing is held or in doubt.\n" } else { text }
+}
+
+// A lot, a batch and a kettle may have the same name, so these overlap.
+const kettles: List<Text> = ["0", "1"]
+const pantry: List<Text> = ["0", "1", "2", "3", "4"]
+
+// Mostly picks one of the latest few, so that things meet.
+fn recent(edit rng: random.Rng, count: Int) -> Int {
+  max(0, count - 1 - rng.below(if rng.below(4) == 0 { count + 1 } else { 3 }))
+}
+
+fn random_event(edit rng: random.Rng, kitchen: Kitchen) -> Event {
+  batch = "{recent(edit rng, kitchen.batches.size)}"
+  other = "{recent(edit rng, kitchen.batches.size)}"
+  step = 1 + recent(edit rng, kitchen.steps.size)
+  (kettle, lot) = (kettles[rng.below(kettles.size)], pantry[rng.below(pantry.size)])
+  match rng.below(30) {
+    0..=2 => :start("{kitchen.batches.size}", kettle)
+    3..=6 => :pour(batch, lot)
+    7..=9 => :transfer(other, batch)
+    10..=11 => :clean(kettle)
+    12..=16 => :confirm(step)
+    17 => :unsure(step)
+    18..=20 => :finish(batch)
+    21..=22 => :fill(batch, ["J{kitchen.jars.size}", "J{kitchen.jars.size + 1}"])
+    23 => :approve(lot, "C{rng.below(9)}")
+    24 => :withdraw(lot, "lapsed")
+    25 => :rule_in(step, "seen")
+    26 => :rule_out(step, "seen")
+    27..=28 => :release(batch)
+    else => :discard(batch, "spoiled")
+  }
+}
+
+fn expect_same_reports(kitchen: Kitchen) {
+  model = Model.of(kitchen)
+  expect holds(kitchen) == model.holds()
+  for name, _ in kitchen.batches {
+    expect of_batch(kitchen, name) == model.contents(name) + titled("Jars", model.jars(name))
+  }
+
+  for jar, name in kitchen.jars {
+    expect of_jar(kitchen, jar) == "jar {jar} was filled from {model.contents(name)}"
+  }
+
+  for lot in pantry {
+    if kitchen.approved.has(lot) or kitchen.steps.any(step => step.from == :lot(lot)) {
+      expect of_lot(kitchen, lot) == model.spread(lot)
+    } else {
+      expect of_lot(kitchen, lot) fails :unknown("lot", _)
+    }
+  }
+}
+
+test "every report is the same as the model's" (seed: u64) {
+  var kitchen = Kitchen.new(), rng = random.new(seed), boots = 0
+  opening = [Event.found]
+    + kettles.map(kettle => Event.add_kettle(kettle))
+    + pantry[..3].map(lot => Event.approve(lot, "C"))
+  for event in opening {
+    kitchen.admit(Record { at: Moment.epoch(), boot: "0", user: 1, event })
+  }
+
+  for _ in 0..5 {
+    for _ in 0..40 {
+      if rng.below(15) == 0 { boots += 1 }
+      event = random_event(edit rng, kitchen)
+      kitchen.admit(Record { at: Moment.epoch(), boot: "{boots}", user: 1, event }) catch _ {}
+    }
+
+    expect_same_reports(kitchen)
+  }
+}
