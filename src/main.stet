@@ -69,10 +69,10 @@ fn run(folder: Path, command: Command) {
     :unsure(step) => record(folder, :unsure(step))
     :finish(batch) => record(folder, :finish(batch))
     :fill(batch, jars) => record(folder, :fill(batch, jars))
-    :trace(:jar(jar)) => print(reports.of_jar(journal.load(folder), jar))
-    :trace(:batch(batch)) => print(reports.of_batch(journal.load(folder), batch))
-    :trace(:lot(lot)) => print(reports.of_lot(journal.load(folder), lot))
-    :holds => print(reports.holds(journal.load(folder)))
+    :trace(:jar(jar)) => print(reports.of_jar(journal.load(folder), jar).text())
+    :trace(:batch(batch)) => print(reports.of_batch(journal.load(folder), batch).text())
+    :trace(:lot(lot)) => print(reports.of_lot(journal.load(folder), lot).text())
+    :holds => print(reports.holds(journal.load(folder)).text())
     :approved => print(reports.approval_list(journal.load(folder)))
     :history => print(history(folder))
     :add_kettle(kettle) => record(folder, :add_kettle(kettle))

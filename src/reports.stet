@@ -1,5 +1,6 @@
 // The reports that people read: what's in a jar or a batch, where a lot went, and what's held.
 import ./kitchen { Kitchen, Stage }
+import ./layout { Report, Section }
 import ./refusals { Refusal }
 import ./steps { Place, Step }
 import ./tracing
@@ -16,36 +17,41 @@ table status(stage: Stage, has_unapproved: Bool) -> Str {
   :discarded | _     => "discarded"
 }
 
-pub fn of_jar(kitchen: Kitchen, jar: Str) -> Text {
+pub fn of_jar(kitchen: Kitchen, jar: Str) -> Report {
   batch = kitchen.jars.get(jar) else fail Refusal.unknown("jar", jar)
-  "jar {jar} was filled from {contents(kitchen, batch)}"
+  var report = contents(kitchen, batch)
+  report.opening = "jar {jar} was filled from {report.opening}"
+  report
 }
 
-pub fn of_batch(kitchen: Kitchen, batch: Str) -> Text {
+pub fn of_batch(kitchen: Kitchen, batch: Str) -> Report {
   jars = kitchen.jars.filter_map((jar, from) => if from == batch { copy jar } else { none })
-  contents(kitchen, batch) + section("Jars", jars)
+  var report = contents(kitchen, batch)
+  report.sections.push(Section { title: "Jars", lines: jars })
+  report
 }
 
-fn contents(kitchen: Kitchen, batch: Str) -> Text {
+fn contents(kitchen: Kitchen, batch: Str) -> Report {
   stage = kitchen.batch(batch).stage
   lots = tracing.lots_in(kitchen.steps, :possible, batch)
   definite = Set.of(tracing.lots_in(kitchen.steps, :definite, batch))
   route = tracing.upstream(kitchen.steps, :possible, Set.of([Place.batch(batch)])).route
 
-  var text = "batch {batch}: {status(stage, lots.any(lot => not kitchen.approved.has(lot)))}\n"
-  if lots.is_empty() { text += "It has no recorded ingredients.\n" }
-  text += section(
-    "Definite",
-    lots.filter(lot => definite.has(lot)).map(lot => lot_line(kitchen, lot)),
-  )
-  text += section(
-    "Possible",
-    lots.filter(lot => not definite.has(lot)).map(lot => lot_line(kitchen, lot)),
-  )
-  text + section("Doubts on the way", doubts(kitchen.steps, route))
+  var opening = "batch {batch}: {status(stage, lots.any(lot => not kitchen.approved.has(lot)))}\n"
+  if lots.is_empty() { opening += "It has no recorded ingredients.\n" }
+  surely = lots.filter(lot => definite.has(lot)).map(lot => lot_line(kitchen, lot))
+  maybe = lots.filter(lot => not definite.has(lot)).map(lot => lot_line(kitchen, lot))
+  Report {
+    opening,
+    sections: [
+      Section { title: "Definite", lines: surely },
+      Section { title: "Possible", lines: maybe },
+      Section { title: "Doubts on the way", lines: doubts(kitchen.steps, route) },
+    ],
+  }
 }
 
-pub fn of_lot(kitchen: Kitchen, lot: Str) -> Text {
+pub fn of_lot(kitchen: Kitchen, lot: Str) -> Report {
   source = Place.lot(lot)
   if not kitchen.approved.has(lot) and not kitchen.steps.any(step => step.from == source) {
     fail Refusal.unknown("lot", lot)
@@ -57,14 +63,19 @@ pub fn of_lot(kitchen: Kitchen, lot: Str) -> Text {
   surely = batch_lines(kitchen, definite, held)
   maybe = batch_lines(kitchen, possible.places.difference(definite), held)
 
-  var text = "{lot_line(kitchen, lot)}\n"
-  if surely.is_empty() and maybe.is_empty() { text += "It's in no batch.\n" }
-  text += section("Definitely in", surely)
-  text += section("Possibly in", maybe + kettle_lines(possible.places))
-  text + section("Doubts on the way", doubts(kitchen.steps, possible.route))
+  var opening = "{lot_line(kitchen, lot)}\n"
+  if surely.is_empty() and maybe.is_empty() { opening += "It's in no batch.\n" }
+  Report {
+    opening,
+    sections: [
+      Section { title: "Definitely in", lines: surely },
+      Section { title: "Possibly in", lines: maybe + kettle_lines(possible.places) },
+      Section { title: "Doubts on the way", lines: doubts(kitchen.steps, possible.route) },
+    ],
+  }
 }
 
-pub fn holds(kitchen: Kitchen) -> Text {
+pub fn holds(kitchen: Kitchen) -> Report {
   tainted = kitchen.trace_unapproved()
   var held = Set<Place>()
   for name, batch in kitchen.batches {
@@ -85,12 +96,22 @@ pub fn holds(kitchen: Kitchen) -> Text {
     if not listed.has(line) { others.push(line) }
   }
 
-  var text = section("Batches that may contain an unapproved lot", batch_lines(kitchen, held, held))
-  text += section("Unapproved lots behind these holds", sorted_names(lots))
-  text += section("Doubts behind these holds", behind)
-  text += section("Kettles that may hold an unapproved lot", kettle_lines(tainted.places))
-  text += section("Other unconfirmed steps", others)
-  if text.is_empty() { "Nothing is held or in doubt.\n" } else { text }
+  sections: List<Section> = [
+    Section {
+      title: "Batches that may contain an unapproved lot",
+      lines: batch_lines(kitchen, held, held),
+    },
+    Section { title: "Unapproved lots behind these holds", lines: sorted_names(lots) },
+    Section { title: "Doubts behind these holds", lines: behind },
+    Section {
+      title: "Kettles that may hold an unapproved lot",
+      lines: kettle_lines(tainted.places),
+    },
+    Section { title: "Other unconfirmed steps", lines: others },
+  ]
+
+  is_clear = sections.all(section => section.lines.is_empty())
+  Report { opening: if is_clear { "Nothing is held or in doubt.\n" } else { "" }, sections }
 }
 
 pub fn approval_list(kitchen: Kitchen) -> Text {
@@ -151,9 +172,4 @@ fn doubts(steps: [Step], route: [Size]) -> List<Text> {
 
 fn step_line(steps: [Step], index: Size) -> Text {
   "{wording.step_title(steps, index + 1)}: {steps[index].outcome.words()}"
-}
-
-fn section(title: Str, lines: [Text]) -> Text {
-  if lines.is_empty() { return "" }
-  "{title}:\n  {lines.join("\n  ")}\n"
 }

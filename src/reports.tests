@@ -184,18 +184,18 @@ fn random_event(edit rng: random.Rng, kitchen: Kitchen) -> Event {
 
 fn expect_same_reports(kitchen: Kitchen) {
   model = Model.of(kitchen)
-  expect holds(kitchen) == model.holds()
+  expect holds(kitchen).text() == model.holds()
   for name, _ in kitchen.batches {
-    expect of_batch(kitchen, name) == model.contents(name) + titled("Jars", model.jars(name))
+    expect of_batch(kitchen, name).text() == model.contents(name) + titled("Jars", model.jars(name))
   }
 
   for jar, name in kitchen.jars {
-    expect of_jar(kitchen, jar) == "jar {jar} was filled from {model.contents(name)}"
+    expect of_jar(kitchen, jar).text() == "jar {jar} was filled from {model.contents(name)}"
   }
 
   for lot in pantry {
     if kitchen.approved.has(lot) or kitchen.steps.any(step => step.from == :lot(lot)) {
-      expect of_lot(kitchen, lot) == model.spread(lot)
+      expect of_lot(kitchen, lot).text() == model.spread(lot)
     } else {
       expect of_lot(kitchen, lot) fails :unknown("lot", _)
     }
