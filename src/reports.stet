@@ -2,6 +2,7 @@
 import ./kitchen { Kitchen, Stage }
 import ./layout { Report, Section }
 import ./refusals { Refusal }
+import ./report_rules { batch_words, invents_no_lot, lot_words, omits_no_lot }
 import ./steps { Place, Step }
 import ./tracing
 import ./wording
@@ -18,6 +19,16 @@ table status(stage: Stage, has_unapproved: Bool) -> Str {
 }
 
 pub fn of_jar(kitchen: Kitchen, jar: Str) -> Report {
+  // **Every jar can be traced, and its trace has every lot that may be in its batch.**
+  claim succeeds == kitchen.jars.has(jar)
+  claim if succeeds and kitchen.jars.get(jar) is some(batch) {
+    omits_no_lot(result, kitchen, batch)
+      and invents_no_lot(result, kitchen, batch)
+      and result.opening.starts_with(
+        "jar {jar} was filled from ".bytes + batch_words(kitchen, batch) + ['\n']
+      )
+  }
+
   batch = kitchen.jars.get(jar) else fail Refusal.unknown("jar", jar)
   var report = contents(kitchen, batch)
   report.opening = "jar {jar} was filled from {report.opening}"
@@ -25,6 +36,18 @@ pub fn of_jar(kitchen: Kitchen, jar: Str) -> Report {
 }
 
 pub fn of_batch(kitchen: Kitchen, batch: Str) -> Report {
+  // **So can every batch,** and its trace lists its jars too.
+  claim succeeds == kitchen.batches.has(batch)
+  claim if succeeds {
+    omits_no_lot(result, kitchen, batch)
+      and invents_no_lot(result, kitchen, batch)
+      and result.opening.starts_with(batch_words(kitchen, batch) + ['\n'])
+  }
+
+  claim every jar, from in kitchen.jars {
+    if succeeds and from == batch { result.lists("Jars", jar) }
+  }
+
   jars = kitchen.jars.filter_map((jar, from) => if from == batch { copy jar } else { none })
   var report = contents(kitchen, batch)
   report.sections.push(Section { title: "Jars", lines: jars })
@@ -32,6 +55,13 @@ pub fn of_batch(kitchen: Kitchen, batch: Str) -> Report {
 }
 
 fn contents(kitchen: Kitchen, batch: Str) -> Report {
+  claim succeeds == kitchen.batches.has(batch)
+  claim if succeeds { omits_no_lot(result, kitchen, batch) }
+  claim if succeeds { invents_no_lot(result, kitchen, batch) }
+  claim if succeeds {
+    result.opening.starts_with(batch_words(kitchen, batch) + ['\n'])
+  }
+
   stage = kitchen.batch(batch).stage
   lots = tracing.lots_in(kitchen.steps, :possible, batch)
   definite = Set.of(tracing.lots_in(kitchen.steps, :definite, batch))
@@ -125,6 +155,8 @@ fn kettle_lines(places: Set<Place>) -> List<Text> {
 fn sorted_names(places: Set<Place>) -> List<Text> { places.map(wording.place_name).sorted() }
 
 fn lot_line(kitchen: Kitchen, lot: Str) -> Text {
+  claim result.bytes == lot_words(kitchen, lot)
+
   match kitchen.approved.get(lot) {
     some(certificate) => "lot {lot}: approved ({certificate})"
     none => "lot {lot}: NOT APPROVED"

@@ -1,0 +1,62 @@
+// What each report has to say, word for word. Only claims use this, and it shares no helper with
+// the code that writes the reports.
+import ./kitchen { Kitchen }
+import ./layout { Report }
+import ./steps { Place }
+import ./tracing
+
+pub spec fn may_be_in(kitchen: Kitchen, lot: Str, place: Place) -> Bool {
+  tracing.reaches(kitchen.steps, :possible, :lot(lot), place)
+}
+
+pub spec fn is_surely_in(kitchen: Kitchen, lot: Str, place: Place) -> Bool {
+  tracing.reaches(kitchen.steps, :definite, :lot(lot), place)
+}
+
+pub spec fn is_tainted(kitchen: Kitchen, place: Place) -> Bool {
+  any lot: Text {
+    may_be_in(kitchen, lot, place) and not kitchen.approved.has(lot)
+  }
+}
+
+pub spec fn lot_words(kitchen: Kitchen, lot: Str) -> [u8] {
+  certificate = kitchen.approved.get(lot) else return "lot {lot}: NOT APPROVED".bytes
+  "lot {lot}: approved ({certificate})".bytes
+}
+
+pub spec fn batch_words(kitchen: Kitchen, name: Str) -> [u8] {
+  tainted = is_tainted(kitchen, :batch(name))
+  "batch {name}: ".bytes + match kitchen.batches.get(name)?.stage {
+    some(:cooking) => if tainted { "cooking, HELD".bytes } else { "cooking".bytes }
+    some(:finished) => if tainted { "HELD".bytes } else { "ready for release".bytes }
+    some(:released) => if tainted { "RECALL".bytes } else { "released".bytes }
+    some(:discarded) | none => "discarded".bytes
+  }
+}
+
+// Every lot that may be in the batch is listed, and says whether it's approved.
+pub spec fn omits_no_lot(report: Report, kitchen: Kitchen, batch: Str) -> Bool {
+  every lot: Text {
+    if may_be_in(kitchen, lot, :batch(batch)) {
+      title = if is_surely_in(kitchen, lot, :batch(batch)) { "Definite" } else { "Possible" }
+      report.lists(title, lot_words(kitchen, lot))
+    }
+  }
+}
+
+// No lot is called definite or possible unless it is.
+pub spec fn invents_no_lot(report: Report, kitchen: Kitchen, batch: Str) -> Bool {
+  every section in report.sections {
+    every line in section.lines {
+      if section.title == "Definite" {
+        any lot: Text {
+          is_surely_in(kitchen, lot, :batch(batch)) and line.bytes == lot_words(kitchen, lot)
+        }
+      } else if section.title == "Possible" {
+        any lot: Text {
+          may_be_in(kitchen, lot, :batch(batch)) and line.bytes == lot_words(kitchen, lot)
+        }
+      }
+    }
+  }
+}
