@@ -23,6 +23,9 @@ pub type Kitchen {
   claim every step in @steps {
     if step.kind == :cleaning { step.into == step.from }
   }
+  claim every step in @steps {
+    if step.into is :batch(name) { @batches.has(name) }
+  }
   claim every index, _ in @open { index < @steps.size and @steps[index].outcome == :open }
   claim every index, step in @steps {
     if step.outcome == :open { @open.has(index) }
@@ -30,6 +33,10 @@ pub type Kitchen {
   // Nothing is taken from a place while a step into it is open.
   claim every index, _ in @open {
     every later in index + 1..@steps.size { @steps[later].from != @steps[index].into }
+  }
+  // Nor is anything added to a place while a step out of it is open.
+  claim every index, _ in @open {
+    every later in index + 1..@steps.size { @steps[later].into != @steps[index].from }
   }
   // A kettle has just one batch at a time, so whatever passes between two goes by way of a residue.
   claim every name, batch in @batches {
@@ -73,6 +80,13 @@ spec fn is_cleaning_of(steps: [Step], number: Int, place: Place) -> Bool {
     and step.kind == :cleaning
     and step.from == place
     and place is :kettle(_)
+}
+
+// The step takes from no place that an open step adds to, and adds to none that one takes from.
+spec fn is_independent(step: Step, steps: [Step], open: Map<Size, User>) -> Bool {
+  every index, _ in open {
+    steps.get(index) is some(other) and step.from != other.into and step.into != other.from
+  }
 }
 
 // The step that an event stands for. A start or a finish needs no confirmation.
@@ -378,8 +392,24 @@ pub fn Kitchen.trace_unapproved(self) -> tracing.Trace {
     tracing.leaves_by_a_step(@steps, :lot(lot), :batch(batch))
   }
 
+  claim every kettle: Text, lot: Text {
+    if may_hold(@steps, :kettle(kettle), :lot(lot)) and not @approved.has(lot) {
+      result.places.has(:kettle(kettle))
+    }
+  } by {
+    tracing.leaves_by_a_step(@steps, :lot(lot), :kettle(kettle))
+  }
+
+  // It raises no false alarm.
+  claim every place in result.places {
+    any lot: Text {
+      may_hold(@steps, place, :lot(lot)) and not @approved.has(lot)
+    }
+  }
+
   var lots = Set<Place>()
   for at, step in @steps {
+    invariant every place in lots { place is :lot(lot) and not @approved.has(lot) }
     invariant every i in 0..at {
       if @steps[i].from is :lot(lot) and not @approved.has(lot) { lots.has(@steps[i].from) }
     }
@@ -436,16 +466,17 @@ fn Kitchen.check_in_stock(self, batch: Str) {
 fn Kitchen.start(edit self, batch: Str, kettle: Str) {
   if @batches.has(batch) { fail Refusal.name_taken("batch", batch) }
   @check_free(kettle)
-  @add_step(:start, :kettle(kettle), :batch(batch), cook: none)
+  step = @next_step(:start, :kettle(kettle), :batch(batch))
   @batches[batch] = Batch { kettle, stage: :cooking }
   @kettles[kettle] = batch
+  @add_step(step, cook: none)
 }
 
 // An unapproved lot is recorded like any other, since it may be in the kettle already.
 fn Kitchen.pour(edit self, batch: Str, lot: Str, cook: User) {
   proof tracing.lot_holds_itself(@steps, :lot(lot))
   @check_cooking(batch)
-  @add_step(:pour, :lot(lot), :batch(batch), cook)
+  @add_step(@next_step(:pour, :lot(lot), :batch(batch)), cook)
 }
 
 // The source may be finished, which is how a leftover is reused.
@@ -453,59 +484,73 @@ fn Kitchen.transfer(edit self, from: Str, into: Str, cook: User) {
   if from == into { fail Refusal.into_itself }
   if @batch(from).stage == :discarded { fail Refusal.discarded(from) }
   @check_cooking(into)
-  @add_step(:transfer, :batch(from), :batch(into), cook)
+  @add_step(@next_step(:transfer, :batch(from), :batch(into)), cook)
 }
 
 fn Kitchen.clean(edit self, kettle: Str, cook: User) {
   @check_free(kettle)
-  @add_step(:cleaning, :kettle(kettle), :kettle(kettle), cook)
+  @add_step(@next_step(:cleaning, :kettle(kettle), :kettle(kettle)), cook)
 }
 
 fn Kitchen.finish(edit self, batch: Str) {
   @check_cooking(batch)
   kettle = copy @batch(batch).kettle
-  @add_step(:finish, :batch(batch), :kettle(kettle), cook: none)
+  @add_step(@next_step(:finish, :batch(batch), :kettle(kettle)), cook: none)
   @kettles[kettle] = none
   @batches[batch] = Batch { kettle, stage: :finished }
 }
 
-// A step that has a cook is open until they confirm it. It really happens at some time in between,
-// but is traced from where it was saved. So no step may come in between if their order would
-// matter.
-fn Kitchen.add_step(edit self, kind: Kind, take from: Place, take into: Place, cook: User?) {
-  proved require if kind is :cleaning | :start { from is :kettle(_) }
-  proved require if kind == :cleaning { into == from and cook is not none }
+// Returns a step that may come next. One that has a cook is open until they confirm it. It really
+// happens at some time in between, but is traced from where it was saved. So no step may come in
+// between if their order would matter.
+fn Kitchen.next_step(self, kind: Kind, take from: Place, take into: Place) -> Step {
+  claim if succeeds { is_independent(result, @steps, @open) }
+  claim if succeeds {
+    result == Step {
+      kind,
+      from: old from,
+      into: old into,
+      outcome: if kind is :start | :finish { :confirmed } else { :open },
+    }
+  }
+
+  step = Step {
+    kind,
+    from,
+    into,
+    outcome: if kind is :start | :finish { :confirmed } else { :open },
+  }
+
+  for index, _ in @open {
+    if step.depends_on_order(@steps[index]) { fail Refusal.waiting_for(index + 1) }
+  }
+
+  step
+}
+
+fn Kitchen.add_step(edit self, take step: Step, cook: User?) {
+  proved require is_independent(step, @steps, @open)
+  proved require step.outcome == if cook is none { :confirmed } else { :open }
+  proved require if step.kind is :cleaning | :start { step.from is :kettle(_) }
+  proved require if step.kind == :cleaning { step.into == step.from and cook is not none }
+  proved require if step.into is :batch(name) { @batches.has(name) }
   claim every place: Place { is_kept(old @steps, @steps, place) }
-  claim if succeeds and kind != :cleaning { is_carried(old @steps, old from, @steps, old into) }
+  claim if old step.kind != :cleaning {
+    is_carried(old @steps, old step.from, @steps, old step.into)
+  }
+
   claim every source: Place, place: Place {
-    if place != old into {
+    if place != old step.into {
       may_hold(@steps, place, source) == may_hold(old @steps, place, source)
     }
   }
 
-  claim if fails { identical(self, old self) }
-  claim if succeeds {
-    @steps
-      == old @steps + [
-        Step {
-          kind,
-          from: old from,
-          into: old into,
-          outcome: if cook is none { :confirmed } else { :open },
-        },
-      ]
-  }
-
+  claim @steps == old @steps + [old step]
   claim every index, user in @open {
     if index < old @steps.size { (old @open).get(index) == user } else { cook == user }
   }
 
   claim identical(self, Kitchen { ..old self, steps: @steps, open: @open })
-
-  step = Step { kind, from, into, outcome: if cook is none { :confirmed } else { :open } }
-  for index, _ in @open {
-    if step.depends_on_order(@steps[index]) { fail Refusal.waiting_for(index + 1) }
-  }
 
   if cook is some(user) { @open[@steps.size] = user }
   @steps.push(step)
