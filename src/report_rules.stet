@@ -60,3 +60,37 @@ pub spec fn invents_no_lot(report: Report, kitchen: Kitchen, batch: Str) -> Bool
     }
   }
 }
+
+// A batch with its status and all its jars, in the order that they were filled.
+pub spec fn batch_and_jars(kitchen: Kitchen, name: Str) -> [u8] {
+  jars = jars_from(kitchen.jars.entry_list(), name)
+  if jars.is_empty() { return batch_words(kitchen, name) }
+  batch_words(kitchen, name) + "; jars ".bytes + jars.map(jar => jar.bytes).join(", ".bytes)
+}
+
+pub spec fn jars_from(fillings: [MapEntry<Text, Text>], batch: Str) -> [Text] {
+  fillings.filter(filling => filling.value == batch).map(filling => filling.key)
+}
+
+// Every batch that the lot may be in is listed, whatever its stage.
+pub spec fn omits_no_batch(report: Report, kitchen: Kitchen, lot: Str) -> Bool {
+  every name: Text {
+    if may_be_in(kitchen, lot, :batch(name)) {
+      title = if is_surely_in(kitchen, lot, :batch(name)) { "Definitely in" } else { "Possibly in" }
+      report.lists(title, batch_and_jars(kitchen, name))
+    }
+  }
+}
+
+// A lot isn't said to be definitely in a batch unless it is.
+pub spec fn overstates_no_batch(report: Report, kitchen: Kitchen, lot: Str) -> Bool {
+  every section in report.sections {
+    every line in section.lines {
+      if section.title == "Definitely in" {
+        any name: Text {
+          is_surely_in(kitchen, lot, :batch(name)) and line.bytes == batch_and_jars(kitchen, name)
+        }
+      }
+    }
+  }
+}

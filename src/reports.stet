@@ -2,7 +2,10 @@
 import ./kitchen { Kitchen, Stage }
 import ./layout { Report, Section }
 import ./refusals { Refusal }
-import ./report_rules { batch_words, invents_no_lot, lot_words, omits_no_lot }
+import ./report_rules {
+  batch_and_jars, batch_words, invents_no_lot, is_tainted, jars_from, lot_words, may_be_in,
+  omits_no_batch, omits_no_lot, overstates_no_batch,
+}
 import ./steps { Place, Step }
 import ./tracing
 import ./wording
@@ -82,6 +85,29 @@ fn contents(kitchen: Kitchen, batch: Str) -> Report {
 }
 
 pub fn of_lot(kitchen: Kitchen, lot: Str) -> Report {
+  // **A lot's trace has every batch and jar that it may have reached,** and every kettle it may be
+  // in.
+  claim every name: Text {
+    if may_be_in(kitchen, lot, :batch(name)) { succeeds }
+  } by {
+    tracing.leaves_by_a_step(kitchen.steps, :lot(lot), :batch(name))
+  }
+
+  claim if succeeds { omits_no_batch(result, kitchen, lot) }
+  claim if succeeds { overstates_no_batch(result, kitchen, lot) }
+  claim if succeeds { result.opening.starts_with(lot_words(kitchen, lot) + ['\n']) }
+  claim every name: Text {
+    if succeeds and may_be_in(kitchen, lot, :kettle(name)) {
+      result.lists("Possibly in", "kettle {name}")
+    }
+  }
+
+  prove every name: Text {
+    if may_be_in(kitchen, lot, :batch(name)) { kitchen.batches.has(name) }
+  } by {
+    tracing.arrives_by_a_step(kitchen.steps, :lot(lot), :batch(name))
+  }
+
   source = Place.lot(lot)
   if not kitchen.approved.has(lot) and not kitchen.steps.any(step => step.from == source) {
     fail Refusal.unknown("lot", lot)
@@ -149,10 +175,20 @@ pub fn approval_list(kitchen: Kitchen) -> Text {
 }
 
 fn kettle_lines(places: Set<Place>) -> List<Text> {
+  claim every name: Text {
+    if places.has(:kettle(name)) {
+      any line in result { line.bytes == "kettle {name}".bytes }
+    }
+  }
+
   sorted_names(places.filter(place => place is :kettle(_)))
 }
 
-fn sorted_names(places: Set<Place>) -> List<Text> { places.map(wording.place_name).sorted() }
+fn sorted_names(places: Set<Place>) -> List<Text> {
+  claim every place in places { result.has(wording.place_name(place)) }
+
+  places.map(wording.place_name).sorted()
+}
 
 fn lot_line(kitchen: Kitchen, lot: Str) -> Text {
   claim result.bytes == lot_words(kitchen, lot)
@@ -165,19 +201,64 @@ fn lot_line(kitchen: Kitchen, lot: Str) -> Text {
 
 // Lists the batches among these places, oldest first, each with its status and its jars.
 fn batch_lines(kitchen: Kitchen, places: Set<Place>, held: Set<Place>) -> List<Text> {
-  var jars = Map<Text, List<Text>>(), lines = List<Text>()
-  for jar, batch in kitchen.jars {
-    if places.has(:batch(batch)) { jars.get_or_insert(batch, []).push(jar) }
+  proved require every name, _ in kitchen.batches {
+    if places.has(:batch(name)) { held.has(:batch(name)) == is_tainted(kitchen, :batch(name)) }
   }
 
+  claim every name, _ in kitchen.batches {
+    if places.has(:batch(name)) {
+      any line in result { line.bytes == batch_and_jars(kitchen, name) }
+    }
+  }
+
+  claim every line in result {
+    any name, _ in kitchen.batches {
+      places.has(:batch(name)) and line.bytes == batch_and_jars(kitchen, name)
+    }
+  }
+
+  jars = jars_by_batch(kitchen.jars, places)
+  var lines = List<Text>()
   for name, batch in kitchen.batches {
     if not places.has(:batch(name)) { continue }
     var line = "batch {name}: {status(batch.stage, held.has(:batch(name)))}"
     if jars.get(name) is some(filled) { line += "; jars {filled.join(", ")}" }
+    prove line.bytes == batch_and_jars(kitchen, name)
     lines.push(line)
   }
 
   lines
+}
+
+fn jars_by_batch(jars: Map<Text, Text>, places: Set<Place>) -> Map<Text, List<Text>> {
+  claim every name: Text {
+    if places.has(:batch(name)) { is_grouped(result, jars.entry_list(), name) }
+  }
+
+  var groups = Map<Text, List<Text>>()
+  spec var done = 0
+  for jar, batch in jars {
+    invariant done + _rest.size() == jars.size
+    invariant every name: Text {
+      if places.has(:batch(name)) { is_grouped(groups, jars.entry_list()[..done], name) }
+    }
+
+    spec done += 1
+    if places.has(:batch(batch)) { groups.get_or_insert(batch, []).push(jar) }
+  }
+
+  groups
+}
+
+spec fn is_grouped(
+  groups: Map<Text, List<Text>>,
+  fillings: [MapEntry<Text, Text>],
+  batch: Str,
+) -> Bool {
+  match groups.get(batch) {
+    some(jars) => not jars.is_empty() and jars == jars_from(fillings, batch)
+    none => jars_from(fillings, batch).is_empty()
+  }
 }
 
 // Lists the steps on a route that a supervisor could rule on to make its trace surer.

@@ -68,6 +68,29 @@ pub proof fn leaves_by_a_step(steps: [Step], source: Place, place: Place) {
   }
 }
 
+// And it has arrived by some step.
+pub proof fn arrives_by_a_step(steps: [Step], source: Place, place: Place) {
+  require reaches(steps, :possible, source, place) and source != place
+  claim any step in steps { step.into == place }
+
+  last = steps.size - 1
+  if reaches(steps[..last], :possible, source, place) {
+    arrives_by_a_step(steps[..last], source, place)
+  }
+}
+
+// Whatever is definite is possible too.
+pub proof fn definite_is_possible(steps: [Step], source: Place, place: Place) {
+  require reaches(steps, :definite, source, place)
+  claim reaches(steps, :possible, source, place)
+
+  if steps.last() is some(last) {
+    earlier = steps[..steps.size - 1]
+    from = if reaches(earlier, :definite, source, place) { place } else { last.from }
+    definite_is_possible(earlier, source, from)
+  }
+}
+
 // **An unconfirmed cleaning never breaks the chain.** What a batch left in its kettle is still
 // there after any steps, unless one is a cleaning that someone vouched for, or a start at which a
 // supervisor found the kettle clean. It's worded by outcomes, so that it checks `shows_clean` too.
