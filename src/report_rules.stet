@@ -94,3 +94,10 @@ pub spec fn overstates_no_batch(report: Report, kitchen: Kitchen, lot: Str) -> B
     }
   }
 }
+
+// A batch is held, or has to be recalled, from when it's started until it's discarded.
+pub spec fn is_held(kitchen: Kitchen, name: Str) -> Bool {
+  kitchen.batches.get(name) is some(batch)
+    and batch.stage != :discarded
+    and is_tainted(kitchen, :batch(name))
+}

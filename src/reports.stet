@@ -3,7 +3,7 @@ import ./kitchen { Kitchen, Stage }
 import ./layout { Report, Section }
 import ./refusals { Refusal }
 import ./report_rules {
-  batch_and_jars, batch_words, invents_no_lot, is_tainted, jars_from, lot_words, may_be_in,
+  batch_and_jars, batch_words, invents_no_lot, is_held, is_tainted, jars_from, lot_words, may_be_in,
   omits_no_batch, omits_no_lot, overstates_no_batch,
 }
 import ./steps { Place, Step }
@@ -132,24 +132,52 @@ pub fn of_lot(kitchen: Kitchen, lot: Str) -> Report {
 }
 
 pub fn holds(kitchen: Kitchen) -> Report {
-  tainted = kitchen.trace_unapproved()
-  var held = Set<Place>()
-  for name, batch in kitchen.batches {
-    if batch.stage != :discarded and tainted.places.has(:batch(name)) { held.add(:batch(name)) }
+  // **Every held batch is listed with its jars,** and so is each unapproved lot that may be in it.
+  claim every name: Text {
+    if is_held(kitchen, name) {
+      result.lists("Batches that may contain an unapproved lot", batch_and_jars(kitchen, name))
+    }
   }
+
+  claim every name: Text, lot: Text {
+    if is_held(kitchen, name)
+        and may_be_in(kitchen, lot, :batch(name))
+        and not kitchen.approved.has(lot) {
+      result.lists("Unapproved lots behind these holds", "lot {lot}")
+    }
+  }
+
+  claim every name: Text {
+    if is_tainted(kitchen, :kettle(name)) {
+      result.lists("Kettles that may hold an unapproved lot", "kettle {name}")
+    }
+  }
+
+  // No step that's waiting or in doubt is kept from the supervisor.
+  claim every index, step in kitchen.steps {
+    if step.outcome is :open | :interrupted | :unsure {
+      line = step_line(kitchen.steps, index)
+      result.lists("Doubts behind these holds", line)
+        or result.lists("Other unconfirmed steps", line)
+    }
+  }
+
+  // It only gives the all-clear if it has nothing to list.
+  claim result.opening.is_empty() or every section in result.sections { section.lines.is_empty() }
+
+  tainted = kitchen.trace_unapproved()
+  held = undiscarded(kitchen, tainted.places)
+  prove every name: Text { held.has(:batch(name)) == is_held(kitchen, name) }
 
   // A step is behind a hold if it's both after an unapproved lot and before a held batch.
   origins = tracing.upstream(kitchen.steps, :possible, held)
   after_unapproved = Set.of(tainted.route)
   behind = doubts(kitchen.steps, origins.route.filter(index => after_unapproved.has(index)))
   lots = origins.places.filter(place => place is :lot(lot) and not kitchen.approved.has(lot))
-
-  listed = Set.of(behind)
-  var others = List<Text>()
-  for index, step in kitchen.steps {
-    if not step.outcome.is_unsettled() { continue }
-    line = step_line(kitchen.steps, index)
-    if not listed.has(line) { others.push(line) }
+  prove every name: Text, lot: Text {
+    if is_held(kitchen, name) and may_be_in(kitchen, lot, :batch(name)) {
+      origins.places.has(:lot(lot))
+    }
   }
 
   sections: List<Section> = [
@@ -163,11 +191,47 @@ pub fn holds(kitchen: Kitchen) -> Report {
       title: "Kettles that may hold an unapproved lot",
       lines: kettle_lines(tainted.places),
     },
-    Section { title: "Other unconfirmed steps", lines: others },
+    Section { title: "Other unconfirmed steps", lines: other_unsettled(kitchen.steps, behind) },
   ]
 
   is_clear = sections.all(section => section.lines.is_empty())
   Report { opening: if is_clear { "Nothing is held or in doubt.\n" } else { "" }, sections }
+}
+
+// Returns the batches among these places that haven't been discarded.
+fn undiscarded(kitchen: Kitchen, places: Set<Place>) -> Set<Place> {
+  claim every name: Text {
+    result.has(:batch(name))
+      == (places.has(:batch(name))
+        and kitchen.batches.get(name) is some(batch)
+        and batch.stage != :discarded)
+  }
+
+  var found = Set<Place>()
+  for name, batch in kitchen.batches {
+    if batch.stage != :discarded and places.has(:batch(name)) { found.add(:batch(name)) }
+  }
+
+  found
+}
+
+// Lists the steps that are waiting or in doubt, apart from those that are listed already.
+fn other_unsettled(steps: [Step], already: [Text]) -> List<Text> {
+  claim every index, step in steps {
+    if step.outcome is :open | :interrupted | :unsure {
+      already.has(step_line(steps, index)) or result.has(step_line(steps, index))
+    }
+  }
+
+  listed = Set.of(already)
+  var others = List<Text>()
+  for index, step in steps {
+    if not step.outcome.is_unsettled() { continue }
+    line = step_line(steps, index)
+    if not listed.has(line) { others.push(line) }
+  }
+
+  others
 }
 
 pub fn approval_list(kitchen: Kitchen) -> Text {
@@ -186,6 +250,11 @@ fn kettle_lines(places: Set<Place>) -> List<Text> {
 
 fn sorted_names(places: Set<Place>) -> List<Text> {
   claim every place in places { result.has(wording.place_name(place)) }
+  claim every lot: Text {
+    if places.has(:lot(lot)) {
+      any line in result { line.bytes == "lot {lot}".bytes }
+    }
+  }
 
   places.map(wording.place_name).sorted()
 }
