@@ -27,6 +27,14 @@ pub fn add(folder: Path, take event: Event) -> Kitchen {
 
   claim if succeeds { append returned _ }
 
+  // It's the event that was asked for, with the user and the boot id that the kernel gave.
+  claim before append(_, _, written) { written.event == old event }
+  claim before append(_, _, written) { last Process.user returned user and written.user == user }
+  claim before append(_, _, written) { last boot_id returned boot and written.boot == boot }
+
+  // It goes right after the records that it was judged against.
+  claim before append(_, at, _) { last replay returned replayed_to and at == replayed_to }
+
   _lock = lock(folder, shared: false)
   found = snapshot(folder)
   var kitchen = Kitchen.new()
@@ -94,6 +102,10 @@ fn settle(folder: Path, whole_records: [u8], end: Mark) {
 fn append(folder: Path, end: Mark, record: Record) {
   claim if succeeds { io.Appender.sync returned _ }
   claim after io.Appender.add(_, _) returned _ { io.Appender.sync called }
+  claim before io.Appender.cut_to(_, size) { size == end.size }
+  claim if succeeds {
+    any io.Appender.add(_, added) returned _ { added == end.next_line(record).0.bytes }
+  }
 
   // A journal never has bytes before it has a seal, so a missing seal is always damage.
   if end.size == 0 { io.save("{folder}/seal", end.seal()) }

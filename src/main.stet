@@ -15,6 +15,9 @@ import ./wording
 // No command writes the journal in any other way.
 claim never uses files except [journal.add, files.read, io.lock, io.make_folders]
 
+// **A cook is only told to go ahead once that very step is saved.**
+claim before wording.receipt(event, _) { last journal.add(_, saved) returned _ and saved == event }
+
 // Records each ingredient before it's poured, and traces which lots reached each jar.
 data Options {
   journal: cli.File?,  // the journal's folder, or else $KETTLE_JOURNAL, or else /var/lib/kettle

@@ -2,7 +2,7 @@
 import tasks
 import server/scenarios {
   CommandResult, becomes_true, check_concurrent, power_loss, read_file, remove_file, run_command,
-  start_command, write_file,
+  set_disk_fault, start_command, write_file,
 }
 
 const boot_id_file: Str = "/proc/sys/kernel/random/boot_id"
@@ -102,6 +102,17 @@ test "whatever fails, a scan that the cook was told about is kept" with scenario
     for outcome in outcomes {
       if outcome.stdout.lines().first() is some(receipt) { expect saved.has(receipt) }
     }
+  })
+}
+
+test "if the disk fails, the cook isn't told to pour" with scenarios {
+  in_kitchen(() => {
+    run_all(["start A K1"])
+    set_disk_fault(:error_after(each(0..3)))
+    outcome = run_command("scan A soy")
+    set_disk_fault(:ok)
+    expect outcome.exit_code == 3 and outcome.stdout == ""
+    expect outcome.stderr.ends_with("this may not have been saved, so check `kettle history`\n")
   })
 }
 

@@ -2,6 +2,7 @@
 import time
 import ./kitchen { Kitchen }
 import ./records { Event, Record }
+import ./report_rules { is_tainted }
 import ./steps { Place, Step }
 
 pub fn place_name(place: Place) -> Text {
@@ -57,8 +58,19 @@ pub fn history_line(record: Record, kitchen: Kitchen) -> Text {
   "{time.format(record.at)}  user {record.user}  {describe(record.event, kitchen)}\n"
 }
 
+spec fn brings_unapproved(event: Event, kitchen: Kitchen) -> Bool {
+  match event {
+    :pour(_, lot) => not kitchen.approved.has(lot)
+    :transfer(batch, _) | :start(batch, _) => is_tainted(kitchen, :batch(batch))
+    else => false
+  }
+}
+
 // What the user is told once an event is saved.
 pub fn receipt(event: Event, kitchen: Kitchen) -> Text {
+  // A cook is told to stop wherever an unapproved lot may come in.
+  claim if brings_unapproved(event, kitchen) { result.contains("STOP and call a supervisor.") }
+
   var text = "{describe(event, kitchen)}\n"
   match event {
     :pour(_, lot) => text += go_ahead(if kitchen.approved.has(lot) { [] } else { [lot] })
@@ -79,5 +91,7 @@ fn go_ahead(unapproved: [Text]) -> Text {
 }
 
 fn stop(unapproved: [Text]) -> Text {
+  claim result.contains("STOP and call a supervisor.")
+
   "STOP and call a supervisor. Not on the approval list: {unapproved.join(", ")}\n"
 }
