@@ -48,16 +48,24 @@ pub fn add(folder: Path, take event: Event) -> Kitchen {
   kitchen
 }
 
-// Returns the kitchen as it is now. `visit` gets each record, and the kitchen just after it.
-pub fn load(folder: Path, visit: fn(Record, Kitchen) = ignore) -> Kitchen {
+// Returns the kitchen as it is now.
+pub fn load(folder: Path) -> Kitchen {
   var kitchen = Kitchen.new()
-  end = replay(snapshot_between_writes(folder), edit kitchen, visit)
-  if end.size == 0 { fail Trouble.no_journal }
+  _ = read_back(folder, edit kitchen, ignore)
   kitchen.notice_boot(boot_id())
   kitchen
 }
 
-pub fn ignore(_record: Record, _kitchen: Kitchen) {}
+// Passes on each record, and the kitchen just after it. Returns false if the last one is past the
+// seal: its command was cut short, so it may be only in the kernel's cache.
+pub fn read_back(folder: Path, edit kitchen: Kitchen, visit: fn(Record, Kitchen)) -> Bool {
+  found = snapshot_between_writes(folder)
+  end = replay(found, edit kitchen, visit)
+  if end.size == 0 { fail Trouble.no_journal }
+  end == found.seal
+}
+
+fn ignore(_record: Record, _kitchen: Kitchen) {}
 
 // Linux draws a new id each time that it starts, which is how a power cut is noticed.
 fn boot_id() -> Text { io.read_text("/proc/sys/kernel/random/boot_id").trim() }

@@ -4,6 +4,7 @@ import io
 import settings
 import system
 import ./journal { Trouble }
+import ./kitchen { Kitchen }
 import ./lines { Damage }
 import ./output { OutputLost, print }
 import ./records { Event, Jars, Label, StepNumber, User }
@@ -93,12 +94,16 @@ fn run(folder: Path, command: Command) {
 fn record(folder: Path, event: Event) { print(wording.receipt(event, journal.add(folder, event))) }
 
 fn history(folder: Path) -> Text {
-  var text = "", boot: Text? = none
-  _ = journal.load(folder, (saved, kitchen) => {
+  var text = "", boot: Text? = none, replayed = Kitchen.new()
+  is_sealed = journal.read_back(folder, edit replayed, (saved, kitchen) => {
     if boot is some(earlier) and earlier != saved.boot { text += "(the machine restarted)\n" }
     boot = saved.boot
     text += wording.history_line(saved, kitchen)
   })
+
+  if not is_sealed {
+    text += "(a power cut could still lose the last record, so don't act on it: run its command again)\n"
+  }
 
   text
 }

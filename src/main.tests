@@ -7,6 +7,9 @@ import server/scenarios {
 
 const boot_id_file: Str = "/proc/sys/kernel/random/boot_id"
 
+const unsealed_warning: Str =
+  "(a power cut could still lose the last record, so don't act on it: run its command again)"
+
 // Runs a scene in a kitchen that has kettles K1 and K2, and approves of chilli and soy.
 fn in_kitchen(scene: fn()) {
   scenarios.run(main, autostart: false, settings: ["KETTLE_JOURNAL=books"], () => {
@@ -116,6 +119,18 @@ test "if the disk fails, the cook isn't told to pour" with scenarios {
   })
 }
 
+test "whatever fails, the history doesn't vouch for a record that a power cut would lose"
+    with scenarios {
+  in_kitchen(() => {
+    run_all(["start A K1"])
+    _ = simulate(() => run_command("scan A soy"))
+    var shown = events()
+    if shown.last() == unsealed_warning { shown.truncate(shown.size - 2) }
+    cut_power()
+    expect events().first_items(shown.size) == shown
+  })
+}
+
 test "whatever fails, a journal can still be begun" with scenarios {
   scenarios.run(main, autostart: false, settings: ["KETTLE_JOURNAL=books"], () => {
     write_file(boot_id_file, "first\n")
@@ -212,6 +227,7 @@ test "a seal that's out of date loses nothing" with scenarios {
     old_seal = read_file("books/seal") else panic("init made it")
     run_all(["start A K1", "scan A soy"])
     write_file("books/seal", old_seal)
+    expect events()[6..] == ["step 2: pour lot soy into batch A", unsealed_warning]
     run_all(["confirm 2"])
     expect events().size == 8
   })
