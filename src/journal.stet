@@ -92,6 +92,11 @@ fn snapshot(folder: Path) -> Snapshot {
 }
 
 fn replay(found: Snapshot, edit kitchen: Kitchen, visit: fn(Record, Kitchen)) -> Mark {
+  // **A damaged journal is never taken for a shorter one.** It's read at least as far as its seal,
+  // and no record that the rules refuse is passed over.
+  claim if succeeds { found.seal.size <= result.size <= found.journal.size }
+  claim if succeeds { Kitchen.apply never failed }
+
   lines.read_records(found.journal, found.seal, (number, record) => {
     kitchen.apply(record) catch _ { fail Damage.unreadable_record(number) }
     visit(record, kitchen)

@@ -30,6 +30,25 @@ test "records and seals read back" (events: List<Event>) {
   }
 }
 
+test "a record reads back with its time, boot and user" (record: Record) {
+  (line, end) = Mark {}.next_line(record)
+  var read = List<Record>()
+  expect read_records(line, end, (_, each_record) => read.push(each_record)) == end
+  expect read == [record]
+}
+
+test "a seal with a flipped bit is damage, or loses nothing" {
+  (journal, marks) = journal_of(sample)
+  var seal = marks[3].seal().into_bytes()
+  seal[each(0..seal.size)] ^= u8(1 << each(0..8))
+  mark = parse_seal(seal) else return
+
+  // A digit of the checksum may only have changed its case.
+  if mark != marks[3] {
+    expect events_in(journal, mark) fails :bad_seal | :bad_line(4)
+  }
+}
+
 test "a cut or a flipped bit is damage if it's sealed, and loses only the last record if not" {
   (journal, marks) = journal_of(sample)
   for at in 0..journal.size {

@@ -4,6 +4,7 @@ import server/scenarios {
   CommandResult, becomes_true, check_concurrent, power_loss, read_file, remove_file, run_command,
   set_disk_fault, start_command, write_file,
 }
+import ./records { Record }
 
 const boot_id_file: Str = "/proc/sys/kernel/random/boot_id"
 
@@ -197,6 +198,30 @@ test "a damaged journal is neither believed nor written over" with scenarios {
     }
 
     expect read_file("books/journal") == damaged
+  })
+}
+
+test "a record that breaks the kitchen's rules isn't passed over" with scenarios {
+  in_kitchen(() => {
+    whole = read_file("books/journal") else panic("init made it")
+    seal = lines.parse_seal(read_file("books/seal") else "") else panic("init made it")
+    by_a_cook = Record { at: Clock.now(), boot: "first", user: 7, event: :approve("wine", "C3") }
+    (line, end) = seal.next_line(by_a_cook)
+    write_file("books/journal", whole + line)
+    if each(false, true) { write_file("books/seal", end.seal()) }
+    for command in ["approved", "start A K1"] {
+      expect run_command(command)
+        == failure(3, "the journal is damaged: line 6 isn't a record that this version accepts")
+    }
+  })
+}
+
+test "a folder that has lost both files isn't taken for a kitchen with nothing held"
+    with scenarios {
+  in_kitchen(() => {
+    for name in ["journal", "seal"] { remove_file("books/{name}") }
+    expect run_command(each("holds", "history", "start A K1"))
+      == failure(3, "there's no journal in books: `kettle init` begins one")
   })
 }
 
