@@ -163,6 +163,33 @@ test "a release and a withdrawal at once act as if one came first" with scenario
   })
 }
 
+test "a trace that's read during a scan is the one from before it or after it" with scenarios {
+  in_kitchen(() => {
+    run_all(["start A K1"])
+    before = output_of("trace batch A")
+
+    // The reader starts at each moment of the writer's work.
+    delay = Duration.from_ms(each(0..30))
+    printed = simulate(only: [], () => tasks.map_index(2, task => {
+      if task == 0 { return output_of("scan A soy") }
+      _ = tasks.sleep(delay)
+      output_of("trace batch A")
+    }))
+
+    expect printed[1] == before or printed[1] == output_of("trace batch A")
+  })
+}
+
+test "a supervisor who has been dismissed can't change the approval list" with scenarios {
+  in_kitchen(() => {
+    run_all(["appoint 7", "dismiss 0"])
+    expect run_command(
+      each("approve wine --certificate C3", "withdraw soy --reason R", "appoint 0")
+    ) == failure(1, "user 0 isn't a supervisor")
+    expect output_of("approved") == "lot chilli: approved (C1)\nlot soy: approved (C2)\n"
+  })
+}
+
 test "a torn write is replaced, and nothing before it is lost" with scenarios {
   in_kitchen(() => {
     whole = read_file("books/journal") else panic("init made it")
@@ -412,6 +439,13 @@ test "a station confirms only the pour just before an OK" with scenarios {
 
       """
     expect outcome.exit_code == 1 and outcome.stderr == "kettle: 2 lines couldn't be saved\n"
+    expect output_of("trace batch A").lines()[1..6] == [
+      "Definite:",
+      "  lot soy: approved (C2)",
+      "Possible:",
+      "  lot chilli: approved (C1)",
+      "  lot wine: NOT APPROVED",
+    ]
     expect run_command("station B") == failure(1, "the journal has no batch B")
   })
 }

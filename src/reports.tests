@@ -185,6 +185,11 @@ fn random_event(edit rng: random.Rng, kitchen: Kitchen) -> Event {
 fn expect_same_reports(kitchen: Kitchen) {
   model = Model.of(kitchen)
   expect holds(kitchen).text() == model.holds()
+  expect approval_list(kitchen)
+    == pantry
+      .filter(lot => kitchen.approved.has(lot))
+      .map(lot => "{model.lot_line(lot)}\n")
+      .join("")
   for name, _ in kitchen.batches {
     expect of_batch(kitchen, name).text() == model.contents(name) + titled("Jars", model.jars(name))
   }
