@@ -22,6 +22,8 @@
 4. A lot is only called definite if someone vouched for every step of its way.
 5. Once a cook has been told to pour, no crash or power cut makes the journal forget it.
 6. A damaged journal is never taken for a shorter one.
+7. A jar keeps the batch that it was filled from, even once that's discarded.
+8. Only a supervisor's approval or withdrawal of a lot changes the approval list.
 
 ## Other rules that a user would notice
 - A step is open from when it's saved until it's confirmed, marked unsure, or the machine restarts.

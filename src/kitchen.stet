@@ -293,6 +293,7 @@ pub fn Kitchen.apply(edit self, record: Record) {
     }
   }
 
+  // A batch is in the kettle that its start named, which is where its residue will be left.
   claim if succeeds and record.event is :start(batch, kettle) {
     @batches.get(batch)?.kettle == kettle
   }
@@ -332,6 +333,7 @@ pub fn Kitchen.apply(edit self, record: Record) {
     not @supervisors.is_empty() and (fails or record.event != :found)
   }
 
+  // A record takes a supervisor unless it's listed as a cook's, even if it's of a new kind.
   claim if succeeds and not (old @supervisors).has(record.user) { is_open_to_cooks(record.event) }
 
   // A supervisor can always approve a lot, or withdraw one that's on the list.

@@ -24,6 +24,7 @@ pub spec fn lot_words(kitchen: Kitchen, lot: Str) -> [u8] {
   "lot {lot}: approved ({certificate})".bytes
 }
 
+// A batch with its status. No claim uses this for a name that isn't a batch's.
 pub spec fn batch_words(kitchen: Kitchen, name: Str) -> [u8] {
   tainted = is_tainted(kitchen, :batch(name))
   "batch {name}: ".bytes + match kitchen.batches.get(name)?.stage {
