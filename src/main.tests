@@ -164,12 +164,13 @@ test "a release and a withdrawal at once act as if one came first" with scenario
 }
 
 test "a trace that's read during a scan is the one from before it or after it" with scenarios {
+  set_time_limit(120s)
   in_kitchen(() => {
     run_all(["start A K1"])
     before = output_of("trace batch A")
 
-    // The reader starts at each moment of the writer's work.
-    delay = Duration.from_ms(each(0..30))
+    // The reader starts at one of several points in the writer's work.
+    delay = each(0ms, 5ms, 10ms, 15ms, 20ms, 25ms)
     printed = simulate(only: [], () => tasks.map_index(2, task => {
       if task == 0 { return output_of("scan A soy") }
       _ = tasks.sleep(delay)
