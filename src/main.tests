@@ -286,6 +286,24 @@ test "a seal that's out of date loses nothing" with scenarios {
   })
 }
 
+test "a seal that's out of date doesn't turn damage into a torn write" with scenarios {
+  in_kitchen(() => {
+    run_all(["start A K1"])
+    old_seal = read_file("books/seal") else panic("init made it")
+    run_all(["scan A chilli", "confirm 2", "scan A wine", "confirm 3"])
+    whole = read_file("books/journal") else panic("init made it")
+    damaged = whole.replace(`"A","chilli"`, `"A","chilly"`)
+    write_file("books/journal", damaged)
+    write_file("books/seal", old_seal)
+    for command in ["holds", "finish A"] {
+      expect run_command(command)
+        == failure(3, "the journal is damaged: line 7 is missing or has been changed")
+    }
+
+    expect read_file("books/journal") == damaged
+  })
+}
+
 // A's wine is in doubt. Some of A goes into B before that, and its leftover goes into C after it.
 // D follows C in K1, after a cleaning that the power cut interrupted too.
 fn cook_through_power_cuts() {
