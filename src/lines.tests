@@ -1,3 +1,4 @@
+import random
 import ./records { Event }
 
 fn record_of(event: Event) -> Record { Record { at: Moment.epoch(), boot: "b", user: 1, event } }
@@ -64,6 +65,48 @@ test "a cut or a flipped bit is damage if it's sealed, and loses only the last r
       if at >= marks[2].size { expect events_in(damaged, marks[2]) == sample[..2] }
     }
   }
+}
+
+// Returns the journal with one stretch of it overwritten, removed or added to.
+fn with_damage(journal: [u8], edit rng: random.Rng) -> List<u8> {
+  from = rng.below(journal.size)
+  size = min(1 + rng.below([1, 20, 300][rng.below(3)]), journal.size - from)
+  junk = List.filled(size, [u8(0), '\n', 'x'][rng.below(3)])
+  match rng.below(3) {
+    0 => journal[..from] + junk + journal[from + size..]
+    1 => journal[..from] + journal[from + size..]
+    else => journal[..from] + junk + journal[from..]
+  }
+}
+
+test "whatever the seal, damage never hides a record that's still there" (
+  more: List<Event>,
+  seed: u64,
+) {
+  events = sample + more
+  (journal, marks) = journal_of(events)
+  var rng = random.new(seed)
+  for _ in 0..20 {
+    seal = marks[rng.below(marks.size)]
+    damaged = with_damage(journal, edit rng)
+    found = events_in(damaged, seal) catch _ { continue }
+    expect found == events[..found.size]
+
+    // A single line whose checksum is wrong can't be told from a torn write.
+    dropped = damaged[marks[found.size].size..]
+    for at in found.size..events.size {
+      line = journal[marks[at].size..marks[at + 1].size]
+      expect dropped == line or not dropped.contains(line)
+    }
+  }
+}
+
+// A power cut can undo the moving of the seal, so it may be more than one record behind.
+test "whatever the seal, a torn write after it loses only itself" (event: Event, cut: Size) {
+  (journal, marks) = journal_of(sample + [event])
+  start = marks[3].size
+  torn = journal[..start + cut % (journal.size - start)]
+  for seal in marks[..4] { expect events_in(torn, seal) == sample }
 }
 
 test "a dropped line, or another journal's seal, is noticed" {
