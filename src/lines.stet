@@ -41,7 +41,7 @@ pub fn Mark.next_line(self, record: Record) -> (Text, Mark) {
 }
 
 // Passes on each record with its line number, and returns the end of the last one. Whole records
-// count even past the seal, and whatever follows them there is a torn write.
+// count even past the seal, and one torn write may follow them there.
 pub fn read_records<E>(journal: [u8], seal: Mark, visit: fn(Int, Record) fails E | Damage) -> Mark {
   var end = Mark {}, number = 1, has_met_seal = seal == end
   while whole_line(journal[end.size..], end.checksum) is some((body, size, checksum)) {
@@ -51,9 +51,19 @@ pub fn read_records<E>(journal: [u8], seal: Mark, visit: fn(Int, Record) fails E
     if end == seal { has_met_seal = true }
   }
 
-  if end.size < seal.size { fail Damage.bad_line(number) }
+  if end.size < seal.size or begins_another_record(journal[end.size..]) {
+    fail Damage.bad_line(number)
+  }
+
   if not has_met_seal { fail Damage.bad_seal }
   end
+}
+
+// Whether a record begins anywhere but at the start of these bytes. One is only begun once those
+// before it are on the disk, so then they aren't a torn write, even if the seal is out of date.
+fn begins_another_record(bytes: [u8]) -> Bool {
+  past_first_brace = min("00000000 \{".size, bytes.size)
+  bytes[past_first_brace..].contains(`{"at":`)  // In a name, those quotes would be escaped.
 }
 
 // Returns the first line's JSON, size and checksum, if it's intact.
