@@ -11,6 +11,9 @@ const boot_id_file: Str = "/proc/sys/kernel/random/boot_id"
 const unsealed_warning: Str =
   "(a power cut could still lose the last record, so don't act on it: run its command again)"
 
+const report_warning: Str =
+  "(this counts a record that a power cut could still lose, so first check `kettle history`)\n"
+
 // Runs a scene in a kitchen that has kettles K1 and K2, and approves of chilli and soy.
 fn in_kitchen(scene: fn()) {
   scenarios.run(main, autostart: false, settings: ["KETTLE_JOURNAL=books"], () => {
@@ -129,6 +132,18 @@ test "whatever fails, the history doesn't vouch for a record that a power cut wo
     if shown.last() == unsealed_warning { shown.truncate(shown.size - 2) }
     cut_power()
     expect events().first_items(shown.size) == shown
+  })
+}
+
+test "the approval list warns of a withdrawal that was cut short" with scenarios {
+  in_kitchen(() => {
+    old_seal = read_file("books/seal") else panic("init made it")
+    run_all(["withdraw soy --reason forged"])
+    write_file("books/seal", old_seal)
+    expect output_of("approved") == "lot chilli: approved (C1)\n{report_warning}"
+
+    expect run_command("withdraw soy --reason forged").exit_code == 1
+    expect output_of("approved") == "lot chilli: approved (C1)\n"
   })
 }
 
