@@ -135,6 +135,22 @@ test "whatever fails, the history doesn't vouch for a record that a power cut wo
   })
 }
 
+test "whatever fails, a power cut changes no report that gave no warning" with scenarios {
+  set_time_limit(120s)
+  in_kitchen(() => {
+    run_all(["start A K1", "scan A soy", "unsure 2", "finish A", "fill A J1"])
+    change = each("withdraw soy --reason R", "rule-out 2 --reason R", "fill A J2")
+    _ = simulate(() => run_command(change))
+    questions = ["approved", "holds", "trace jar J1", "trace batch A", "trace lot soy"]
+    answers = questions.map(output_of)
+    cut_power()
+    for at, answer in answers {
+      if answer.ends_with(report_warning) { continue }
+      expect output_of(questions[at]).trim_suffix(report_warning) == answer
+    }
+  })
+}
+
 test "the approval list warns of a withdrawal that was cut short" with scenarios {
   in_kitchen(() => {
     old_seal = read_file("books/seal") else panic("init made it")
