@@ -45,6 +45,6 @@
 - At a station, a pour that gets no OK before the next line or the end of input is marked unsure. A
   line that's refused doesn't stop the station, which exits with 1 at the end.
 - A command that's killed or meets a failing disk may or may not leave its record, and a power cut can
-  change which. `history` warns of a last record that could still be lost, until the next command
-  that writes. The other reports count it like any other.
+  change which. While the last record could still be lost, every report counts it and ends with a
+  warning, until the next command that writes.
 - Times are in UTC, and are only shown. The order of the records is what counts.

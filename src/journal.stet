@@ -11,6 +11,9 @@ pub type Trouble = no_journal | maybe_saved(io.Error)
 // The folder's files, as they were at one moment.
 type Snapshot { journal: List<u8>, seal: Mark }
 
+// Unless it's sealed, the kitchen counts a record that a power cut could still lose.
+pub data Reading { kitchen: Kitchen, is_sealed: Bool }
+
 // Starts a journal, with this user as its supervisor.
 pub fn create(folder: Path) -> Kitchen {
   io.make_folders(folder)
@@ -49,11 +52,11 @@ pub fn add(folder: Path, take event: Event) -> Kitchen {
 }
 
 // Returns the kitchen as it is now.
-pub fn load(folder: Path) -> Kitchen {
+pub fn load(folder: Path) -> Reading {
   var kitchen = Kitchen.new()
-  _ = read_back(folder, edit kitchen, ignore)
+  is_sealed = read_back(folder, edit kitchen, ignore)
   kitchen.notice_boot(boot_id())
-  kitchen
+  Reading { kitchen, is_sealed }
 }
 
 // Passes on each record, and the kitchen just after it. Returns false if the last one is past the

@@ -73,11 +73,11 @@ fn run(folder: Path, command: Command) {
     :unsure(step) => record(folder, :unsure(step))
     :finish(batch) => record(folder, :finish(batch))
     :fill(batch, jars) => record(folder, :fill(batch, jars))
-    :trace(:jar(jar)) => print(reports.of_jar(journal.load(folder), jar).text())
-    :trace(:batch(batch)) => print(reports.of_batch(journal.load(folder), batch).text())
-    :trace(:lot(lot)) => print(reports.of_lot(journal.load(folder), lot).text())
-    :holds => print(reports.holds(journal.load(folder)).text())
-    :approved => print(reports.approval_list(journal.load(folder)))
+    :trace(:jar(jar)) => show(folder, kitchen => reports.of_jar(kitchen, jar).text())
+    :trace(:batch(batch)) => show(folder, kitchen => reports.of_batch(kitchen, batch).text())
+    :trace(:lot(lot)) => show(folder, kitchen => reports.of_lot(kitchen, lot).text())
+    :holds => show(folder, kitchen => reports.holds(kitchen).text())
+    :approved => show(folder, reports.approval_list)
     :history => print(history(folder))
     :add_kettle(kettle) => record(folder, :add_kettle(kettle))
     :approve(lot, given) => record(folder, :approve(lot, given.certificate))
@@ -92,6 +92,16 @@ fn run(folder: Path, command: Command) {
 }
 
 fn record(folder: Path, event: Event) { print(wording.receipt(event, journal.add(folder, event))) }
+
+fn show(folder: Path, report_on: fn(Kitchen) -> Text fails Refusal) {
+  reading = journal.load(folder)
+  var text = report_on(reading.kitchen)
+  if not reading.is_sealed {
+    text += "(this counts a record that a power cut could still lose, so first check `kettle history`)\n"
+  }
+
+  print(text)
+}
 
 fn history(folder: Path) -> Text {
   var text = "", boot: Text? = none, replayed = Kitchen.new()

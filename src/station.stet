@@ -9,7 +9,7 @@ import ./wording
 
 // The lock is only held while a line is saved, so any number of stations can run at once.
 pub fn run(folder: Path, batch: Label) {
-  journal.load(folder).check_cooking(batch)
+  journal.load(folder).kitchen.check_cooking(batch)
   print("Batch {batch}: scan a lot, pour it, and then scan OK.\n")
 
   var pending: StepNumber? = none, refused = 0
