@@ -1,8 +1,8 @@
 // These tests run the real main on a simulated machine.
 import tasks
 import server/scenarios {
-  CommandResult, becomes_true, check_concurrent, power_loss, read_file, remove_file, run_command,
-  set_disk_fault, start_command, write_file,
+  CommandResult, HostProcess, becomes_true, check_concurrent, power_loss, read_file, remove_file,
+  run_command, set_disk_fault, start_command, write_file,
 }
 import ./records { Record }
 
@@ -512,5 +512,29 @@ test "others work while a station waits, and a power cut leaves its pour in doub
     cut_power()
     expect output_of("holds").lines()[1..]
       == ["  step 3: pour lot chilli into batch A: in doubt after a power cut or restart"]
+  })
+}
+
+// Has a station scan soy into B as step 5, and then restores a backup from just before that.
+fn station_across_a_restore() -> HostProcess {
+  run_all(["start A K1", "scan A wine", "confirm 2", "finish A", "start B K2"])
+  backup = ["books/journal", "books/seal"].map(name => (name, read_file(name) else panic("saved")))
+  process = start_command("station B")
+  process.type_text("soy\n")
+  expect becomes_true(1s, () => process.stdout().contains("step 5"))
+  for (name, contents) in backup { write_file(name, contents) }
+  process
+}
+
+test "an OK for a pour that a restore lost doesn't confirm a cleaning" with scenarios {
+  in_kitchen(() => {
+    process = station_across_a_restore()
+    run_all(["clean K1"])
+    process.type_text("OK\n")
+    process.close_input()
+    expect process.wait_for_exit(1m) == 1
+    expect process.stdout().lines().last()
+      == "NOT SAVED: the journal no longer has that pour as step 5, so tell a supervisor"
+    expect output_of("trace lot wine").contains("kettle K1")
   })
 }
