@@ -538,3 +538,16 @@ test "an OK for a pour that a restore lost doesn't confirm a cleaning" with scen
     expect output_of("trace lot wine").contains("kettle K1")
   })
 }
+
+test "a station settles no step but its own pour, whatever has taken its number" with scenarios {
+  in_kitchen(() => {
+    process = station_across_a_restore()
+    run_all([each("holds", "clean K1", "transfer A B", "scan B wine", "start C K1", "finish B")])
+    before = events()
+    process.type_text(each("OK\n", "chilli\n", ""))
+    process.close_input()
+    exit_code = process.wait_for_exit(1m)
+    expect events() == before
+    expect exit_code == 1
+  })
+}
