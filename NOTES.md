@@ -43,7 +43,8 @@
 - Names are compared exactly, including case. Those of batches and jars are never reused.
 - Approving a lot again replaces its certificate. The last supervisor can't be dismissed.
 - At a station, a pour that gets no OK before the next line or the end of input is marked unsure. A
-  line that's refused doesn't stop the station, which exits with 1 at the end.
+  line that's refused doesn't stop the station, which exits with 1 at the end. If a restored backup
+  doesn't have the pour that's waiting, the next line is refused.
 - A command that's killed or meets a failing disk may or may not leave its record, and a power cut can
   change which. While the last record could still be lost, every report counts it and ends with a
   warning, until the next command that writes.

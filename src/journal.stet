@@ -5,6 +5,7 @@ import unix { Process }
 import ./kitchen { Kitchen }
 import ./lines { Damage, Mark }
 import ./records { Event, Record }
+import ./refusals { Refusal }
 
 pub type Trouble = no_journal | maybe_saved(io.Error)
 
@@ -21,7 +22,8 @@ pub fn create(folder: Path) -> Kitchen {
 }
 
 // Records an event, and returns the kitchen that results. It's on the disk when this returns.
-pub fn add(folder: Path, take event: Event) -> Kitchen {
+// `check` sees the kitchen first, under the same lock, and may refuse.
+pub fn add(folder: Path, take event: Event, check: fn(Kitchen) fails Refusal = accept) -> Kitchen {
   // Only a record that the kitchen's rules admitted is written, and it's synced before anyone is
   // told.
   claim before append(_, _, written) {
@@ -45,6 +47,7 @@ pub fn add(folder: Path, take event: Event) -> Kitchen {
   if end.size == 0 and event != :found { fail Trouble.no_journal }
   if end != found.seal { settle(folder, found.journal[..end.size], end) }
 
+  check(kitchen)
   record = Record { at: Clock.now(), boot: boot_id(), user: Process.user(), event }
   kitchen.admit(record)
   append(folder, end, record) catch e { fail Trouble.maybe_saved(e) }
@@ -68,6 +71,7 @@ pub fn read_back(folder: Path, edit kitchen: Kitchen, visit: fn(Record, Kitchen)
   end == found.seal
 }
 
+pub fn accept(_kitchen: Kitchen) {}
 fn ignore(_record: Record, _kitchen: Kitchen) {}
 
 // Linux draws a new id each time that it starts, which is how a power cut is noticed.

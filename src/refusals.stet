@@ -20,6 +20,7 @@ pub type Refusal =
   | already_released(batch: Text)
   | discarded(batch: Text)
   | nothing_to_confirm
+  | pour_lost(step: Int)
   | unreadable_code
   | lines_not_saved(count: Int)
   | held(batch: Text, lots: List<Text>)
@@ -46,6 +47,7 @@ pub fn Refusal.message(self) -> Text {
     :already_released(batch) => "batch {batch} is already released"
     :discarded(batch) => "batch {batch} has been discarded"
     :nothing_to_confirm => "no pour is waiting for an OK"
+    :pour_lost(step) => "the journal no longer has that pour as step {step}, so tell a supervisor"
     :unreadable_code => "that isn't a lot's code, so scan it again"
     :lines_not_saved(count) => "{count.with_noun("line", "lines")} couldn't be saved"
     :held(batch, lots) => "batch {batch} is held, as it may contain unapproved {lots.join(", ")}"

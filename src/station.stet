@@ -2,17 +2,21 @@
 // or OK to confirm the latest one.
 import io
 import ./journal
+import ./kitchen { Kitchen }
 import ./output { print }
 import ./records { Label, StepNumber }
 import ./refusals { Refusal }
 import ./wording
+
+// A pour that waits for its OK.
+type Pour { step: StepNumber, batch: Label, lot: Label }
 
 // The lock is only held while a line is saved, so any number of stations can run at once.
 pub fn run(folder: Path, batch: Label) {
   journal.load(folder).kitchen.check_cooking(batch)
   print("Batch {batch}: scan a lot, pour it, and then scan OK.\n")
 
-  var pending: StepNumber? = none, refused = 0
+  var pending: Pour? = none, refused = 0
   io.each_stdin_line(line => {
     code = line.trim()
     if code.is_empty() { return }
@@ -25,28 +29,42 @@ pub fn run(folder: Path, batch: Label) {
     }
   })
 
-  if pending is some(step) { abandon(folder, step) }
+  if pending is some(pour) { abandon(folder, pour) }
   if refused > 0 { fail Refusal.lines_not_saved(refused) }
 }
 
-// Returns the step that now waits for an OK, if any.
-fn handle(folder: Path, batch: Label, code: [u8], pending: StepNumber?) -> StepNumber? {
+// Returns the pour that now waits for an OK, if any.
+fn handle(folder: Path, batch: Label, code: [u8], pending: Pour?) -> Pour? {
   if code.equals_no_case_ascii("OK") {
-    step = pending else fail Refusal.nothing_to_confirm
-    print(wording.receipt(:confirm(step), journal.add(folder, :confirm(step))))
+    pour = pending else fail Refusal.nothing_to_confirm
+    kitchen = journal.add(folder, :confirm(pour.step), now => pour.check_saved(now))
+    print(wording.receipt(:confirm(pour.step), kitchen))
     return none
   }
 
-  if pending is some(step) { abandon(folder, step) }
+  if pending is some(pour) { abandon(folder, pour) }
   text = code.utf8() else fail Refusal.unreadable_code
   lot = Label.of(text) else fail Refusal.unreadable_code
   kitchen = journal.add(folder, :pour(batch, lot))
   print(wording.receipt(:pour(batch, lot), kitchen))
-  kitchen.steps.size
+  Pour { step: kitchen.steps.size, batch, lot }
 }
 
 // Leaves a pour that got no OK to a supervisor, unless it was closed from somewhere else.
-fn abandon(folder: Path, step: StepNumber) {
-  kitchen = journal.add(folder, :unsure(step)) catch Refusal(:not_open(_, _)) { return }
-  print(wording.receipt(:unsure(step), kitchen))
+fn abandon(folder: Path, pour: Pour) {
+  kitchen = journal.add(
+    folder,
+    :unsure(pour.step),
+    now => pour.check_saved(now),
+  ) catch Refusal(:not_open(_, _)) {
+    return
+  }
+
+  print(wording.receipt(:unsure(pour.step), kitchen))
+}
+
+// If a backup was restored while the station waited, the number may now be another step's.
+fn Pour.check_saved(self, kitchen: Kitchen) {
+  step = kitchen.steps.get(@step - 1) else fail Refusal.pour_lost(@step)
+  if step.from != :lot(@lot) or step.into != :batch(@batch) { fail Refusal.pour_lost(@step) }
 }
