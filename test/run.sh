@@ -36,7 +36,7 @@ test -z "$(comm -23 told traced)"
 "$PROGRAM" add-kettle K2
 
 # The README's backup is a journal in its own right, and is up to date each time that it's taken.
-back_up=$(grep -o 'flock --shared [^`]*' "$(dirname "$0")/../README.md")
+back_up=$(grep '^flock --shared' "$(dirname "$0")/../README.md")
 for kettle in K3 K4; do
   "$PROGRAM" add-kettle "$kettle"
   sh -c "$back_up"
