@@ -72,6 +72,36 @@ test "a pour is saved, survives a power cut, and is then the supervisor's to set
   })
 }
 
+test "each command records the event that it names" with scenarios {
+  in_kitchen(() => {
+    script: List<(Text, Text)> = [
+      ("add-kettle K3", "added kettle K3"),
+      ("approve salt --certificate C3", "approved lot salt (C3)"),
+      ("withdraw soy --reason R", "withdrew lot soy (R)"),
+      ("start A K1", "step 1: start batch A in kettle K1"),
+      ("start B K2", "step 2: start batch B in kettle K2"),
+      ("scan A salt", "step 3: pour lot salt into batch A"),
+      ("confirm 3", "confirmed step 3: pour lot salt into batch A"),
+      ("transfer A B", "step 4: transfer from batch A into batch B"),
+      ("unsure 4", "unsure of step 4: transfer from batch A into batch B"),
+      ("rule-in 4 --reason R", "ruled in step 4: transfer from batch A into batch B (R)"),
+      ("rule-out 3 --reason R", "ruled out step 3: pour lot salt into batch A (R)"),
+      ("rule-out 2 --reason R", "ruled out residue at step 2: start batch B in kettle K2 (R)"),
+      ("finish A", "step 5: finish batch A in kettle K1"),
+      ("clean K1", "step 6: clean kettle K1"),
+      ("fill A J1 J2", "filled from batch A: J1, J2"),
+      ("release A", "released batch A"),
+      ("discard A --reason R", "discarded batch A (R)"),
+      ("appoint 7", "appointed user 7 as a supervisor"),
+      ("dismiss 7", "dismissed user 7 as a supervisor"),
+    ]
+
+    for (command, event) in script { expect output_of(command).lines()[0] == event }
+
+    expect events()[5..] == script.map(((_, event)) => event)
+  })
+}
+
 test "a cook is stopped wherever an unapproved lot may come in" with scenarios {
   in_kitchen(() => {
     stop = "\nSTOP and call a supervisor. Not on the approval list: wine\n"
