@@ -120,7 +120,10 @@ fn settle(folder: Path, whole_records: [u8], end: Mark) {
 
 // Writes a record at `end`, in place of anything torn, and then moves the seal past it.
 fn append(folder: Path, end: Mark, record: Record) {
-  claim if succeeds { io.Appender.sync returned _ }
+  claim if succeeds {
+    io.Appender.sync returned _ and io.Appender.sync never failed
+  }
+
   claim after io.Appender.add(_, _) returned _ { io.Appender.sync called }
   claim before io.Appender.cut_to(_, size) { size == end.size }
   claim if succeeds {
