@@ -1,6 +1,12 @@
 # Notes
 
 ## Open questions about the spec
+- **How is a start taken back?** It can't be: the batch has to be finished and discarded. Ruling out
+  a start says that its kettle was clean, so a supervisor who uses that to cancel one clears the
+  kettle's residue from every later batch. A command of its own for a clean kettle would prevent that.
+- **What should follow a restored backup?** The journal can't tell that records are missing, nor if
+  its end is lost while its seal is out of date. People have to enter them again. The alternative is
+  a command to restore, which would put every kettle and unreleased batch in doubt.
 - **When does a lot have to be on the approval list?** We judge by the list as it is now. So a lot
   that's approved after it was poured lets its batches go, and withdrawing a lot marks the batches
   that were already released for recall. Approvals don't expire by themselves.
@@ -10,9 +16,14 @@
   the chain. The journal doesn't know which residues call for a ritual cleansing (sertu).
 - **What about work that's done while the journal is down?** We assume that nothing is poured
   unscanned, and that a step in doubt happened, if at all, before the next step that's recorded for
-  its batch or kettle. A lot can't be added to a finished batch afterward.
+  its batch or kettle. So a transfer that's completed after a later pour has to be recorded again,
+  or that pour is missing from its trace. A lot can't be added to a finished batch afterward.
 - **Who is a supervisor?** A Linux user whom another supervisor has appointed. Cooks have to be able
   to write the journal's files, so this stops mistakes, and not forgery.
+- **Should names that look alike be one name?** They aren't. A pasted name with a no-break or
+  zero-width space is another lot, so withdrawing it leaves the plain one approved.
+- **Should STOP be repeated?** It's only on the receipt of the step that brings a lot in. If that
+  receipt is lost, the batch is still held, but a scan of an approved lot into it says "Go ahead".
 
 ## Rules that must always hold
 1. A lot that may have entered a batch appears in every downstream trace until a supervisor rules it
@@ -44,7 +55,8 @@
 - Approving a lot again replaces its certificate. The last supervisor can't be dismissed.
 - At a station, a pour that gets no OK before the next line or the end of input is marked unsure. A
   line that's refused doesn't stop the station, which exits with 1 at the end. If a restored backup
-  doesn't have the pour that's waiting, the next line is refused.
+  doesn't have the pour that's waiting, the next line is refused. A lot named OK, in any case,
+  has to be entered by `scan`.
 - A command that's killed or meets a failing disk may or may not leave its record, and a power cut can
   change which. While the last record could still be lost, every report counts it and ends with a
   warning, until the next command that writes.
