@@ -432,6 +432,22 @@ test "each way of settling the doubt lets the batch go" with scenarios {
   })
 }
 
+// A had wine in K1, and then OOPS was started there as step 4, with no cleaning in between.
+fn start_in_the_wrong_kettle() {
+  run_all(["start A K1", "scan A WINE", "confirm 2", "finish A", "start OOPS K1"])
+}
+
+test "taking back a start leaves the residue in its kettle" with scenarios {
+  in_kitchen(() => {
+    start_in_the_wrong_kettle()
+    outcome = run_command("rule-out 4 --reason 'wrong kettle'")
+    run_all(["finish OOPS", "discard OOPS --reason R", "start NEXT K1", "finish NEXT"])
+    expect run_command("release NEXT")
+      == failure(1, "batch NEXT is held, as it may contain unapproved WINE")
+    expect outcome.exit_code == 1 and outcome.stdout == "" and outcome.stderr.contains("was-clean")
+  })
+}
+
 test "a mistyped name isn't reported as an empty trace" with scenarios {
   in_kitchen(() => {
     noun = each("jar", "batch", "lot")
