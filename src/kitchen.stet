@@ -82,6 +82,22 @@ spec fn is_cleaning_of(steps: [Step], number: Int, place: Place) -> Bool {
     and place is :kettle(_)
 }
 
+// Whether someone vouches for a clean kettle, or rules out a pour or a transfer, at a step that
+// `source` may have got to.
+spec fn accounts_for(event: Event, steps: [Step], source: Place) -> Bool {
+  match event {
+    :confirm(number) | :rule_in(number, _) => kind_met(steps, number, source) == :cleaning
+    :rule_out(number, _) => kind_met(steps, number, source) is some(:pour | :transfer)
+    else => false
+  }
+}
+
+// The kind of this step, if `source` may have been in the place that it took from or cleaned.
+spec fn kind_met(steps: [Step], number: Int, source: Place) -> Kind? {
+  step = try steps.get(number - 1)
+  if may_hold(steps[..number - 1], step.from, source) { step.kind } else { none }
+}
+
 // The step takes from no place that an open step adds to, and adds to none that one takes from.
 spec fn is_independent(step: Step, steps: [Step], open: Map<Size, User>) -> Bool {
   every index, _ in open {
@@ -190,6 +206,14 @@ pub fn Kitchen.admit(edit self, record: Record) {
   claim every name, batch in @batches {
     if batch.stage == :released and (old @batches).get(name)?.stage != :released {
       succeeds and record.event is :release(released) and released == name
+    }
+  }
+
+  // **A residue only leaves a kettle when someone vouches that it was cleaned or was clean, or
+  // rules out a step that brought it.** The same goes for what's in a batch.
+  claim every source: Place, place: Place {
+    if may_hold(old @steps, place, source) and not may_hold(@steps, place, source) {
+      accounts_for(record.event, old @steps, source)
     }
   }
 
