@@ -1,9 +1,6 @@
 # Notes
 
 ## Open questions about the spec
-- **How is a start taken back?** It can't be: the batch has to be finished and discarded. Ruling out
-  a start says that its kettle was clean, so a supervisor who uses that to cancel one clears the
-  kettle's residue from every later batch. A command of its own for a clean kettle would prevent that.
 - **What should follow a restored backup?** The journal can't tell that records are missing, nor if
   its end is lost while its seal is out of date. People have to enter them again. The alternative is
   a command to restore, which would put every kettle and unreleased batch in doubt.
@@ -35,6 +32,9 @@
 6. A damaged journal is never taken for a shorter one.
 7. A jar keeps the batch that it was filled from, even once that's discarded.
 8. Only a supervisor's approval or withdrawal of a lot changes the approval list.
+9. A residue only leaves a kettle when someone vouches that it was cleaned or was clean, or rules out
+   a step that brought it.
+10. Every journal written so far opens, and gives the same reports.
 
 ## Other rules that a user would notice
 - A step is open from when it's saved until it's confirmed, marked unsure, or the machine restarts.
@@ -48,6 +48,8 @@
 - A residue is only ever possible, never definite. A new kettle counts as clean.
 - A supervisor can rule on any step but an open one or a finish, even if it was confirmed. The latest
   ruling stands, and a released batch that it taints is shown as RECALL.
+- In an older journal, a start that was ruled out means that its kettle was clean. Reports and
+  `history` show it just as they show a `was-clean`.
 - A batch has to be finished before it's put in jars, released or discarded, and then takes nothing
   more in. Its leftovers can be reused, even while it's held, until it's discarded.
 - Discarding a batch takes it off the holds, and clears nothing that it passed on.

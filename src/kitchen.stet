@@ -82,12 +82,20 @@ spec fn is_cleaning_of(steps: [Step], number: Int, place: Place) -> Bool {
     and place is :kettle(_)
 }
 
+spec fn step_ruled_on(event: Event) -> StepNumber? {
+  match event {
+    :rule_in(number, _) | :rule_out(number, _) | :was_clean(number, _) => number
+    else => none
+  }
+}
+
 // Whether someone vouches for a clean kettle, or rules out a pour or a transfer, at a step that
 // `source` may have got to.
 spec fn accounts_for(event: Event, steps: [Step], source: Place) -> Bool {
   match event {
     :confirm(number) | :rule_in(number, _) => kind_met(steps, number, source) == :cleaning
     :rule_out(number, _) => kind_met(steps, number, source) is some(:pour | :transfer)
+    :was_clean(number, _) => kind_met(steps, number, source) == :start
     else => false
   }
 }
@@ -215,6 +223,10 @@ pub fn Kitchen.admit(edit self, record: Record) {
     if may_hold(old @steps, place, source) and not may_hold(@steps, place, source) {
       accounts_for(record.event, old @steps, source)
     }
+  } by {
+    if @steps.size == old @steps.size and not accounts_for(record.event, old @steps, source) {
+      tracing.only_lost_where_met(old @steps, @steps, source, place)
+    }
   }
 
   // A new record does just what it will do when it's replayed, so `apply`'s claims hold here too.
@@ -225,17 +237,23 @@ pub fn Kitchen.admit(edit self, record: Record) {
     if not lots.is_empty() { fail Refusal.held(batch, lots) }
   }
 
+  if record.event is :rule_out(number, _) and @steps.get(number - 1)?.kind == :start {
+    fail Refusal.is_a_start(number)
+  }
+
   @apply(record)
 }
 
-// Applies a record without judging a release. That takes a pass over every step, which is too slow
-// to repeat for each release in a journal that's being read.
+// Applies a record that may be an old one. It doesn't judge a release, which takes a pass over
+// every step, and is too slow to repeat for each release in a journal that's being read. And it
+// takes a start that's ruled out to mean that its kettle was clean, which is how older journals say
+// that.
 pub fn Kitchen.apply(edit self, record: Record) {
   // **A possible ingredient stays until a supervisor rules it out.** The only other thing that
   // removes one is a cook's confirmation of a cleaning, and then only from that kettle.
   claim every place: Place {
     is_kept(old @steps, @steps, place)
-      or (record.event is :rule_in(_, _) | :rule_out(_, _) and (old @supervisors).has(record.user))
+      or (step_ruled_on(record.event) is not none and (old @supervisors).has(record.user))
       or (record.event is :confirm(number) and is_cleaning_of(old @steps, number, place))
   }
 
@@ -262,7 +280,7 @@ pub fn Kitchen.apply(edit self, record: Record) {
   // A ruling on one step settles no other.
   claim every i, step in @steps {
     if step.outcome is :ruled_in | :ruled_out and (old @steps).get(i) != step {
-      record.event is :rule_in(number, _) | :rule_out(number, _) and number == i + 1
+      step_ruled_on(record.event) == i + 1
     }
   }
 
@@ -277,6 +295,7 @@ pub fn Kitchen.apply(edit self, record: Record) {
         :unsure(number) if succeeds and number == i + 1 => :unsure
         :rule_in(number, _) if succeeds and number == i + 1 => :ruled_in
         :rule_out(number, _) if succeeds and number == i + 1 => :ruled_out
+        :was_clean(number, _) if succeeds and number == i + 1 => :ruled_out
         else => if step.outcome == :open and record.boot != old @boot {
           :interrupted
         } else {
@@ -284,6 +303,11 @@ pub fn Kitchen.apply(edit self, record: Record) {
         }
       },
     }
+  }
+
+  // A kettle is only found clean at a start.
+  claim if succeeds and record.event is :was_clean(number, _) {
+    @steps.get(number - 1)?.kind == :start
   }
 
   // A record adds the one step that it describes, if any.
@@ -312,7 +336,7 @@ pub fn Kitchen.apply(edit self, record: Record) {
   claim every name: Text, source: Place {
     if (old @batches).get(name) is some(batch)
         and batch.stage != :cooking
-        and record.event is not :rule_in(_, _) | :rule_out(_, _) {
+        and step_ruled_on(record.event) is none {
       may_hold(@steps, :batch(name), source) == may_hold(old @steps, :batch(name), source)
     }
   }
@@ -390,6 +414,7 @@ pub fn Kitchen.apply(edit self, record: Record) {
     :withdraw(lot, _) => @withdraw(lot)
     :rule_in(number, _) => @rule(number, :ruled_in)
     :rule_out(number, _) => @rule(number, :ruled_out)
+    :was_clean(number, _) => @find_clean(number)
     :release(batch) => @release(batch)
     :discard(batch, _) => @discard(batch)
   }
@@ -638,6 +663,12 @@ fn Kitchen.rule(edit self, number: StepNumber, outcome: Outcome) {
   if @steps[index].kind == :finish { fail Refusal.nothing_to_rule(number) }
   if @open.has(index) { fail Refusal.waiting_for(number) }  // Its cook may be about to pour.
   @steps[index].outcome = outcome
+}
+
+// This rules out the residue that a start would have picked up.
+fn Kitchen.find_clean(edit self, number: StepNumber) {
+  if @steps[@index_of(number)].kind != :start { fail Refusal.not_a_start(number) }
+  @rule(number, :ruled_out)
 }
 
 fn Kitchen.withdraw(edit self, lot: Str) {

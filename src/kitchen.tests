@@ -130,6 +130,23 @@ test "there's no ruling on an open step or a finish" {
   expect kitchen.tell(supervisor, :rule_out(4, "no")) fails :nothing_to_rule(4)
 }
 
+test "only a supervisor finds a kettle clean, and only at a start" {
+  var kitchen = busy_kitchen()
+  for event in [Event.pour("A", "soy"), :unsure(3), :finish("A"), :transfer("A", "B")] {
+    kitchen.tell(cook, event)
+  }
+
+  kitchen.tell(cook, :clean("K3"))
+  for number in 3..=6 {
+    expect kitchen.tell(supervisor, :was_clean(number, "swabbed")) fails :not_a_start(_)
+  }
+
+  expect kitchen.tell(supervisor, :was_clean(7, "swabbed")) fails :unknown("step", "7")
+  expect kitchen.tell(cook, :was_clean(1, "swabbed")) fails :not_supervisor(2)
+  kitchen.tell(supervisor, :was_clean(1, "swabbed"))
+  expect kitchen.tell(supervisor, :rule_out(each(1, 2), "wrong kettle")) fails :is_a_start(_)
+}
+
 test "a jar is filled once, from a finished batch" {
   var kitchen = busy_kitchen()
   expect kitchen.tell(cook, :fill("A", ["J1"])) fails :still_cooking("A")

@@ -44,12 +44,12 @@ type Command =
   | approve(lot: Label, Certificate)  // supervisor: put a lot on the approval list
   | withdraw(lot: Label, Reason)  // supervisor: take a lot off the approval list
   | rule_in(step: StepNumber, Reason)  // supervisor: the step happened
-  // supervisor: it didn't, or at a start, the kettle was clean
-  | rule_out(step: StepNumber, Reason)
-  | release(batch: Label)          // supervisor: let a batch and its jars go
+  | rule_out(step: StepNumber, Reason)  // supervisor: the pour, transfer or cleaning didn't happen
+  | was_clean(step: StepNumber, Reason)  // supervisor: the kettle was clean at this start
+  | release(batch: Label)  // supervisor: let a batch and its jars go
   | discard(batch: Label, Reason)  // supervisor: a batch and its jars were destroyed
-  | appoint(uid: User)             // supervisor: make a Linux user a supervisor
-  | dismiss(uid: User)             // supervisor: undo that
+  | appoint(uid: User)  // supervisor: make a Linux user a supervisor
+  | dismiss(uid: User)  // supervisor: undo that
 
 type Subject =
   | jar(jar: Label)      // print a jar's definite and possible lots
@@ -84,6 +84,7 @@ fn run(folder: Path, command: Command) {
     :withdraw(lot, given) => record(folder, :withdraw(lot, given.reason))
     :rule_in(step, given) => record(folder, :rule_in(step, given.reason))
     :rule_out(step, given) => record(folder, :rule_out(step, given.reason))
+    :was_clean(step, given) => record(folder, :was_clean(step, given.reason))
     :release(batch) => record(folder, :release(batch))
     :discard(batch, given) => record(folder, :discard(batch, given.reason))
     :appoint(user) => record(folder, :appoint(user))

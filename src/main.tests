@@ -4,7 +4,7 @@ import server/scenarios {
   CommandResult, HostProcess, becomes_true, check_concurrent, power_loss, read_file, remove_file,
   run_command, set_disk_fault, start_command, write_file,
 }
-import ./records { Record }
+import ./records { Event, Record }
 
 const boot_id_file: Str = "/proc/sys/kernel/random/boot_id"
 
@@ -41,6 +41,20 @@ fn failure(exit_code: Int, message: Str) -> CommandResult {
 fn cut_power() {
   power_loss()
   write_file(boot_id_file, "boot at {Clock.now()}\n")
+}
+
+// Adds records as an older version did, which had fewer rules.
+fn add_old_records(old_events: [Event]) {
+  var whole = read_file("books/journal") else panic("init made it")
+  var end = lines.parse_seal(read_file("books/seal") else "") else panic("init made it")
+  for event in old_events {
+    (line, next) = end.next_line(Record { at: Clock.now(), boot: "first", user: 0, event })
+    whole += line
+    end = next
+  }
+
+  write_file("books/journal", whole)
+  write_file("books/seal", end.seal())
 }
 
 // The history, without its times and users.
@@ -86,7 +100,7 @@ test "each command records the event that it names" with scenarios {
       ("unsure 4", "unsure of step 4: transfer from batch A into batch B"),
       ("rule-in 4 --reason R", "ruled in step 4: transfer from batch A into batch B (R)"),
       ("rule-out 3 --reason R", "ruled out step 3: pour lot salt into batch A (R)"),
-      ("rule-out 2 --reason R", "ruled out residue at step 2: start batch B in kettle K2 (R)"),
+      ("was-clean 2 --reason R", "ruled out residue at step 2: start batch B in kettle K2 (R)"),
       ("finish A", "step 5: finish batch A in kettle K1"),
       ("clean K1", "step 6: clean kettle K1"),
       ("fill A J1 J2", "filled from batch A: J1, J2"),
@@ -425,7 +439,7 @@ test "each way of settling the doubt lets the batch go" with scenarios {
   in_kitchen(() => {
     cook_through_power_cuts()
     expect run_command("release D").exit_code == 1
-    run_all([each("rule-out 5 --reason R", "rule-in 11 --reason R", "rule-out 12 --reason R")])
+    run_all([each("rule-out 5 --reason R", "rule-in 11 --reason R", "was-clean 12 --reason R")])
     expect not output_of("trace jar D1").contains("wine")
     run_all(["release D"])
     expect output_of("trace jar D1").starts_with("jar D1 was filled from batch D: released\n")
@@ -445,6 +459,31 @@ test "taking back a start leaves the residue in its kettle" with scenarios {
     expect run_command("release NEXT")
       == failure(1, "batch NEXT is held, as it may contain unapproved WINE")
     expect outcome.exit_code == 1 and outcome.stdout == "" and outcome.stderr.contains("was-clean")
+  })
+}
+
+test "a kettle that's found clean passes nothing on, until its start is ruled in" with scenarios {
+  in_kitchen(() => {
+    start_in_the_wrong_kettle()
+    run_all(["scan OOPS chilli"])
+    receipt = "ruled out residue at step 4: start batch OOPS in kettle K1 (it was washed)"
+    if each(true, false) {
+      expect output_of("was-clean 4 --reason 'it was washed'") == "{receipt}\n"
+    } else {
+      add_old_records([:rule_out(4, "it was washed")])
+    }
+
+    expect events().last() == receipt
+    expect output_of("trace batch OOPS") == """
+      batch OOPS: cooking
+      Possible:
+        lot chilli: approved (C1)
+      Doubts on the way:
+        step 5: pour lot chilli into batch OOPS: waiting for its cook
+
+      """
+    run_all(["rule-in 4 --reason 'that was K2'"])
+    expect output_of("trace batch OOPS").contains("lot WINE: NOT APPROVED")
   })
 }
 

@@ -35,6 +35,7 @@ pub type Event =
   | rule_out(step: StepNumber, reason: Label)
   | release(batch: Label)
   | discard(batch: Label, reason: Label)
+  | was_clean(step: StepNumber, reason: Label)
 
 // `boot` is the kernel's id for the time between two restarts. The order of the records is what
 // counts, so `at` is only shown, and a clock that's wrong after a power cut does no harm.
@@ -46,7 +47,7 @@ pub table Event.needs_supervisor(self) -> Bool {
   :appoint(_) or :dismiss(_) or :add_kettle(_)        => true
   :approve(_, _) or :withdraw(_, _) or :release(_)    => true
   :rule_in(_, _) or :rule_out(_, _)                   => true
-  :discard(_, _)                                      => true
+  :discard(_, _) or :was_clean(_, _)                  => true
   :found or :start(_, _) or :finish(_) or :fill(_, _) => false
   :pour(_, _) or :transfer(_, _) or :clean(_)         => false
   :confirm(_) or :unsure(_)                           => false

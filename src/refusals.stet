@@ -15,6 +15,8 @@ pub type Refusal =
   | not_open(step: Int, outcome: Outcome)
   | not_your_step(step: Int)
   | nothing_to_rule(step: Int)
+  | is_a_start(step: Int)
+  | not_a_start(step: Int)
   | not_approved(lot: Text)
   | still_cooking(batch: Text)
   | already_released(batch: Text)
@@ -42,6 +44,9 @@ pub fn Refusal.message(self) -> Text {
       "step {step} is {outcome.words()}, so tell a supervisor what happened"
     :not_your_step(step) => "step {step} belongs to another cook"
     :nothing_to_rule(step) => "step {step} only ends a batch, so there's nothing to rule on"
+    :is_a_start(step) => "step {step} is a start: to take it back, finish and discard its batch, "
+      + "or if its kettle was clean, a supervisor can say so with `kettle was-clean`"
+    :not_a_start(step) => "step {step} isn't the start of a batch"
     :not_approved(lot) => "lot {lot} isn't on the approval list"
     :still_cooking(batch) => "batch {batch} isn't finished yet"
     :already_released(batch) => "batch {batch} is already released"

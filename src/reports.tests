@@ -176,7 +176,11 @@ fn random_event(edit rng: random.Rng, kitchen: Kitchen) -> Event {
     23 => :approve(lot, "C{rng.below(9)}")
     24 => :withdraw(lot, "lapsed")
     25 => :rule_in(step, "seen")
-    26 => :rule_out(step, "seen")
+    26 => if kitchen.steps.get(step - 1)?.kind == :start {
+      :was_clean(step, "seen")
+    } else {
+      :rule_out(step, "seen")
+    }
     27..=28 => :release(batch)
     else => :discard(batch, "spoiled")
   }

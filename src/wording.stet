@@ -43,7 +43,8 @@ fn describe(event: Event, kitchen: Kitchen) -> Text {
     :approve(lot, certificate) => "approved lot {lot} ({certificate})"
     :withdraw(lot, reason) => "withdrew lot {lot} ({reason})"
     :rule_in(number, reason) => "ruled in {subject_of_ruling(steps, number)} ({reason})"
-    :rule_out(number, reason) => "ruled out {subject_of_ruling(steps, number)} ({reason})"
+    :rule_out(number, reason) | :was_clean(number, reason) =>
+      "ruled out {subject_of_ruling(steps, number)} ({reason})"
     :release(batch) => "released batch {batch}"
     :discard(batch, reason) => "discarded batch {batch} ({reason})"
   }

@@ -67,7 +67,7 @@ run(f"release B{last}", exit_code=1)
 assert "lot L0-0: NOT APPROVED" in run(f"trace jar J{last}-0")
 assert run("trace lot L0-0").count("RECALL") == BATCHES - 1
 assert run("holds").count("RECALL") == BATCHES - 1
-run(f"rule-out {last * (LOTS_PER_BATCH + 2) + 1} --reason swabbed")
+run(f"was-clean {last * (LOTS_PER_BATCH + 2) + 1} --reason swabbed")
 run(f"release B{last}")
 assert "STOP" not in run("start next K")
 assert "Go ahead" in run("scan next L1-1")

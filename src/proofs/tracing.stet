@@ -20,6 +20,26 @@ pub proof fn doubt_loses_nothing(was: [Step], now: [Step], source: Place, place:
   }
 }
 
+// Even those lose nothing of a source that never got to the step.
+pub proof fn only_lost_where_met(was: [Step], now: [Step], source: Place, place: Place) {
+  require was.size == now.size
+  require every i in 0..was.size { was[i].from == now[i].from and was[i].into == now[i].into }
+  require every i in 0..was.size {
+    if (passes_on(was[i], :possible) and not passes_on(now[i], :possible))
+        or (shows_clean(now[i]) and not shows_clean(was[i])) {
+      not reaches(was[..i], :possible, source, was[i].from)
+    }
+  }
+
+  claim if reaches(was, :possible, source, place) { reaches(now, :possible, source, place) }
+
+  if was.size > 0 {
+    last = was.size - 1
+    only_lost_where_met(was[..last], now[..last], source, place)
+    only_lost_where_met(was[..last], now[..last], source, was[last].from)
+  }
+}
+
 // If no step has drawn on a kettle since its cleaning, that cleaning's outcome affects nothing
 // else.
 pub proof fn cleaning_stays_in_kettle(
