@@ -129,6 +129,31 @@ test "a cook is stopped wherever an unapproved lot may come in" with scenarios {
   })
 }
 
+test "STOP is said again for as long as the batch may hold an unapproved lot" with scenarios {
+  in_kitchen(() => {
+    stop = "STOP and call a supervisor. Not on the approval list: WINE"
+    start_in_the_wrong_kettle()
+    expect output_of("scan OOPS chilli") == "step 5: pour lot chilli into batch OOPS\n{stop}\n"
+    expect output_of("fill A J1 J2") == "filled from batch A: J1, J2\n{stop}\n"
+    run_all(["start B K2"])
+    expect output_of("transfer B OOPS") == "step 7: transfer from batch B into batch OOPS\n{stop}\n"
+
+    outcome = run_command("station OOPS", input: "soy\nOK\nALE\nOK\n")
+    expect outcome.exit_code == 0
+      and outcome.stdout.lines()[1..] == [
+        "step 8: pour lot soy into batch OOPS",
+        stop,
+        "confirmed step 8: pour lot soy into batch OOPS",
+        "step 9: pour lot ALE into batch OOPS",
+        "STOP and call a supervisor. Not on the approval list: ALE, WINE",
+        "confirmed step 9: pour lot ALE into batch OOPS",
+      ]
+
+    run_all(["was-clean 4 --reason R", "rule-out 9 --reason R"])
+    expect output_of("scan OOPS soy").lines()[1..] == ["Saved. Go ahead, and then confirm it."]
+  })
+}
+
 test "a refused command saves nothing" with scenarios {
   in_kitchen(() => {
     saved = read_file("books/journal")
