@@ -1,4 +1,4 @@
-// Compares every report, word for word, with a slow and plain model's, on random histories.
+// Compares every report and receipt with a slow and plain model's, on random histories.
 import random
 import ./records { Event, Record }
 
@@ -150,6 +150,23 @@ fn Model.holds(self) -> Text {
   if text.is_empty() { "Nothing is held or in doubt.\n" } else { text }
 }
 
+// The lines of a receipt that come after its first.
+fn Model.advice(self, event: Event) -> List<Text> {
+  go_ahead: List<Text> = ["Saved. Go ahead, and then confirm it."]
+  match event {
+    :pour(batch, _) | :transfer(_, batch) => @stop(batch) else go_ahead
+    :start(batch, _) | :fill(batch, _) => @stop(batch) else []
+    :clean(_) => go_ahead
+    else => []
+  }
+}
+
+fn Model.stop(self, batch: Str) -> List<Text>? {
+  lots = @unapproved(@load(:batch(batch)).possible).keys().sorted()
+  if lots.is_empty() { return none }
+  ["STOP and call a supervisor. Not on the approval list: {lots.join(", ")}"]
+}
+
 // A lot, a batch and a kettle may have the same name, so these overlap.
 const kettles: List<Text> = ["0", "1"]
 const pantry: List<Text> = ["0", "1", "2", "3", "4"]
@@ -211,7 +228,7 @@ fn expect_same_reports(kitchen: Kitchen) {
   }
 }
 
-test "every report is the same as the model's" (seed: u64) {
+test "every report and receipt is the same as the model's" (seed: u64) {
   var kitchen = Kitchen.new(), rng = random.new(seed), boots = 0
   opening = [Event.found]
     + kettles.map(kettle => Event.add_kettle(kettle))
@@ -224,7 +241,12 @@ test "every report is the same as the model's" (seed: u64) {
     for _ in 0..40 {
       if rng.below(15) == 0 { boots += 1 }
       event = random_event(edit rng, kitchen)
-      kitchen.admit(Record { at: Moment.epoch(), boot: "{boots}", user: 1, event }) catch _ {}
+      kitchen.admit(Record { at: Moment.epoch(), boot: "{boots}", user: 1, event }) catch _ {
+        continue
+      }
+
+      advice = wording.receipt(event, kitchen).lines()[1..].map(line => copy line)
+      expect advice == Model.of(kitchen).advice(event)
     }
 
     expect_same_reports(kitchen)

@@ -67,10 +67,31 @@ spec fn brings_unapproved(event: Event, kitchen: Kitchen) -> Bool {
   }
 }
 
+// The batch that a cook is about to add to, or is putting in jars.
+spec fn batch_worked_on(event: Event) -> Text? {
+  match event {
+    :start(batch, _) | :pour(batch, _) | :transfer(_, batch) | :fill(batch, _) => batch
+    else => none
+  }
+}
+
+spec fn stop_words(lots: [Text]) -> [u8] {
+  "STOP and call a supervisor. Not on the approval list: ".bytes
+    + lots.map(lot => lot.bytes).join(", ".bytes)
+    + ['\n']
+}
+
 // What the user is told once an event is saved.
 pub fn receipt(event: Event, kitchen: Kitchen) -> Text {
   // A cook is told to stop wherever an unapproved lot may come in.
   claim if brings_unapproved(event, kitchen) { result.contains("STOP and call a supervisor.") }
+
+  // **No cook is told to go ahead into a batch that may hold an unapproved lot.** They're told to
+  // stop.
+  claim if batch_worked_on(event) is some(batch) and is_tainted(kitchen, :batch(batch)) {
+    result.bytes
+      == describe(event, kitchen).bytes + ['\n'] + stop_words(kitchen.unapproved_in(batch))
+  }
 
   var text = "{describe(event, kitchen)}\n"
   match event {
