@@ -19,8 +19,6 @@
   to write the journal's files, so this stops mistakes, and not forgery.
 - **Should names that look alike be one name?** They aren't. A pasted name with a no-break or
   zero-width space is another lot, so withdrawing it leaves the plain one approved.
-- **Should STOP be repeated?** It's only on the receipt of the step that brings a lot in. If that
-  receipt is lost, the batch is still held, but a scan of an approved lot into it says "Go ahead".
 
 ## Rules that must always hold
 1. A lot that may have entered a batch appears in every downstream trace until a supervisor rules it
@@ -34,7 +32,8 @@
 8. Only a supervisor's approval or withdrawal of a lot changes the approval list.
 9. A residue only leaves a kettle when someone vouches that it was cleaned or was clean, or rules out
    a step that brought it.
-10. Every journal written so far opens, and gives the same reports.
+10. No cook is told to go ahead into a batch that may hold an unapproved lot.
+11. Every journal written so far opens, and gives the same reports.
 
 ## Other rules that a user would notice
 - A step is open from when it's saved until it's confirmed, marked unsure, or the machine restarts.
@@ -44,7 +43,8 @@
   finishing a batch that's being added to, adding to one that's being taken from, or using a kettle
   that's being cleaned. Several pours into one batch may be open at once.
 - What goes into a batch after a split doesn't reach the part that was split off.
-- An unapproved lot is recorded like any other. The cook is told to stop, and the exit code is 0.
+- A step or a fill that gets a STOP is saved like any other, and the exit code is 0. The line lists
+  the batch's unapproved lots, sorted.
 - A residue is only ever possible, never definite. A new kettle counts as clean.
 - A supervisor can rule on any step but an open one or a finish, even if it was confirmed. The latest
   ruling stands, and a released batch that it taints is shown as RECALL.

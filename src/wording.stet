@@ -59,14 +59,6 @@ pub fn history_line(record: Record, kitchen: Kitchen) -> Text {
   "{time.format(record.at)}  user {record.user}  {describe(record.event, kitchen)}\n"
 }
 
-spec fn brings_unapproved(event: Event, kitchen: Kitchen) -> Bool {
-  match event {
-    :pour(_, lot) => not kitchen.approved.has(lot)
-    :transfer(batch, _) | :start(batch, _) => is_tainted(kitchen, :batch(batch))
-    else => false
-  }
-}
-
 // The batch that a cook is about to add to, or is putting in jars.
 spec fn batch_worked_on(event: Event) -> Text? {
   match event {
@@ -83,9 +75,6 @@ spec fn stop_words(lots: [Text]) -> [u8] {
 
 // What the user is told once an event is saved.
 pub fn receipt(event: Event, kitchen: Kitchen) -> Text {
-  // A cook is told to stop wherever an unapproved lot may come in.
-  claim if brings_unapproved(event, kitchen) { result.contains("STOP and call a supervisor.") }
-
   // **No cook is told to go ahead into a batch that may hold an unapproved lot.** They're told to
   // stop.
   claim if batch_worked_on(event) is some(batch) and is_tainted(kitchen, :batch(batch)) {
@@ -93,27 +82,19 @@ pub fn receipt(event: Event, kitchen: Kitchen) -> Text {
       == describe(event, kitchen).bytes + ['\n'] + stop_words(kitchen.unapproved_in(batch))
   }
 
-  var text = "{describe(event, kitchen)}\n"
-  match event {
-    :pour(_, lot) => text += go_ahead(if kitchen.approved.has(lot) { [] } else { [lot] })
-    :transfer(from, _) => text += go_ahead(kitchen.unapproved_in(from))
-    :clean(_) => text += go_ahead([])
-    :start(batch, _) => {
-      lots = kitchen.unapproved_in(batch)
-      if not lots.is_empty() { text += stop(lots) }
-    }
-    else => {}
+  "{describe(event, kitchen)}\n" + match event {
+    :pour(batch, _) | :transfer(_, batch) => stop_or(go_ahead, kitchen.unapproved_in(batch))
+    :start(batch, _) | :fill(batch, _) => stop_or("", kitchen.unapproved_in(batch))
+    :clean(_) => go_ahead
+    else => ""
   }
-
-  text
 }
 
-fn go_ahead(unapproved: [Text]) -> Text {
-  if unapproved.is_empty() { "Saved. Go ahead, and then confirm it.\n" } else { stop(unapproved) }
-}
+const go_ahead: Str = "Saved. Go ahead, and then confirm it.\n"
 
-fn stop(unapproved: [Text]) -> Text {
-  claim result.contains("STOP and call a supervisor.")
+fn stop_or(all_clear: Str, unapproved: [Text]) -> Text {
+  claim if not unapproved.is_empty() { result.bytes == stop_words(unapproved) }
 
+  if unapproved.is_empty() { return all_clear }
   "STOP and call a supervisor. Not on the approval list: {unapproved.join(", ")}\n"
 }
