@@ -154,6 +154,34 @@ test "STOP is said again for as long as the batch may hold an unapproved lot" wi
   })
 }
 
+test "adding to a batch reminds the cook of each transfer out of it that's in doubt"
+    with scenarios {
+  in_kitchen(() => {
+    go_ahead = "Saved. Go ahead, and then confirm it."
+    reminder = "transfer from batch D into batch E. If it's still to be done, save it again."
+    (first, second) = ("In doubt: step 3: {reminder}", "In doubt: step 5: {reminder}")
+    run_all(["start D K1", "start E K2", "transfer D E"])
+    cut_power()
+    expect output_of("scan D chilli")
+      == "step 4: pour lot chilli into batch D\n{go_ahead}\n{first}\n"
+
+    run_all(["confirm 4", "transfer D E", "unsure 5"])
+    expect output_of("transfer E D").lines()[1..] == [go_ahead, first, second]
+    run_all(["confirm 6", each("rule-in 3 --reason R", "rule-out 3 --reason R")])
+    expect run_command("station D", input: "WINE\nOK\n").stdout.lines()[1..] == [
+      "step 7: pour lot WINE into batch D",
+      "STOP and call a supervisor. Not on the approval list: WINE",
+      second,
+      "confirmed step 7: pour lot WINE into batch D",
+    ]
+
+    // The transfer is still traced from when it was saved, until it's saved again.
+    expect output_of("scan E soy").lines()[1..] == [go_ahead]
+    run_all(["confirm 8", "transfer D E"])
+    expect output_of("trace batch E").contains("lot WINE: NOT APPROVED")
+  })
+}
+
 test "a refused command saves nothing" with scenarios {
   in_kitchen(() => {
     saved = read_file("books/journal")
