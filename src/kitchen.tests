@@ -1,5 +1,6 @@
 import random
 import ./steps { Certainty }
+import ./wording
 
 const supervisor = 1
 const cook = 2
@@ -181,7 +182,14 @@ test "a discarded batch keeps its name, and so do its jars" {
 // A model of the real kitchen, which knows what the journal can't: whether and when each step was
 // carried out. Its people forget things and lose power, but don't lie.
 type Chore = pour(lot: Text, batch: Text) | transfer(from: Text, into: Text) | clean(kettle: Text)
-type Task { number: StepNumber, chore: Chore, is_done: Bool = false, is_abandoned: Bool = false }
+
+type Task {
+  number: StepNumber,
+  chore: Chore,
+  is_done: Bool = false,
+  is_abandoned: Bool = false,
+  is_called_off: Bool = false,  // by a ruling, or by a receipt that says to save it again
+}
 
 type World {
   kitchen: Kitchen,
@@ -203,7 +211,13 @@ fn World.mix(edit self, from: Str, into: Str) {
 }
 
 fn World.plan(edit self, event: Event, take chore: Chore) {
-  if @is_accepted(cook, event) { @tasks.push(Task { number: @kitchen.steps.size, chore }) }
+  if not @is_accepted(cook, event) { return }
+  receipt = wording.receipt(event, @kitchen)
+  for edit task in @tasks {
+    if receipt.contains("In doubt: step {task.number}:") { task.is_called_off = true }
+  }
+
+  @tasks.push(Task { number: @kitchen.steps.size, chore })
 }
 
 fn World.carry_out(edit self, index: Int) {
@@ -235,7 +249,16 @@ fn World.investigate(edit self, index: Int) {
     :rule_out(task.number, "seen")
   }
 
-  _ = @is_accepted(supervisor, ruling)
+  if @is_accepted(supervisor, ruling) { @tasks[index].is_called_off = true }
+}
+
+// A cook goes back to a pour or a transfer that was left in doubt, and records nothing.
+fn World.carry_out_late(edit self, index: Int) {
+  if not @tasks[index].is_abandoned or @tasks[index].is_called_off { return }
+  if @tasks[index].chore is :clean(_) { return }
+  @tasks[index].is_abandoned = false
+  @carry_out(index)
+  @tasks[index].is_abandoned = true
 }
 
 fn World.cut_power(edit self) {
@@ -298,5 +321,21 @@ test "what's really in a batch lies between its definite and possible lots" (see
   for index in 0..world.tasks.size { world.investigate(index) }
   for batch, _ in world.kettle_of {
     expect world.traced(batch, :possible) == world.contents(batch)
+  }
+}
+
+test "a step that's done late gets no lot past the trace, if cooks heed their receipts" (
+  seed: u64,
+) {
+  var world = World { kitchen: busy_kitchen() }, rng = random.new(seed)
+  for _ in 0..200 {
+    world.act(edit rng)
+    if not world.tasks.is_empty() and rng.below(4) == 0 {
+      world.carry_out_late(rng.below(world.tasks.size))
+    }
+
+    for batch, _ in world.kettle_of {
+      expect world.traced(batch, :possible).has_all(world.contents(batch))
+    }
   }
 }

@@ -154,7 +154,7 @@ fn Model.holds(self) -> Text {
 fn Model.advice(self, event: Event) -> List<Text> {
   go_ahead: List<Text> = ["Saved. Go ahead, and then confirm it."]
   match event {
-    :pour(batch, _) | :transfer(_, batch) => @stop(batch) else go_ahead
+    :pour(batch, _) | :transfer(_, batch) => (@stop(batch) else go_ahead) + @reminders(batch)
     :start(batch, _) | :fill(batch, _) => @stop(batch) else []
     :clean(_) => go_ahead
     else => []
@@ -165,6 +165,22 @@ fn Model.stop(self, batch: Str) -> List<Text>? {
   lots = @unapproved(@load(:batch(batch)).possible).keys().sorted()
   if lots.is_empty() { return none }
   ["STOP and call a supervisor. Not on the approval list: {lots.join(", ")}"]
+}
+
+fn Model.reminders(self, batch: Str) -> List<Text> {
+  var lines = List<Text>()
+  for index, step in @kitchen.steps {
+    if step.from == :batch(batch)
+        and step.into is :batch(into)
+        and step.outcome is :unsure | :interrupted {
+      lines.push(
+        "In doubt: step {index + 1}: transfer from batch {batch} into batch {into}. "
+          + "If it's still to be done, save it again."
+      )
+    }
+  }
+
+  lines
 }
 
 // A lot, a batch and a kettle may have the same name, so these overlap.
