@@ -11,10 +11,6 @@
   approved. The doubt stays in its trace, and on the supervisor's list.
 - **Does an ordinary cleaning clear every kind of residue?** We take any confirmed cleaning to break
   the chain. The journal doesn't know which residues call for a ritual cleansing (sertu).
-- **What about work that's done while the journal is down?** We assume that nothing is poured
-  unscanned, and that a step in doubt happened, if at all, before the next step that's recorded for
-  its batch or kettle. So a transfer that's completed after a later pour has to be recorded again,
-  or that pour is missing from its trace. A lot can't be added to a finished batch afterward.
 - **Who is a supervisor?** A Linux user whom another supervisor has appointed. Cooks have to be able
   to write the journal's files, so this stops mistakes, and not forgery.
 - **Should names that look alike be one name?** They aren't. A pasted name with a no-break or
@@ -42,6 +38,9 @@
 - While a step is open, any step whose order against it would matter is refused: taking from or
   finishing a batch that's being added to, adding to one that's being taken from, or using a kettle
   that's being cleaned. Several pours into one batch may be open at once.
+- Nothing is taken to be poured unscanned, and a lot can't be added to a finished batch afterward.
+- A receipt's "In doubt" lines come last, in step order, and leave out a transfer that's been ruled on.
+  Saving a transfer again doesn't settle the old one, so its line stays until a supervisor does.
 - What goes into a batch after a split doesn't reach the part that was split off.
 - A step or a fill that gets a STOP is saved like any other, and the exit code is 0. The line lists
   the batch's unapproved lots, sorted.

@@ -79,15 +79,20 @@ pub fn receipt(event: Event, kitchen: Kitchen) -> Text {
   // stop.
   claim if batch_worked_on(event) is some(batch) and is_tainted(kitchen, :batch(batch)) {
     result.bytes
-      == describe(event, kitchen).bytes + ['\n'] + stop_words(kitchen.unapproved_in(batch))
+      == describe(event, kitchen).bytes
+        + ['\n']
+        + stop_words(kitchen.unapproved_in(batch))
+        + reminders(event, kitchen.steps).bytes
   }
 
-  "{describe(event, kitchen)}\n" + match event {
+  advice: Text = match event {
     :pour(batch, _) | :transfer(_, batch) => stop_or(go_ahead, kitchen.unapproved_in(batch))
     :start(batch, _) | :fill(batch, _) => stop_or("", kitchen.unapproved_in(batch))
     :clean(_) => go_ahead
     else => ""
   }
+
+  "{describe(event, kitchen)}\n{advice}{reminders(event, kitchen.steps)}"
 }
 
 const go_ahead: Str = "Saved. Go ahead, and then confirm it.\n"
@@ -97,4 +102,19 @@ fn stop_or(all_clear: Str, unapproved: [Text]) -> Text {
 
   if unapproved.is_empty() { return all_clear }
   "STOP and call a supervisor. Not on the approval list: {unapproved.join(", ")}\n"
+}
+
+// A transfer is traced from where it was saved. If it's done after something more has gone into its
+// source, it carries that too, and the journal can only know if it's saved again.
+fn reminders(event: Event, steps: [Step]) -> Text {
+  (:pour(batch, _) | :transfer(_, batch)) = event else return ""
+  source = Place.batch(batch)
+  var text = ""
+  for index, step in steps {
+    if step.kind == :transfer and step.outcome is :interrupted | :unsure and step.from == source {
+      text += "In doubt: {step_title(steps, index + 1)}. If it's still to be done, save it again.\n"
+    }
+  }
+
+  text
 }
