@@ -548,6 +548,18 @@ test "a mistyped name isn't reported as an empty trace" with scenarios {
   })
 }
 
+fn hidden_in(noun: Str, code: Str) -> Text {
+  "that {noun} name has an invisible character or an unusual space, {code}, so type it again"
+}
+
+test "a pasted name with a no-break space isn't taken for another lot" with scenarios {
+  in_kitchen(() => {
+    run_all(["approve 'SOY 9' --certificate C3"])
+    command = each("withdraw 'SOY\u{a0}9' --reason recalled", "trace lot 'SOY\u{a0}9'")
+    expect run_command(command) == failure(1, hidden_in("lot", "U+00A0"))
+  })
+}
+
 test "holds lists what's left to resolve, until nothing is" with scenarios {
   in_kitchen(() => {
     cook_through_power_cuts()
