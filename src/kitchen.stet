@@ -158,6 +158,17 @@ spec fn is_open_to_cooks(event: Event) -> Bool {
     or event is :pour(_, _) | :transfer(_, _) | :clean(_) | :confirm(_) | :unsure(_)
 }
 
+// The owner's list of characters that make one name look like another.
+spec fn looks_like_another(name: Str) -> Bool {
+  any c in name.chars.remaining() {
+    Int(c) is 0xa0 | 0xad | 0x1680 | 0x2000..=0x200f | 0x202f | 0x205f | 0x2060 | 0x3000 | 0xfeff
+  }
+}
+
+spec fn is_lot_of(kitchen: Kitchen, name: Str) -> Bool {
+  kitchen.approved.has(name) or any step in kitchen.steps { step.from == :lot(name) }
+}
+
 // The kitchen that a later command gets by replaying a record. Only claims use this.
 fn replayed(kitchen: Kitchen, record: Record) -> Kitchen {
   var next = copy kitchen
@@ -226,6 +237,16 @@ pub fn Kitchen.admit(edit self, record: Record) {
   } by {
     if @steps.size == old @steps.size and not accounts_for(record.event, old @steps, source) {
       tracing.only_lost_where_met(old @steps, @steps, source, place)
+    }
+  }
+
+  // No record brings in a name that has a hidden character.
+  claim every name: Text {
+    if looks_like_another(name) {
+      @batches.has(name) == (old @batches).has(name)
+        and @kettles.has(name) == (old @kettles).has(name)
+        and @jars.has(name) == (old @jars).has(name)
+        and if is_lot_of(self, name) { is_lot_of(old self, name) }
     }
   }
 

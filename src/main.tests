@@ -560,6 +560,57 @@ test "a pasted name with a no-break space isn't taken for another lot" with scen
   })
 }
 
+// Every operand that's a name, as a ?, with the kind of thing that it names.
+const name_operands: List<(Text, Text)> = [
+  ("start ? K2", "batch"),
+  ("start B ?", "kettle"),
+  ("scan ? soy", "batch"),
+  ("scan A ?", "lot"),
+  ("station ?", "batch"),
+  ("transfer ? A", "batch"),
+  ("transfer A ?", "batch"),
+  ("clean ?", "kettle"),
+  ("finish ?", "batch"),
+  ("fill ? J1", "batch"),
+  ("fill A J1 ?", "jar"),
+  ("trace jar ?", "jar"),
+  ("trace batch ?", "batch"),
+  ("trace lot ?", "lot"),
+  ("add-kettle ?", "kettle"),
+  ("approve ? --certificate C", "lot"),
+  ("withdraw ? --reason R", "lot"),
+  ("release ?", "batch"),
+  ("discard ? --reason R", "batch"),
+]
+
+test "every command refuses a hidden character, unless that kind of thing has the name"
+    with scenarios {
+  in_kitchen(() => {
+    name = "X\u{200b}\u{a0}Y"
+    run_all(["start A K1", "start OLD K2", "finish OLD"])
+    (known, old_event) = each(
+      ("nothing", Event.appoint(7)),
+      ("lot", Event.approve(name, "C")),
+      ("lot", Event.pour("A", name)),
+      ("batch", Event.start(name, "K2")),
+      ("kettle", Event.add_kettle(name)),
+      ("jar", Event.fill("OLD", [name])),
+    )
+
+    add_old_records([old_event])
+    for (command, noun) in name_operands {
+      saved = read_file("books/journal")
+      outcome = run_command(command.replace("?", "'{name}'"))
+      if noun == known {
+        expect outcome.exit_code <= 1 and not outcome.stderr.contains("U+")
+      } else {
+        expect outcome == failure(1, hidden_in(noun, "U+200B"))
+        expect read_file("books/journal") == saved
+      }
+    }
+  })
+}
+
 test "holds lists what's left to resolve, until nothing is" with scenarios {
   in_kitchen(() => {
     cook_through_power_cuts()
