@@ -13,8 +13,6 @@
   the chain. The journal doesn't know which residues call for a ritual cleansing (sertu).
 - **Who is a supervisor?** A Linux user whom another supervisor has appointed. Cooks have to be able
   to write the journal's files, so this stops mistakes, and not forgery.
-- **Should names that look alike be one name?** They aren't. A pasted name with a no-break or
-  zero-width space is another lot, so withdrawing it leaves the plain one approved.
 
 ## Rules that must always hold
 1. A lot that may have entered a batch appears in every downstream trace until a supervisor rules it
@@ -53,6 +51,11 @@
   more in. Its leftovers can be reused, even while it's held, until it's discarded.
 - Discarding a batch takes it off the holds, and clears nothing that it passed on.
 - Names are compared exactly, including case. Those of batches and jars are never reused.
+- A name with a hidden character is refused before any other rule is tried. U+200E and U+200F make a
+  wrong command line, as other marks of direction do. The journal has a lot's name once it's been
+  scanned or approved, even if that was ruled out or withdrawn. Such an old name and the plain one
+  are still two lots.
+- A byte-order mark at the very start of a station's input is dropped, and is no part of a name.
 - Approving a lot again replaces its certificate. The last supervisor can't be dismissed.
 - At a station, a pour that gets no OK before the next line or the end of input is marked unsure. A
   line that's refused doesn't stop the station, which exits with 1 at the end. If a restored backup

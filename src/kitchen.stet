@@ -1,4 +1,5 @@
 // The state of the kitchen, and the rules for what may be recorded next.
+import ./names { Noun }
 import ./records { Event, Record, StepNumber, User }
 import ./refusals { Refusal }
 import ./steps { Kind, Outcome, Place, Step }
@@ -13,6 +14,7 @@ pub type Kitchen {
   pub readonly batches: Map<Text, Batch> = Map(),
   pub readonly jars: Map<Text, Text> = Map(),  // the batch that each was filled from
   pub readonly approved: Map<Text, Text> = Map(),  // each lot's certificate
+  withdrawn: Set<Text> = Set(),  // every lot that has ever been taken off the approval list
   kettles: Map<Text, Text?> = Map(),  // the batch that's cooking in each
   open: Map<Size, User> = Map(),  // the cook of each open step, by its index in `steps`
   boot: Text = "",
@@ -165,8 +167,15 @@ spec fn looks_like_another(name: Str) -> Bool {
   }
 }
 
-spec fn is_lot_of(kitchen: Kitchen, name: Str) -> Bool {
-  kitchen.approved.has(name) or any step in kitchen.steps { step.from == :lot(name) }
+spec fn has_name(kitchen: Kitchen, noun: Noun, name: Str) -> Bool {
+  match noun {
+    :lot => kitchen.approved.has(name)
+      or kitchen.withdrawn.has(name)
+      or any step in kitchen.steps { step.from == :lot(name) }
+    :batch => kitchen.batches.has(name)
+    :kettle => kitchen.kettles.has(name)
+    :jar => kitchen.jars.has(name)
+  }
 }
 
 // The kitchen that a later command gets by replaying a record. Only claims use this.
@@ -241,18 +250,16 @@ pub fn Kitchen.admit(edit self, record: Record) {
   }
 
   // No record brings in a name that has a hidden character.
-  claim every name: Text {
-    if looks_like_another(name) {
-      @batches.has(name) == (old @batches).has(name)
-        and @kettles.has(name) == (old @kettles).has(name)
-        and @jars.has(name) == (old @jars).has(name)
-        and if is_lot_of(self, name) { is_lot_of(old self, name) }
-    }
+  claim every noun: Noun, name: Text {
+    if looks_like_another(name) and has_name(self, noun, name) { has_name(old self, noun, name) }
+  } by {
+    cases noun
   }
 
   // A new record does just what it will do when it's replayed, so `apply`'s claims hold here too.
   claim if succeeds { identical(self, replayed(old self, record)) }
 
+  @check_names(record.event)
   if record.event is :release(batch) {
     lots = @unapproved_in(batch)
     if not lots.is_empty() { fail Refusal.held(batch, lots) }
@@ -266,9 +273,9 @@ pub fn Kitchen.admit(edit self, record: Record) {
 }
 
 // Applies a record that may be an old one. It doesn't judge a release, which takes a pass over
-// every step, and is too slow to repeat for each release in a journal that's being read. And it
-// takes a start that's ruled out to mean that its kettle was clean, which is how older journals say
-// that.
+// every step, and is too slow to repeat for each release in a journal that's being read. It also
+// accepts what older journals have: a name with a hidden character, and a start that's ruled out,
+// which means that its kettle was clean.
 pub fn Kitchen.apply(edit self, record: Record) {
   // **A possible ingredient stays until a supervisor rules it out.** The only other thing that
   // removes one is a cook's confirmation of a cleaning, and then only from that kettle.
@@ -387,6 +394,15 @@ pub fn Kitchen.apply(edit self, record: Record) {
     }
   }
 
+  // A kettle is only known once it's declared, and a lot only withdrawn once it's approved.
+  claim every name: Text {
+    @kettles.has(name)
+      == ((old @kettles).has(name)
+        or (succeeds and record.event is :add_kettle(added) and added == name))
+  }
+
+  claim every lot in @withdrawn { (old @withdrawn).has(lot) or (old @approved).has(lot) }
+
   // Only the founding, an appointment or a dismissal changes who is a supervisor.
   claim every user: User {
     @supervisors.has(user) == match record.event {
@@ -490,6 +506,48 @@ pub fn Kitchen.trace_unapproved(self) -> tracing.Trace {
   }
 
   tracing.downstream(@steps, :possible, lots)
+}
+
+// Refuses a name with a hidden character, unless the journal already has it for this kind of thing.
+pub fn Kitchen.check_name(self, noun: Noun, name: Str) {
+  claim fails == (looks_like_another(name) and not has_name(self, noun, name))
+
+  character = names.first_hidden(name) else return
+  is_known = match noun {
+    :lot =>
+      @approved.has(name) or @withdrawn.has(name) or @steps.any(step => step.from == :lot(name))
+    :batch => @batches.has(name)
+    :kettle => @kettles.has(name)
+    :jar => @jars.has(name)
+  }
+
+  if not is_known { fail Refusal.hidden_character(noun, character) }
+}
+
+fn Kitchen.check_names(self, event: Event) {
+  match event {
+    :add_kettle(kettle) | :clean(kettle) => @check_name(:kettle, kettle)
+    :approve(lot, _) | :withdraw(lot, _) => @check_name(:lot, lot)
+    :finish(batch) | :release(batch) | :discard(batch, _) => @check_name(:batch, batch)
+    :start(batch, kettle) => {
+      @check_name(:batch, batch)
+      @check_name(:kettle, kettle)
+    }
+    :pour(batch, lot) => {
+      @check_name(:batch, batch)
+      @check_name(:lot, lot)
+    }
+    :transfer(from, into) => {
+      @check_name(:batch, from)
+      @check_name(:batch, into)
+    }
+    :fill(batch, jars) => {
+      @check_name(:batch, batch)
+      for jar in jars { @check_name(:jar, jar) }
+    }
+    :found | :appoint(_) | :dismiss(_) | :confirm(_) | :unsure(_) => {}
+    :rule_in(_, _) | :rule_out(_, _) | :was_clean(_, _) => {}
+  }
 }
 
 fn Kitchen.check_supervisor(self, user: User) {
@@ -694,6 +752,7 @@ fn Kitchen.find_clean(edit self, number: StepNumber) {
 
 fn Kitchen.withdraw(edit self, lot: Str) {
   if @approved.swap_remove(lot) is none { fail Refusal.not_approved(lot) }
+  @withdrawn.add(lot)
 }
 
 // A batch has to be finished first, so that each of its jars holds just what it does.

@@ -1,4 +1,5 @@
 import random
+import ./records { Label }
 import ./steps { Certainty }
 import ./wording
 
@@ -177,6 +178,37 @@ test "a discarded batch keeps its name, and so do its jars" {
   expect kitchen.jars.get("J1") == "A"
   expect kitchen.tell(cook, :fill("B", ["J1"])) fails :name_taken("jar", "J1")
   expect kitchen.tell(cook, :start("A", "K1")) fails :name_taken("batch", "A")
+}
+
+test "just the listed characters are refused, and only in names" {
+  listed = [0xa0, 0xad, 0x1680, 0x202f, 0x205f, 0x2060, 0x3000, 0xfeff]
+  var kitchen = busy_kitchen()
+  for code in 0..0x10100 {
+    character = Char.of(u32(code)) else continue
+    text = Label.of("SOY{character}9") else continue
+    kitchen.tell(supervisor, :approve("soy", text))
+    kitchen.tell(supervisor, :withdraw("soy", text))
+    if listed.has(code) or 0x2000 <= code <= 0x200f {
+      expect kitchen.tell(supervisor, :approve(text, "C")) fails :hidden_character(:lot, _)
+    } else {
+      kitchen.tell(supervisor, :approve(text, "C"))
+    }
+  }
+}
+
+test "a lot that an old journal approved keeps its name once it's withdrawn" {
+  var kitchen = busy_kitchen()
+  lot: Label = "SOY\u{a0}9"
+  kitchen.apply(Record {
+    at: Moment.epoch(),
+    boot: "first",
+    user: supervisor,
+    event: :approve(lot, "C"),
+  })
+
+  kitchen.tell(supervisor, :withdraw(lot, "lapsed"))
+  expect kitchen.tell(supervisor, :withdraw(lot, "lapsed")) fails :not_approved(_)
+  kitchen.tell(supervisor, :approve(lot, "C"))
 }
 
 // A model of the real kitchen, which knows what the journal can't: whether and when each step was

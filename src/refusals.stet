@@ -1,4 +1,5 @@
 // Why the kitchen won't record something, in words that tell the user what to do next.
+import ./names { Noun }
 import ./steps { Outcome }
 
 pub type Refusal =
@@ -8,6 +9,7 @@ pub type Refusal =
   | last_supervisor
   | unknown(noun: Text, name: Text)
   | name_taken(noun: Text, name: Text)
+  | hidden_character(noun: Noun, character: Char)
   | kettle_in_use(kettle: Text, batch: Text)
   | already_finished(batch: Text)
   | into_itself
@@ -35,6 +37,9 @@ pub fn Refusal.message(self) -> Text {
     :last_supervisor => "the kitchen would have no supervisor left"
     :unknown(noun, name) => "the journal has no {noun} {name}"
     :name_taken(noun, name) => "there's already a {noun} {name}"
+    :hidden_character(noun, character) =>
+      "that {noun.name} name has an invisible character or an unusual space, "
+        + "U+{Int(character).hex(4).upper_ascii()}, so type it again"
     :kettle_in_use(kettle, batch) => "batch {batch} is still cooking in kettle {kettle}"
     :already_finished(batch) => "batch {batch} is already finished"
     :into_itself => "a batch can't be transferred into itself"

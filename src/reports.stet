@@ -32,6 +32,7 @@ pub fn of_jar(kitchen: Kitchen, jar: Str) -> Report {
       )
   }
 
+  kitchen.check_name(:jar, jar)
   batch = kitchen.jars.get(jar) else fail Refusal.unknown("jar", jar)
   var report = contents(kitchen, batch)
   report.opening = "jar {jar} was filled from {report.opening}"
@@ -51,6 +52,7 @@ pub fn of_batch(kitchen: Kitchen, batch: Str) -> Report {
     if succeeds and from == batch { result.lists("Jars", jar) }
   }
 
+  kitchen.check_name(:batch, batch)
   jars = kitchen.jars.filter_map((jar, from) => if from == batch { copy jar } else { none })
   var report = contents(kitchen, batch)
   report.sections.push(Section { title: "Jars", lines: jars })
@@ -108,6 +110,7 @@ pub fn of_lot(kitchen: Kitchen, lot: Str) -> Report {
     tracing.arrives_by_a_step(kitchen.steps, :lot(lot), :batch(name))
   }
 
+  kitchen.check_name(:lot, lot)
   source = Place.lot(lot)
   if not kitchen.approved.has(lot) and not kitchen.steps.any(step => step.from == source) {
     fail Refusal.unknown("lot", lot)

@@ -3,6 +3,7 @@
 import io
 import ./journal
 import ./kitchen { Kitchen }
+import ./names
 import ./output { print }
 import ./records { Label, StepNumber }
 import ./refusals { Refusal }
@@ -13,7 +14,7 @@ type Pour { step: StepNumber, batch: Label, lot: Label }
 
 // The lock is only held while a line is saved, so any number of stations can run at once.
 pub fn run(folder: Path, batch: Label) {
-  journal.load(folder).kitchen.check_cooking(batch)
+  check_batch(folder, batch)
   print("Batch {batch}: scan a lot, pour it, and then scan OK.\n")
 
   var pending: Pour? = none, refused = 0
@@ -33,6 +34,12 @@ pub fn run(folder: Path, batch: Label) {
   if refused > 0 { fail Refusal.lines_not_saved(refused) }
 }
 
+fn check_batch(folder: Path, batch: Label) {
+  kitchen = journal.load(folder).kitchen
+  kitchen.check_name(:batch, batch)
+  kitchen.check_cooking(batch)
+}
+
 // Returns the pour that now waits for an OK, if any.
 fn handle(folder: Path, batch: Label, code: [u8], pending: Pour?) -> Pour? {
   if code.equals_no_case_ascii("OK") {
@@ -43,11 +50,19 @@ fn handle(folder: Path, batch: Label, code: [u8], pending: Pour?) -> Pour? {
   }
 
   if pending is some(pour) { abandon(folder, pour) }
-  text = code.utf8() else fail Refusal.unreadable_code
-  lot = Label.of(text) else fail Refusal.unreadable_code
+  lot = read_lot(code)
   kitchen = journal.add(folder, :pour(batch, lot))
   print(wording.receipt(:pour(batch, lot), kitchen))
   Pour { step: kitchen.steps.size, batch, lot }
+}
+
+fn read_lot(code: [u8]) -> Label {
+  text = code.utf8() else fail Refusal.unreadable_code
+  if Label.of(text) is some(lot) { return lot }
+
+  // No Label has a mark that turns the text's direction, so the kitchen's rules never see those.
+  if names.first_hidden(text) is some(character) { fail Refusal.hidden_character(:lot, character) }
+  fail Refusal.unreadable_code
 }
 
 // Leaves a pour that got no OK to a supervisor, unless it was closed from somewhere else.
