@@ -1,18 +1,7 @@
 # Notes
 
 ## Open questions about the spec
-- **What should follow a restored backup?** The journal can't tell that records are missing, nor if
-  its end is lost while its seal is out of date. People have to enter them again. The alternative is
-  a command to restore, which would put every kettle and unreleased batch in doubt.
-- **When does a lot have to be on the approval list?** We judge by the list as it is now. So a lot
-  that's approved after it was poured lets its batches go, and withdrawing a lot marks the batches
-  that were already released for recall. Approvals don't expire by themselves.
-- **May a batch be released while a pour is in doubt?** Yes, if every lot that may be in it is
-  approved. The doubt stays in its trace, and on the supervisor's list.
-- **Does an ordinary cleaning clear every kind of residue?** We take any confirmed cleaning to break
-  the chain. The journal doesn't know which residues call for a ritual cleansing (sertu).
-- **Who is a supervisor?** A Linux user whom another supervisor has appointed. Cooks have to be able
-  to write the journal's files, so this stops mistakes, and not forgery.
+None.
 
 ## Rules that must always hold
 1. A lot that may have entered a batch appears in every downstream trace until a supervisor rules it
@@ -30,6 +19,15 @@
 11. Every journal written so far opens, and gives the same reports.
 
 ## Other rules that a user would notice
+- Approval goes by the list as it is now. So a lot that's approved after it was poured lets its batches
+  go, and withdrawing a lot marks those already released for recall. Approvals don't expire.
+- A batch with doubts may be released if every lot that may be in it is approved. The doubts stay in
+  its trace, and on the supervisor's list.
+- Any confirmed cleaning breaks the chain, even for a residue that calls for a ritual cleansing (sertu).
+- A supervisor is a Linux user whom another supervisor has appointed. Cooks have to be able to write
+  the journal's files, so this stops mistakes, and not forgery.
+- The journal can't tell if its end is lost while its seal is out of date. As after a restored backup,
+  people have to enter the missing records again.
 - A step is open from when it's saved until it's confirmed, marked unsure, or the machine restarts.
   After that only a supervisor can settle it. A killed command leaves its step open.
 - Only the user who saved a step can confirm it. They or a supervisor can mark it unsure.
