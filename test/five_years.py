@@ -52,7 +52,7 @@ def write_journal():
 
 def run(command, exit_code=0):
     began = time.monotonic()
-    arguments = [os.environ["PROGRAM"], "--journal", "books", *command.split()]
+    arguments = [os.environ["PROGRAM"], "--journal", "books", *command.split(" ")]
     done = subprocess.run(arguments, capture_output=True, text=True, timeout=60)
     print(f"{time.monotonic() - began:5.2f} s  {command}")
     assert done.returncode == exit_code, done.stderr
@@ -67,8 +67,20 @@ run(f"release B{last}", exit_code=1)
 assert "lot L0-0: NOT APPROVED" in run(f"trace jar J{last}-0")
 assert run("trace lot L0-0").count("RECALL") == BATCHES - 1
 assert run("holds").count("RECALL") == BATCHES - 1
+assert "STOP" in run(f"fill B{last} extra")
+run("approve L0\N{NO-BREAK SPACE}0 --certificate pasted", exit_code=1)
+run(f"rule-out {last * (LOTS_PER_BATCH + 2) + 1} --reason mistake", exit_code=1)
 run(f"was-clean {last * (LOTS_PER_BATCH + 2) + 1} --reason swabbed")
 run(f"release B{last}")
 assert "STOP" not in run("start next K")
 assert "Go ahead" in run("scan next L1-1")
+run(f"unsure {BATCHES * (LOTS_PER_BATCH + 2) + 2}")
+run("add-kettle K2")
+run("start other K2")
+assert "Go ahead" in run("transfer next other")
+run(f"unsure {BATCHES * (LOTS_PER_BATCH + 2) + 4}")
+run(f"rule-in {last * (LOTS_PER_BATCH + 2) + 1} --reason unsure")
+for command in ["scan next L1-1", "transfer other next"]:
+    advice = run(command).splitlines()[1:]
+    assert [line.split()[0] for line in advice] == ["STOP", "In"], advice
 assert run("history").count("released batch") == BATCHES
