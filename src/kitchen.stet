@@ -252,8 +252,6 @@ pub fn Kitchen.admit(edit self, record: Record) {
   // No record brings in a name that has a hidden character.
   claim every noun: Noun, name: Text {
     if looks_like_another(name) and has_name(self, noun, name) { has_name(old self, noun, name) }
-  } by {
-    cases noun
   }
 
   // A new record does just what it will do when it's replayed, so `apply`'s claims hold here too.
