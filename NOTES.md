@@ -41,8 +41,9 @@ None.
 - A step or a fill that gets a STOP is saved like any other, and the exit code is 0. The line lists
   the batch's unapproved lots, sorted.
 - A residue is only ever possible, never definite. A new kettle counts as clean.
-- A supervisor can rule on any step but an open one or a finish, even if it was confirmed. The latest
-  ruling stands, and a released batch that it taints is shown as RECALL.
+- A supervisor can rule on any step but an open one or a finish, even if it was confirmed. A start
+  takes `was-clean` in place of `rule-out`. The latest ruling stands, and a released batch that it
+  taints is shown as RECALL.
 - In an older journal, a start that was ruled out means that its kettle was clean. Reports and
   `history` show it just as they show a `was-clean`.
 - A batch has to be finished before it's put in jars, released or discarded, and then takes nothing
