@@ -1,7 +1,9 @@
 # Notes
 
 ## Open questions about the spec
-None.
+- A pour whose time isn't known is entered "unsure at its earliest place, and again at its latest". Is
+  the second entry unsure too? It would then add nothing to the first, so README.md says to leave
+  `--unsure` off it if the pour surely happened.
 
 ## Rules that must always hold
 1. A lot that may have entered a batch appears in every downstream trace until a supervisor rules it
@@ -17,6 +19,9 @@ None.
    a step that brought it.
 10. No cook is told to go ahead into a batch that may hold an unapproved lot.
 11. Every journal written so far opens, and gives the same reports.
+12. A step entered late leaves every batch, jar and kettle with just the definite and possible lots that
+    it would have had if the step had been saved at its place.
+13. A step's number never changes, and always means the same step.
 
 ## Other rules that a user would notice
 - Approval goes by the list as it is now. So a lot that's approved after it was poured lets its batches
@@ -33,10 +38,23 @@ None.
 - Only the user who saved a step can confirm it. They or a supervisor can mark it unsure.
 - While a step is open, any step whose order against it would matter is refused: taking from or
   finishing a batch that's being added to, adding to one that's being taken from, or using a kettle
-  that's being cleaned. Several pours into one batch may be open at once.
-- Nothing is taken to be poured unscanned, and a lot can't be added to a finished batch afterward.
-- A receipt's "In doubt" lines come last, in step order, and leave out a transfer that's been ruled on.
-  Saving a transfer again doesn't settle the old one, so its line stays until a supervisor does.
+  that's being cleaned. Several pours into one batch may be open at once. A late step is only held
+  up by an open step that comes before its place.
+- Nothing is taken to be poured unless it's scanned or entered late, and only a late step can add to a
+  finished batch.
+- A late step is refused if, at its place, its receiving batch wasn't cooking, its source hadn't been
+  started, or its kettle had a batch cooking. No release or discard stops it, even one before its
+  place, and nor does a kettle that was only declared afterward.
+- A late step is named as `step 10 (late, before step 4)` everywhere, even in a refusal. `history` shows
+  the state that it was entered with, and a trace shows its present one.
+- A late step's receipt has no "Go ahead" or STOP. Its "Status changed" never has a discarded batch, or
+  one that was already held and only gained another lot.
+- A trace's "Entered late" has the late steps on its way, even those that are ruled out. A jar's or a
+  batch's leaves out one that's cut off from it, as by a later cleaning that someone vouched for.
+- A receipt's "In doubt" lines come last, in the kitchen's order, and leave out a transfer that's been
+  ruled on. A late step's receipt has them all, whether they're before its place or after it. Saving a
+  transfer again, or entering it late, doesn't settle the old one, so its line stays until a supervisor
+  does.
 - What goes into a batch after a split doesn't reach the part that was split off.
 - A step or a fill that gets a STOP is saved like any other, and the exit code is 0. The line lists
   the batch's unapproved lots, sorted.
@@ -63,4 +81,5 @@ None.
 - A command that's killed or meets a failing disk may or may not leave its record, and a power cut can
   change which. While the last record could still be lost, every report counts it and ends with a
   warning, until the next command that writes.
-- Times are in UTC, and are only shown. The order of the records is what counts.
+- Times are in UTC, and are only shown. What counts is the kitchen's order, which is the order of
+  saving, with each late step just before the step that it names.
