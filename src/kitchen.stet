@@ -9,7 +9,8 @@ pub type Stage = cooking | finished | released | discarded  // in the order that
 pub data Batch { kettle: Text, stage: Stage }
 
 pub type Kitchen {
-  pub readonly steps: List<Step> = [],
+  pub readonly steps: List<Step> = [],  // as they were saved, so an index is a step's number less 1
+  pub readonly order: List<Size> = [],  // their indexes in the kitchen's order, which traces go by
   pub readonly supervisors: Set<User> = Set(),
   pub readonly batches: Map<Text, Batch> = Map(),
   pub readonly jars: Map<Text, Text> = Map(),  // the batch that each was filled from
@@ -19,6 +20,10 @@ pub type Kitchen {
   open: Map<Size, User> = Map(),  // the cook of each open step, by its index in `steps`
   boot: Text = "",
 }
+  // Every step has just one place in the kitchen's order.
+  claim every index in @order { index < @steps.size }
+  claim every index in 0..@steps.size { @order.has(index) }
+  claim @order.size == @steps.size
   claim every step in @steps {
     if step.kind is :cleaning | :start { step.from is :kettle(_) }
   }
@@ -33,12 +38,12 @@ pub type Kitchen {
     if step.outcome == :open { @open.has(index) }
   }
   // Nothing is taken from a place while a step into it is open.
-  claim every index, _ in @open {
-    every later in index + 1..@steps.size { @steps[later].from != @steps[index].into }
+  claim every at in 0..@order.size, later in at + 1..@order.size {
+    if @open.has(@order[at]) { @steps[@order[later]].from != @steps[@order[at]].into }
   }
   // Nor is anything added to a place while a step out of it is open.
-  claim every index, _ in @open {
-    every later in index + 1..@steps.size { @steps[later].into != @steps[index].from }
+  claim every at in 0..@order.size, later in at + 1..@order.size {
+    if @open.has(@order[at]) { @steps[@order[later]].into != @steps[@order[at]].from }
   }
   // A kettle has just one batch at a time, so whatever passes between two goes by way of a residue.
   claim every name, batch in @batches {
@@ -61,6 +66,8 @@ pub type Kitchen {
         and Int(now.stage) >= Int(was.stage)
     }
   }
+
+pub spec fn Kitchen.timeline(self) -> [Step] { tracing.in_order(@steps, @order) }
 
 spec fn may_hold(steps: [Step], place: Place, source: Place) -> Bool {
   tracing.reaches(steps, :possible, source, place)
@@ -93,19 +100,20 @@ spec fn step_ruled_on(event: Event) -> StepNumber? {
 
 // Whether someone vouches for a clean kettle, or rules out a pour or a transfer, at a step that
 // `source` may have got to.
-spec fn accounts_for(event: Event, steps: [Step], source: Place) -> Bool {
+spec fn accounts_for(event: Event, kitchen: Kitchen, source: Place) -> Bool {
   match event {
-    :confirm(number) | :rule_in(number, _) => kind_met(steps, number, source) == :cleaning
-    :rule_out(number, _) => kind_met(steps, number, source) is some(:pour | :transfer)
-    :was_clean(number, _) => kind_met(steps, number, source) == :start
+    :confirm(number) | :rule_in(number, _) => kind_met(kitchen, number, source) == :cleaning
+    :rule_out(number, _) => kind_met(kitchen, number, source) is some(:pour | :transfer)
+    :was_clean(number, _) => kind_met(kitchen, number, source) == :start
     else => false
   }
 }
 
 // The kind of this step, if `source` may have been in the place that it took from or cleaned.
-spec fn kind_met(steps: [Step], number: Int, source: Place) -> Kind? {
-  step = try steps.get(number - 1)
-  if may_hold(steps[..number - 1], step.from, source) { step.kind } else { none }
+spec fn kind_met(kitchen: Kitchen, number: Int, source: Place) -> Kind? {
+  step = try kitchen.steps.get(number - 1)
+  at = try kitchen.order.find(number - 1)
+  if may_hold(kitchen.timeline()[..at], step.from, source) { step.kind } else { none }
 }
 
 // The step takes from no place that an open step adds to, and adds to none that one takes from.
@@ -191,9 +199,9 @@ pub fn Kitchen.new() -> Kitchen { Kitchen {} }
 pub fn Kitchen.notice_boot(edit self, boot: Str) {
   // A power cut changes no list of possible ingredients.
   claim every source: Place, place: Place {
-    may_hold(@steps, place, source) == may_hold(old @steps, place, source)
+    may_hold(@timeline(), place, source) == may_hold(old @timeline(), place, source)
   } by {
-    tracing.doubt_loses_nothing(old @steps, @steps, source, place)
+    tracing.doubt_loses_nothing(old @timeline(), @timeline(), source, place)
   }
 
   claim @steps.size == old @steps.size
@@ -218,7 +226,7 @@ pub fn Kitchen.admit(edit self, record: Record) {
   // **No batch is released with an unapproved possible ingredient.**
   claim if succeeds and record.event is :release(batch) {
     every lot: Text {
-      if may_hold(@steps, :batch(batch), :lot(lot)) { @approved.has(lot) }
+      if may_hold(@timeline(), :batch(batch), :lot(lot)) { @approved.has(lot) }
     }
   }
 
@@ -240,12 +248,12 @@ pub fn Kitchen.admit(edit self, record: Record) {
   // **A residue only leaves a kettle when someone vouches that it was cleaned or was clean, or
   // rules out a step that brought it.** The same goes for what's in a batch.
   claim every source: Place, place: Place {
-    if may_hold(old @steps, place, source) and not may_hold(@steps, place, source) {
-      accounts_for(record.event, old @steps, source)
+    if may_hold(old @timeline(), place, source) and not may_hold(@timeline(), place, source) {
+      accounts_for(record.event, old self, source)
     }
   } by {
-    if @steps.size == old @steps.size and not accounts_for(record.event, old @steps, source) {
-      tracing.only_lost_where_met(old @steps, @steps, source, place)
+    if @steps.size == old @steps.size and not accounts_for(record.event, old self, source) {
+      tracing.only_lost_where_met(old @timeline(), @timeline(), source, place)
     }
   }
 
@@ -278,7 +286,7 @@ pub fn Kitchen.apply(edit self, record: Record) {
   // **A possible ingredient stays until a supervisor rules it out.** The only other thing that
   // removes one is a cook's confirmation of a cleaning, and then only from that kettle.
   claim every place: Place {
-    is_kept(old @steps, @steps, place)
+    is_kept(old @timeline(), @timeline(), place)
       or (step_ruled_on(record.event) is not none and (old @supervisors).has(record.user))
       or (record.event is :confirm(number) and is_cleaning_of(old @steps, number, place))
   }
@@ -286,11 +294,12 @@ pub fn Kitchen.apply(edit self, record: Record) {
   // It's there as soon as it's scanned, and follows each transfer and each use of a kettle.
   claim if succeeds {
     match record.event {
-      :pour(batch, lot) => may_hold(@steps, :batch(batch), :lot(lot))
-      :transfer(from, into) => is_carried(old @steps, :batch(from), @steps, :batch(into))
+      :pour(batch, lot) => may_hold(@timeline(), :batch(batch), :lot(lot))
+      :transfer(from, into) => is_carried(old @timeline(), :batch(from), @timeline(), :batch(into))
       :finish(batch) => (old @batches).get(batch) is some(cooked)
-        and is_carried(old @steps, :batch(batch), @steps, :kettle(cooked.kettle))
-      :start(batch, kettle) => is_carried(old @steps, :kettle(kettle), @steps, :batch(batch))
+        and is_carried(old @timeline(), :batch(batch), @timeline(), :kettle(cooked.kettle))
+      :start(batch, kettle) =>
+        is_carried(old @timeline(), :kettle(kettle), @timeline(), :batch(batch))
       else => true
     }
   }
@@ -363,7 +372,7 @@ pub fn Kitchen.apply(edit self, record: Record) {
     if (old @batches).get(name) is some(batch)
         and batch.stage != :cooking
         and step_ruled_on(record.event) is none {
-      may_hold(@steps, :batch(name), source) == may_hold(old @steps, :batch(name), source)
+      may_hold(@timeline(), :batch(name), source) == may_hold(old @timeline(), :batch(name), source)
     }
   }
 
@@ -462,34 +471,34 @@ pub fn Kitchen.batch(self, name: Str) -> read Batch {
 // Returns the lots that may be in a batch and aren't on the approval list.
 pub fn Kitchen.unapproved_in(self, batch: Str) -> List<Text> {
   claim every lot: Text {
-    result.has(lot) == (may_hold(@steps, :batch(batch), :lot(lot)) and not @approved.has(lot))
+    result.has(lot) == (may_hold(@timeline(), :batch(batch), :lot(lot)) and not @approved.has(lot))
   }
 
-  tracing.lots_in(@steps, :possible, batch).filter(lot => not @approved.has(lot))
+  tracing.lots_in(@steps, @order, :possible, batch).filter(lot => not @approved.has(lot))
 }
 
 // Follows all the unapproved lots at once, to find every batch that's held or has to be recalled.
 pub fn Kitchen.trace_unapproved(self) -> tracing.Trace {
   claim every batch: Text, lot: Text {
-    if may_hold(@steps, :batch(batch), :lot(lot)) and not @approved.has(lot) {
+    if may_hold(@timeline(), :batch(batch), :lot(lot)) and not @approved.has(lot) {
       result.places.has(:batch(batch))
     }
   } by {
-    tracing.leaves_by_a_step(@steps, :lot(lot), :batch(batch))
+    tracing.leaves_by_a_step(@timeline(), :lot(lot), :batch(batch))
   }
 
   claim every kettle: Text, lot: Text {
-    if may_hold(@steps, :kettle(kettle), :lot(lot)) and not @approved.has(lot) {
+    if may_hold(@timeline(), :kettle(kettle), :lot(lot)) and not @approved.has(lot) {
       result.places.has(:kettle(kettle))
     }
   } by {
-    tracing.leaves_by_a_step(@steps, :lot(lot), :kettle(kettle))
+    tracing.leaves_by_a_step(@timeline(), :lot(lot), :kettle(kettle))
   }
 
   // It raises no false alarm.
   claim every place in result.places {
     any lot: Text {
-      may_hold(@steps, place, :lot(lot)) and not @approved.has(lot)
+      may_hold(@timeline(), place, :lot(lot)) and not @approved.has(lot)
     }
   }
 
@@ -503,7 +512,7 @@ pub fn Kitchen.trace_unapproved(self) -> tracing.Trace {
     if step.from is :lot(lot) and not @approved.has(lot) { lots.add(step.from) }
   }
 
-  tracing.downstream(@steps, :possible, lots)
+  tracing.downstream(@steps, @order, :possible, lots)
 }
 
 // Refuses a name with a hidden character, unless the journal already has it for this kind of thing.
@@ -602,7 +611,7 @@ fn Kitchen.start(edit self, batch: Str, kettle: Str) {
 
 // An unapproved lot is recorded like any other, since it may be in the kettle already.
 fn Kitchen.pour(edit self, batch: Str, lot: Str, cook: User) {
-  proof tracing.lot_holds_itself(@steps, :lot(lot))
+  proof tracing.lot_holds_itself(@timeline(), :lot(lot))
   @check_cooking(batch)
   @add_step(@next_step(:pour, :lot(lot), :batch(batch)), cook)
 }
@@ -662,14 +671,14 @@ fn Kitchen.add_step(edit self, take step: Step, cook: User?) {
   proved require if step.kind is :cleaning | :start { step.from is :kettle(_) }
   proved require if step.kind == :cleaning { step.into == step.from and cook is not none }
   proved require if step.into is :batch(name) { @batches.has(name) }
-  claim every place: Place { is_kept(old @steps, @steps, place) }
+  claim every place: Place { is_kept(old @timeline(), @timeline(), place) }
   claim if old step.kind != :cleaning {
-    is_carried(old @steps, old step.from, @steps, old step.into)
+    is_carried(old @timeline(), old step.from, @timeline(), old step.into)
   }
 
   claim every source: Place, place: Place {
     if place != old step.into {
-      may_hold(@steps, place, source) == may_hold(old @steps, place, source)
+      may_hold(@timeline(), place, source) == may_hold(old @timeline(), place, source)
     }
   }
 
@@ -678,9 +687,11 @@ fn Kitchen.add_step(edit self, take step: Step, cook: User?) {
     if index < old @steps.size { (old @open).get(index) == user } else { cook == user }
   }
 
-  claim identical(self, Kitchen { ..old self, steps: @steps, open: @open })
+  claim @order == old @order + [old @steps.size]
+  claim identical(self, Kitchen { ..old self, steps: @steps, order: @order, open: @open })
 
   if cook is some(user) { @open[@steps.size] = user }
+  @order.push(@steps.size)
   @steps.push(step)
 }
 
@@ -701,7 +712,7 @@ fn Kitchen.confirm(edit self, number: StepNumber, user: User) {
 
 // A supervisor may do this for a cook who has gone home.
 fn Kitchen.mark_unsure(edit self, number: StepNumber, user: User) {
-  claim every place: Place { is_kept(old @steps, @steps, place) }
+  claim every place: Place { is_kept(old @timeline(), @timeline(), place) }
 
   index = @index_of(number)
   if user != @cook_of_open_step(index) and not @supervisors.has(user) {
@@ -718,13 +729,14 @@ fn Kitchen.close(edit self, index: Size, outcome: Outcome) {
   claim identical(self, Kitchen { ..old self, steps: @steps, open: @open })
   claim every source: Place, place: Place {
     if not (outcome == :confirmed and is_cleaning_of(old @steps, index + 1, place)) {
-      may_hold(@steps, place, source) == may_hold(old @steps, place, source)
+      may_hold(@timeline(), place, source) == may_hold(old @timeline(), place, source)
     }
   } by {
     if outcome == :confirmed and @steps[index].kind == :cleaning {
-      tracing.cleaning_stays_in_kettle(old @steps, @steps, index, source, place)
+      at = @order.find(index) else 0
+      tracing.cleaning_stays_in_kettle(old @timeline(), @timeline(), at, source, place)
     } else {
-      tracing.doubt_loses_nothing(old @steps, @steps, source, place)
+      tracing.doubt_loses_nothing(old @timeline(), @timeline(), source, place)
     }
   }
 

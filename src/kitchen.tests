@@ -336,7 +336,7 @@ fn World.act(edit self, edit rng: random.Rng) {
 }
 
 fn World.traced(self, batch: Str, certainty: Certainty) -> Set<Text> {
-  Set.of(tracing.lots_in(@kitchen.steps, certainty, batch))
+  Set.of(tracing.lots_in(@kitchen.steps, @kitchen.order, certainty, batch))
 }
 
 test "what's really in a batch lies between its definite and possible lots" (seed: u64) {

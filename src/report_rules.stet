@@ -6,11 +6,11 @@ import ./steps { Place }
 import ./tracing
 
 pub spec fn may_be_in(kitchen: Kitchen, lot: Str, place: Place) -> Bool {
-  tracing.reaches(kitchen.steps, :possible, :lot(lot), place)
+  tracing.reaches(kitchen.timeline(), :possible, :lot(lot), place)
 }
 
 pub spec fn is_surely_in(kitchen: Kitchen, lot: Str, place: Place) -> Bool {
-  tracing.reaches(kitchen.steps, :definite, :lot(lot), place)
+  tracing.reaches(kitchen.timeline(), :definite, :lot(lot), place)
 }
 
 pub spec fn is_tainted(kitchen: Kitchen, place: Place) -> Bool {

@@ -68,9 +68,10 @@ fn contents(kitchen: Kitchen, batch: Str) -> Report {
   }
 
   stage = kitchen.batch(batch).stage
-  lots = tracing.lots_in(kitchen.steps, :possible, batch)
-  definite = Set.of(tracing.lots_in(kitchen.steps, :definite, batch))
-  route = tracing.upstream(kitchen.steps, :possible, Set.of([Place.batch(batch)])).route
+  lots = tracing.lots_in(kitchen.steps, kitchen.order, :possible, batch)
+  definite = Set.of(tracing.lots_in(kitchen.steps, kitchen.order, :definite, batch))
+  route =
+    tracing.upstream(kitchen.steps, kitchen.order, :possible, Set.of([Place.batch(batch)])).route
 
   var opening = "batch {batch}: {status(stage, lots.any(lot => not kitchen.approved.has(lot)))}\n"
   if lots.is_empty() { opening += "It has no recorded ingredients.\n" }
@@ -92,7 +93,7 @@ pub fn of_lot(kitchen: Kitchen, lot: Str) -> Report {
   claim every name: Text {
     if may_be_in(kitchen, lot, :batch(name)) { succeeds }
   } by {
-    tracing.leaves_by_a_step(kitchen.steps, :lot(lot), :batch(name))
+    tracing.leaves_by_a_step(kitchen.timeline(), :lot(lot), :batch(name))
   }
 
   claim if succeeds { omits_no_batch(result, kitchen, lot) }
@@ -107,7 +108,7 @@ pub fn of_lot(kitchen: Kitchen, lot: Str) -> Report {
   prove every name: Text {
     if may_be_in(kitchen, lot, :batch(name)) { kitchen.batches.has(name) }
   } by {
-    tracing.arrives_by_a_step(kitchen.steps, :lot(lot), :batch(name))
+    tracing.arrives_by_a_step(kitchen.timeline(), :lot(lot), :batch(name))
   }
 
   kitchen.check_name(:lot, lot)
@@ -116,8 +117,8 @@ pub fn of_lot(kitchen: Kitchen, lot: Str) -> Report {
     fail Refusal.unknown("lot", lot)
   }
 
-  possible = tracing.downstream(kitchen.steps, :possible, Set.of([source]))
-  definite = tracing.downstream(kitchen.steps, :definite, Set.of([source])).places
+  possible = tracing.downstream(kitchen.steps, kitchen.order, :possible, Set.of([source]))
+  definite = tracing.downstream(kitchen.steps, kitchen.order, :definite, Set.of([source])).places
   held = kitchen.trace_unapproved().places
   surely = batch_lines(kitchen, definite, held)
   maybe = batch_lines(kitchen, possible.places.difference(definite), held)
@@ -173,7 +174,7 @@ pub fn holds(kitchen: Kitchen) -> Report {
   prove every name: Text { held.has(:batch(name)) == is_held(kitchen, name) }
 
   // A step is behind a hold if it's both after an unapproved lot and before a held batch.
-  origins = tracing.upstream(kitchen.steps, :possible, held)
+  origins = tracing.upstream(kitchen.steps, kitchen.order, :possible, held)
   after_unapproved = Set.of(tainted.route)
   behind = doubts(kitchen.steps, origins.route.filter(index => after_unapproved.has(index)))
   lots = origins.places.filter(place => place is :lot(lot) and not kitchen.approved.has(lot))
@@ -194,7 +195,7 @@ pub fn holds(kitchen: Kitchen) -> Report {
       title: "Kettles that may hold an unapproved lot",
       lines: kettle_lines(tainted.places),
     },
-    Section { title: "Other unconfirmed steps", lines: other_unsettled(kitchen.steps, behind) },
+    Section { title: "Other unconfirmed steps", lines: other_unsettled(kitchen, behind) },
   ]
 
   is_clear = sections.all(section => section.lines.is_empty())
@@ -219,18 +220,18 @@ fn undiscarded(kitchen: Kitchen, places: Set<Place>) -> Set<Place> {
 }
 
 // Lists the steps that are waiting or in doubt, apart from those that are listed already.
-fn other_unsettled(steps: [Step], already: [Text]) -> List<Text> {
-  claim every index, step in steps {
+fn other_unsettled(kitchen: Kitchen, already: [Text]) -> List<Text> {
+  claim every index, step in kitchen.steps {
     if step.outcome is :open | :interrupted | :unsure {
-      already.has(step_line(steps, index)) or result.has(step_line(steps, index))
+      already.has(step_line(kitchen.steps, index)) or result.has(step_line(kitchen.steps, index))
     }
   }
 
   listed = Set.of(already)
   var others = List<Text>()
-  for index, step in steps {
-    if not step.outcome.is_unsettled() { continue }
-    line = step_line(steps, index)
+  for index in kitchen.order {
+    if not kitchen.steps[index].outcome.is_unsettled() { continue }
+    line = step_line(kitchen.steps, index)
     if not listed.has(line) { others.push(line) }
   }
 

@@ -28,24 +28,43 @@ pub spec fn passes_on(step: Step, certainty: Certainty) -> Bool {
   }
 }
 
-// `route` has the index of each step that was met on the way, in order. It explains a trace, and
-// has no part in deciding one.
+// The steps in the kitchen's order, given their indexes in that order.
+pub spec fn in_order(steps: [Step], order: [Size]) -> [Step] {
+  require every index in order { index < steps.size }
+  claim result.size == order.size
+  claim every at in 0..order.size { result[at] == steps[order[at]] }
+
+  order.map(index => steps[index])
+}
+
+// `route` has the index of each step that was met on the way, in the kitchen's order. It explains a
+// trace, and has no part in deciding one.
 pub data Trace { places: Set<Place>, route: List<Size> }
 
 // Returns the places that hold something from any of the sources.
-pub fn downstream(steps: [Step], certainty: Certainty, sources: Set<Place>) -> Trace {
+pub fn downstream(
+  steps: [Step],
+  order: [Size],
+  certainty: Certainty,
+  sources: Set<Place>,
+) -> Trace {
+  proved require every index in order { index < steps.size }
   claim every place: Place {
-    result.places.has(place) == any source in sources { reaches(steps, certainty, source, place) }
+    result.places.has(place)
+      == any source in sources { reaches(in_order(steps, order), certainty, source, place) }
   }
 
   var places = copy sources, route = List<Size>()
-  for at, step in steps {
+  for at, index in order {
     invariant every place: Place {
-      places.has(place) == any source in sources { reaches(steps[..at], certainty, source, place) }
+      places.has(place) == any source in sources {
+        reaches(in_order(steps, order)[..at], certainty, source, place)
+      }
     }
 
+    step = steps[index]
     if not places.has(step.from) { continue }
-    route.push(at)
+    route.push(index)
     if step.empties() { _ = places.swap_remove(step.from) }
     if step.carries(certainty) { places.add(step.into) }
   }
@@ -54,19 +73,24 @@ pub fn downstream(steps: [Step], certainty: Certainty, sources: Set<Place>) -> T
 }
 
 // Returns the places whose original contents are in any of the targets.
-pub fn upstream(steps: [Step], certainty: Certainty, targets: Set<Place>) -> Trace {
+pub fn upstream(steps: [Step], order: [Size], certainty: Certainty, targets: Set<Place>) -> Trace {
+  proved require every index in order { index < steps.size }
   claim every source: Place {
-    result.places.has(source) == any target in targets { reaches(steps, certainty, source, target) }
+    result.places.has(source)
+      == any target in targets { reaches(in_order(steps, order), certainty, source, target) }
   }
 
   var places = copy targets, route = List<Size>()
-  for at, step in reverse steps {
+  for at, index in reverse order {
     invariant every source: Place {
-      (any target in targets { reaches(steps, certainty, source, target) })
-        == any place in places { reaches(steps[..at], certainty, source, place) }
+      (any target in targets { reaches(in_order(steps, order), certainty, source, target) })
+        == any place in places {
+          reaches(in_order(steps, order)[..at], certainty, source, place)
+        }
     }
 
-    if places.has(step.into) or (step.empties() and places.has(step.from)) { route.push(at) }
+    step = steps[index]
+    if places.has(step.into) or (step.empties() and places.has(step.from)) { route.push(index) }
     if step.empties() { _ = places.swap_remove(step.from) }
     if step.carries(certainty) and places.has(step.into) { places.add(step.from) }
   }
@@ -75,12 +99,13 @@ pub fn upstream(steps: [Step], certainty: Certainty, targets: Set<Place>) -> Tra
 }
 
 // Returns the lots in a batch, sorted by name.
-pub fn lots_in(steps: [Step], certainty: Certainty, batch: Str) -> List<Text> {
+pub fn lots_in(steps: [Step], order: [Size], certainty: Certainty, batch: Str) -> List<Text> {
+  proved require every index in order { index < steps.size }
   claim every lot: Text {
-    result.has(lot) == reaches(steps, certainty, :lot(lot), :batch(batch))
+    result.has(lot) == reaches(in_order(steps, order), certainty, :lot(lot), :batch(batch))
   }
 
-  places = upstream(steps, certainty, Set.of([Place.batch(batch)])).places
+  places = upstream(steps, order, certainty, Set.of([Place.batch(batch)])).places
   var lots = List<Text>()
   for place in places {
     invariant every lot: Text {

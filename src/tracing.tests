@@ -22,10 +22,13 @@ fn cleaning(outcome: Outcome) -> Step {
 
 // How sure we are that the chilli is in this batch. The two directions have to agree.
 fn chilli_in(steps: [Step], batch: Str) -> Certainty? {
+  var order = List<Size>()
+  for index in 0..steps.size { order.push(index) }
   for certainty in [Certainty.definite, Certainty.possible] {
-    is_found = upstream(steps, certainty, Set.of([Place.batch(batch)])).places.has(:lot("chilli"))
+    is_found =
+      upstream(steps, order, certainty, Set.of([Place.batch(batch)])).places.has(:lot("chilli"))
     sources = Set.of([Place.lot("chilli")])
-    expect downstream(steps, certainty, sources).places.has(:batch(batch)) == is_found
+    expect downstream(steps, order, certainty, sources).places.has(:batch(batch)) == is_found
     if is_found { return certainty }
   }
 

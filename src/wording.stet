@@ -82,7 +82,7 @@ pub fn receipt(event: Event, kitchen: Kitchen) -> Text {
       == describe(event, kitchen).bytes
         + ['\n']
         + stop_words(kitchen.unapproved_in(batch))
-        + reminders(event, kitchen.steps).bytes
+        + reminders(event, kitchen).bytes
   }
 
   advice: Text = match event {
@@ -92,7 +92,7 @@ pub fn receipt(event: Event, kitchen: Kitchen) -> Text {
     else => ""
   }
 
-  "{describe(event, kitchen)}\n{advice}{reminders(event, kitchen.steps)}"
+  "{describe(event, kitchen)}\n{advice}{reminders(event, kitchen)}"
 }
 
 const go_ahead: Str = "Saved. Go ahead, and then confirm it.\n"
@@ -106,13 +106,15 @@ fn stop_or(all_clear: Str, unapproved: [Text]) -> Text {
 
 // A transfer is traced from where it was saved. If it's done after something more has gone into its
 // source, it carries that too, and the journal can only know if it's saved again.
-fn reminders(event: Event, steps: [Step]) -> Text {
+fn reminders(event: Event, kitchen: Kitchen) -> Text {
   (:pour(batch, _) | :transfer(_, batch)) = event else return ""
   source = Place.batch(batch)
   var text = ""
-  for index, step in steps {
+  for index in kitchen.order {
+    step = kitchen.steps[index]
     if step.kind == :transfer and step.outcome is :interrupted | :unsure and step.from == source {
-      text += "In doubt: {step_title(steps, index + 1)}. If it's still to be done, save it again.\n"
+      title = step_title(kitchen.steps, index + 1)
+      text += "In doubt: {title}. If it's still to be done, save it again.\n"
     }
   }
 
