@@ -1,6 +1,6 @@
 // The state of the kitchen, and the rules for what may be recorded next.
 import ./names { Noun }
-import ./records { Event, Record, StepNumber, User }
+import ./records { Event, LateEntry, Record, StepNumber, User, Work }
 import ./refusals { Refusal }
 import ./steps { Kind, Outcome, Place, Step }
 import ./tracing
@@ -98,6 +98,10 @@ spec fn step_ruled_on(event: Event) -> StepNumber? {
   }
 }
 
+spec fn is_sure_late_cleaning(event: Event) -> Bool {
+  event is :late(entry) and entry.work is :clean(_) and not entry.is_unsure
+}
+
 // Whether someone vouches for a clean kettle, or rules out a pour or a transfer, at a step that
 // `source` may have got to.
 spec fn accounts_for(event: Event, kitchen: Kitchen, source: Place) -> Bool {
@@ -105,6 +109,8 @@ spec fn accounts_for(event: Event, kitchen: Kitchen, source: Place) -> Bool {
     :confirm(number) | :rule_in(number, _) => kind_met(kitchen, number, source) == :cleaning
     :rule_out(number, _) => kind_met(kitchen, number, source) is some(:pour | :transfer)
     :was_clean(number, _) => kind_met(kitchen, number, source) == :start
+    :late(LateEntry { work: :clean(kettle), before, is_unsure: false, .. }) =>
+      may_hold(steps_before(kitchen, before), :kettle(kettle), source)
     else => false
   }
 }
@@ -112,8 +118,16 @@ spec fn accounts_for(event: Event, kitchen: Kitchen, source: Place) -> Bool {
 // The kind of this step, if `source` may have been in the place that it took from or cleaned.
 spec fn kind_met(kitchen: Kitchen, number: Int, source: Place) -> Kind? {
   step = try kitchen.steps.get(number - 1)
-  at = try kitchen.order.find(number - 1)
-  if may_hold(kitchen.timeline()[..at], step.from, source) { step.kind } else { none }
+  if may_hold(steps_before(kitchen, number), step.from, source) { step.kind } else { none }
+}
+
+// How many steps come before this one in the kitchen's order.
+spec fn place_of(kitchen: Kitchen, number: Int) -> Int {
+  kitchen.order.find_where(index => index == number - 1) else 0
+}
+
+spec fn steps_before(kitchen: Kitchen, number: Int) -> [Step] {
+  kitchen.timeline()[..place_of(kitchen, number)]
 }
 
 // The step takes from no place that an open step adds to, and adds to none that one takes from.
@@ -123,9 +137,8 @@ spec fn is_independent(step: Step, steps: [Step], open: Map<Size, User>) -> Bool
   }
 }
 
-// The step that an event stands for. A start or a finish needs no confirmation.
-spec fn step_of(event: Event, batches: Map<Text, Batch>) -> Step? {
-  match event {
+spec fn step_of_work(work: Work) -> Step {
+  match work {
     :pour(batch, lot) => Step { kind: :pour, from: :lot(lot), into: :batch(batch), outcome: :open }
     :transfer(from, into) => Step {
       kind: :transfer,
@@ -139,6 +152,15 @@ spec fn step_of(event: Event, batches: Map<Text, Batch>) -> Step? {
       into: :kettle(kettle),
       outcome: :open,
     }
+  }
+}
+
+// The step that an event stands for. A start or a finish needs no confirmation.
+spec fn step_of(event: Event, batches: Map<Text, Batch>) -> Step? {
+  match event {
+    :pour(batch, lot) => step_of_work(:pour(batch, lot))
+    :transfer(from, into) => step_of_work(:transfer(from, into))
+    :clean(kettle) => step_of_work(:clean(kettle))
     :start(batch, kettle) => Step {
       kind: :start,
       from: :kettle(kettle),
@@ -150,6 +172,11 @@ spec fn step_of(event: Event, batches: Map<Text, Batch>) -> Step? {
       from: :batch(batch),
       into: :kettle(cooked.kettle),
       outcome: :confirmed,
+    }
+    :late(entry) => Step {
+      ..step_of_work(entry.work),
+      outcome: if entry.is_unsure { :unsure } else { :ruled_in },
+      before: entry.before,
     }
     else => none
   }
@@ -275,19 +302,25 @@ pub fn Kitchen.admit(edit self, record: Record) {
     fail Refusal.is_a_start(number)
   }
 
+  if record.event is :late(entry) {
+    @check_supervisor(record.user)
+    @check_was_possible(entry)
+  }
+
   @apply(record)
 }
 
-// Applies a record that may be an old one. It doesn't judge a release, which takes a pass over
-// every step, and is too slow to repeat for each release in a journal that's being read. It also
-// accepts what older journals have: a name with a hidden character, and a start that's ruled out,
-// which means that its kettle was clean.
+// Applies a record that may be an old one. It doesn't judge a release, or what was cooking at a
+// late step's place. Those take a pass over every step, which is too slow to repeat for each one in
+// a journal that's being read. It also accepts what older journals have: a name with a hidden
+// character, and a start that's ruled out, which means that its kettle was clean.
 pub fn Kitchen.apply(edit self, record: Record) {
   // **A possible ingredient stays until a supervisor rules it out.** The only other thing that
-  // removes one is a cook's confirmation of a cleaning, and then only from that kettle.
+  // removes one is a cleaning that someone vouches for. A cook's only clears that kettle.
   claim every place: Place {
     is_kept(old @timeline(), @timeline(), place)
       or (step_ruled_on(record.event) is not none and (old @supervisors).has(record.user))
+      or (is_sure_late_cleaning(record.event) and (old @supervisors).has(record.user))
       or (record.event is :confirm(number) and is_cleaning_of(old @steps, number, place))
   }
 
@@ -309,13 +342,14 @@ pub fn Kitchen.apply(edit self, record: Record) {
     if step.kind is :pour | :transfer | :cleaning and step.outcome is :confirmed | :ruled_in {
       (old @steps).get(i) == step
         or (record.event is :confirm(number) | :rule_in(number, _) and number == i + 1)
+        or (record.event is :late(entry) and not entry.is_unsure and i == old @steps.size)
     }
   }
 
   // A ruling on one step settles no other.
   claim every i, step in @steps {
     if step.outcome is :ruled_in | :ruled_out and (old @steps).get(i) != step {
-      step_ruled_on(record.event) == i + 1
+      step_ruled_on(record.event) == i + 1 or (record.event is :late(_) and i == old @steps.size)
     }
   }
 
@@ -367,11 +401,12 @@ pub fn Kitchen.apply(edit self, record: Record) {
     else => identical(@jars, old @jars)
   }
 
-  // Once a batch is finished, only a ruling changes what may be in it, and so in its jars.
+  // Once a batch is finished, only a ruling or a late step changes what may be in it or its jars.
   claim every name: Text, source: Place {
     if (old @batches).get(name) is some(batch)
         and batch.stage != :cooking
-        and step_ruled_on(record.event) is none {
+        and step_ruled_on(record.event) is none
+        and record.event is not :late(_) {
       may_hold(@timeline(), :batch(name), source) == may_hold(old @timeline(), :batch(name), source)
     }
   }
@@ -459,6 +494,7 @@ pub fn Kitchen.apply(edit self, record: Record) {
     :rule_in(number, _) => @rule(number, :ruled_in)
     :rule_out(number, _) => @rule(number, :ruled_out)
     :was_clean(number, _) => @find_clean(number)
+    :late(entry) => @enter_late(entry)
     :release(batch) => @release(batch)
     :discard(batch, _) => @discard(batch)
   }
@@ -533,18 +569,19 @@ pub fn Kitchen.check_name(self, noun: Noun, name: Str) {
 
 fn Kitchen.check_names(self, event: Event) {
   match event {
-    :add_kettle(kettle) | :clean(kettle) => @check_name(:kettle, kettle)
+    :add_kettle(kettle) | :clean(kettle) | :late(LateEntry { work: :clean(kettle), .. }) =>
+      @check_name(:kettle, kettle)
     :approve(lot, _) | :withdraw(lot, _) => @check_name(:lot, lot)
     :finish(batch) | :release(batch) | :discard(batch, _) => @check_name(:batch, batch)
     :start(batch, kettle) => {
       @check_name(:batch, batch)
       @check_name(:kettle, kettle)
     }
-    :pour(batch, lot) => {
+    :pour(batch, lot) | :late(LateEntry { work: :pour(batch, lot), .. }) => {
       @check_name(:batch, batch)
       @check_name(:lot, lot)
     }
-    :transfer(from, into) => {
+    :transfer(from, into) | :late(LateEntry { work: :transfer(from, into), .. }) => {
       @check_name(:batch, from)
       @check_name(:batch, into)
     }
@@ -695,13 +732,84 @@ fn Kitchen.add_step(edit self, take step: Step, cook: User?) {
   @steps.push(step)
 }
 
+// Returns the step that a late entry stands for, if its names are known.
+fn Kitchen.late_step(self, entry: LateEntry) -> Step {
+  outcome: Outcome = if entry.is_unsure { :unsure } else { :ruled_in }
+  before = entry.before
+  match entry.work {
+    :pour(batch, lot) => {
+      _ = @batch(batch)
+      Step { kind: :pour, from: :lot(lot), into: :batch(batch), outcome, before }
+    }
+    :transfer(from, into) => {
+      if from == into { fail Refusal.into_itself }
+      _ = @batch(from)
+      _ = @batch(into)
+      Step { kind: :transfer, from: :batch(from), into: :batch(into), outcome, before }
+    }
+    :clean(kettle) => {
+      if not @kettles.has(kettle) { fail Refusal.unknown("kettle", kettle) }
+      Step { kind: :cleaning, from: :kettle(kettle), into: :kettle(kettle), outcome, before }
+    }
+  }
+}
+
+// Refuses a late step that doesn't fit what was cooking at its place.
+fn Kitchen.check_was_possible(self, entry: LateEntry) {
+  step = @late_step(entry)
+  earlier = @order[..@position(@index_of(entry.before))]
+  starts = earlier.filter(index => @steps[index].kind == :start).map(index => copy @steps[index])
+  finishes = earlier.filter(index => @steps[index].kind == :finish)
+  finished = Set.of(finishes.map(index => copy @steps[index].from))
+  cooking = starts.filter(start => not finished.has(start.into))
+
+  if step.from is :batch(source) and not starts.any(start => start.into == step.from) {
+    fail Refusal.was_not_started(source)
+  }
+
+  if step.into is :batch(batch) and not cooking.any(start => start.into == step.into) {
+    fail Refusal.was_not_cooking(batch)
+  }
+
+  if step.from is :kettle(kettle) {
+    for start in cooking {
+      if start.from == step.from and start.into is :batch(batch) {
+        fail Refusal.was_in_use(kettle, batch)
+      }
+    }
+  }
+}
+
+// An open step that comes after its place doesn't hold it up, since it was done before that was
+// saved.
+fn Kitchen.enter_late(edit self, entry: LateEntry) {
+  step = @late_step(entry)
+  at = @position(@index_of(entry.before))
+  for index, _ in @open {
+    if step.depends_on_order(@steps[index]) and @position(index) < at {
+      fail Refusal.waiting_for(index + 1)
+    }
+  }
+
+  @order.insert(at, @steps.size)
+  @steps.push(step)
+}
+
+// Where a step comes in the kitchen's order. One that was saved on time has only been moved along
+// by late ones, so the search for it is short.
+fn Kitchen.position(self, index: Size) -> Size {
+  first = if @steps[index].before is none { index } else { 0 }
+  first + (@order[first..].find(index) else panic("every step has a place"))
+}
+
 fn Kitchen.index_of(self, number: StepNumber) -> Size {
   if number > @steps.size { fail Refusal.unknown("step", "{number}") }
   number - 1
 }
 
 fn Kitchen.cook_of_open_step(self, index: Size) -> User {
-  @open.get(index) else fail Refusal.not_open(index + 1, @steps[index].outcome)
+  step = @steps[index]
+  @open.get(index) else fail Refusal.not_open(index + 1, step.before, step.outcome)
 }
 
 fn Kitchen.confirm(edit self, number: StepNumber, user: User) {
@@ -756,7 +864,8 @@ fn Kitchen.rule(edit self, number: StepNumber, outcome: Outcome) {
 
 // This rules out the residue that a start would have picked up.
 fn Kitchen.find_clean(edit self, number: StepNumber) {
-  if @steps[@index_of(number)].kind != :start { fail Refusal.not_a_start(number) }
+  step = @steps[@index_of(number)]
+  if step.kind != :start { fail Refusal.not_a_start(number, step.before) }
   @rule(number, :ruled_out)
 }
 

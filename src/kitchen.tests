@@ -60,13 +60,13 @@ test "a step is confirmed once, by its own cook" {
   expect kitchen.tell(supervisor, :confirm(3)) fails :not_your_step(3)
   expect kitchen.tell(other_cook, :unsure(3)) fails :not_your_step(3)
   kitchen.tell(cook, :confirm(3))
-  expect kitchen.tell(cook, :confirm(3)) fails :not_open(3, :confirmed)
+  expect kitchen.tell(cook, :confirm(3)) fails :not_open(3, none, :confirmed)
 }
 
 test "after a restart, a cook can't confirm what was open" {
   var kitchen = busy_kitchen()
   kitchen.tell(cook, :clean("K3"))
-  expect kitchen.tell(cook, :confirm(3), boot: "second") fails :not_open(3, :interrupted)
+  expect kitchen.tell(cook, :confirm(3), boot: "second") fails :not_open(3, none, :interrupted)
   kitchen.tell(cook, :start("C", "K3"), boot: "second")
 }
 
@@ -140,7 +140,7 @@ test "only a supervisor finds a kettle clean, and only at a start" {
 
   kitchen.tell(cook, :clean("K3"))
   for number in 3..=6 {
-    expect kitchen.tell(supervisor, :was_clean(number, "swabbed")) fails :not_a_start(_)
+    expect kitchen.tell(supervisor, :was_clean(number, "swabbed")) fails :not_a_start(_, none)
   }
 
   expect kitchen.tell(supervisor, :was_clean(7, "swabbed")) fails :unknown("step", "7")
@@ -209,6 +209,71 @@ test "a lot that an old journal approved keeps its name once it's withdrawn" {
   kitchen.tell(supervisor, :withdraw(lot, "lapsed"))
   expect kitchen.tell(supervisor, :withdraw(lot, "lapsed")) fails :not_approved(_)
   kitchen.tell(supervisor, :approve(lot, "C"))
+}
+
+fn late(work: Work, before: StepNumber, is_unsure: Bool = false) -> Event {
+  :late(LateEntry { work, before, reason: "paper log", is_unsure })
+}
+
+test "a late step gets the next number, and goes just before the step that it names" {
+  var kitchen = busy_kitchen()
+  for event in [Event.transfer("A", "B"), :confirm(3), :finish("B")] { kitchen.tell(cook, event) }
+  kitchen.tell(supervisor, late(:pour("A", "wine"), 4))
+  expect kitchen.unapproved_in("B").is_empty()
+
+  for before in [3, 3, 7] { kitchen.tell(supervisor, late(:pour("A", "mirin"), before)) }
+  expect kitchen.order.map(index => index + 1) == [1, 2, 6, 8, 7, 3, 5, 4]
+  expect kitchen.tell(supervisor, :release("B")) fails :held("B", ["mirin"])
+  for number in 6..=8 { kitchen.tell(supervisor, :rule_out(number, "misread")) }
+  kitchen.tell(supervisor, :release("B"))
+}
+
+test "a late step is a supervisor's, names what's known, and is never open" {
+  var kitchen = busy_kitchen()
+  expect kitchen.tell(cook, late(:pour("A", "soy"), 1)) fails :not_supervisor(2)
+  expect kitchen.tell(supervisor, late(:pour("A", "soy"), 3)) fails :unknown("step", "3")
+  expect kitchen.tell(supervisor, late(:clean("K9"), 2)) fails :unknown("kettle", "K9")
+  expect kitchen.tell(supervisor, late(:transfer("A", "A"), 2)) fails :into_itself
+  for work in [Work.pour("Z", "soy"), :transfer("Z", "A"), :transfer("A", "Z")] {
+    expect kitchen.tell(supervisor, late(work, 2)) fails :unknown("batch", "Z")
+  }
+
+  kitchen.tell(supervisor, late(:pour("A", "soy"), 2))
+  kitchen.tell(supervisor, late(:clean("K3"), 3, is_unsure: true))
+  expect kitchen.tell(supervisor, :unsure(3)) fails :not_open(3, some(2), :ruled_in)
+  expect kitchen.tell(supervisor, :confirm(4)) fails :not_open(4, some(3), :unsure)
+  expect kitchen.tell(supervisor, :was_clean(4, "swabbed")) fails :not_a_start(4, some(3))
+}
+
+test "a late step has to fit what was cooking at its place, whatever came later" {
+  var kitchen = busy_kitchen()
+  for event in [Event.finish("A"), :discard("A", "burnt"), :finish("B"), :release("B")] {
+    kitchen.tell(supervisor, event)
+  }
+
+  expect kitchen.tell(supervisor, late(:pour("A", "soy"), each(1, 4))) fails :was_not_cooking("A")
+  expect kitchen.tell(supervisor, late(:transfer("A", "B"), 2)) fails :was_not_cooking("B")
+  expect kitchen.tell(supervisor, late(:transfer("B", "A"), 2)) fails :was_not_started("B")
+  expect kitchen.tell(supervisor, late(:clean("K1"), each(2, 3))) fails :was_in_use("K1", "A")
+  for before in [2, 3] { kitchen.tell(supervisor, late(:pour("A", "soy"), before)) }
+  for before in [3, 4] { kitchen.tell(supervisor, late(:transfer("A", "B"), before)) }
+  for before in [1, 4] { kitchen.tell(supervisor, late(:clean("K1"), before)) }
+}
+
+test "an open step holds up just the late steps that would follow it, if their order matters" {
+  var kitchen = busy_kitchen()
+  for event in [Event.transfer("A", "B"), :clean("K3"), :pour("B", "salt")] {
+    kitchen.tell(cook, event)
+  }
+
+  expect kitchen.tell(supervisor, late(:pour("A", "soy"), 4)) fails :waiting_for(3)
+  expect kitchen.tell(supervisor, late(:transfer("B", "A"), 4)) fails :waiting_for(3)
+  expect kitchen.tell(supervisor, late(:clean("K3"), 5)) fails :waiting_for(4)
+  kitchen.tell(supervisor, late(:pour("A", "soy"), 3))
+  kitchen.tell(supervisor, late(:pour("B", "soy"), 4))
+  kitchen.tell(supervisor, late(:clean("K3"), 4))
+  expect kitchen.tell(supervisor, late(:pour("A", "soy"), 7)) fails :waiting_for(3)
+  kitchen.tell(supervisor, late(:pour("A", "soy"), 7), boot: "second")
 }
 
 // A model of the real kitchen, which knows what the journal can't: whether and when each step was

@@ -16,6 +16,14 @@ pub type StepNumber = Int where it >= 1
 
 pub type Jars = List<Label> where it.size > 0
 
+pub type Work =
+  | pour(batch: Label, lot: Label)
+  | transfer(from: Label, into: Label)
+  | clean(kettle: Label)
+
+// Work that was done off the record, just before the step that's named.
+pub data LateEntry { work: Work, before: StepNumber, reason: Label, is_unsure: Bool }
+
 pub type Event =
   | found
   | appoint(user: User)
@@ -36,6 +44,7 @@ pub type Event =
   | release(batch: Label)
   | discard(batch: Label, reason: Label)
   | was_clean(step: StepNumber, reason: Label)
+  | late(entry: LateEntry)
 
 // `boot` is the kernel's id for the time between two restarts. The order of the records is what
 // counts, so `at` is only shown, and a clock that's wrong after a power cut does no harm.
@@ -47,7 +56,7 @@ pub table Event.needs_supervisor(self) -> Bool {
   :appoint(_) or :dismiss(_) or :add_kettle(_)        => true
   :approve(_, _) or :withdraw(_, _) or :release(_)    => true
   :rule_in(_, _) or :rule_out(_, _)                   => true
-  :discard(_, _) or :was_clean(_, _)                  => true
+  :discard(_, _) or :was_clean(_, _) or :late(_)      => true
   :found or :start(_, _) or :finish(_) or :fill(_, _) => false
   :pour(_, _) or :transfer(_, _) or :clean(_)         => false
   :confirm(_) or :unsure(_)                           => false

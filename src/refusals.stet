@@ -1,6 +1,6 @@
 // Why the kitchen won't record something, in words that tell the user what to do next.
 import ./names { Noun }
-import ./steps { Outcome }
+import ./steps { Outcome, step_name }
 
 pub type Refusal =
   | already_founded
@@ -14,11 +14,14 @@ pub type Refusal =
   | already_finished(batch: Text)
   | into_itself
   | waiting_for(step: Int)
-  | not_open(step: Int, outcome: Outcome)
+  | not_open(step: Int, before: Int?, outcome: Outcome)
   | not_your_step(step: Int)
   | nothing_to_rule(step: Int)
   | is_a_start(step: Int)
-  | not_a_start(step: Int)
+  | not_a_start(step: Int, before: Int?)
+  | was_not_cooking(batch: Text)
+  | was_not_started(batch: Text)
+  | was_in_use(kettle: Text, batch: Text)
   | not_approved(lot: Text)
   | still_cooking(batch: Text)
   | already_released(batch: Text)
@@ -44,14 +47,17 @@ pub fn Refusal.message(self) -> Text {
     :already_finished(batch) => "batch {batch} is already finished"
     :into_itself => "a batch can't be transferred into itself"
     :waiting_for(step) => "step {step} is still open, so first confirm it or mark it unsure"
-    :not_open(step, :confirmed) => "step {step} is already confirmed"
-    :not_open(step, outcome) =>
-      "step {step} is {outcome.words()}, so tell a supervisor what happened"
+    :not_open(step, _, :confirmed) => "step {step} is already confirmed"
+    :not_open(step, before, outcome) =>
+      "{step_name(step, before)} is {outcome.words()}, so tell a supervisor what happened"
     :not_your_step(step) => "step {step} belongs to another cook"
     :nothing_to_rule(step) => "step {step} only ends a batch, so there's nothing to rule on"
     :is_a_start(step) => "step {step} is a start: to take it back, finish and discard its batch, "
       + "or if its kettle was clean, a supervisor can say so with `kettle was-clean`"
-    :not_a_start(step) => "step {step} isn't the start of a batch"
+    :not_a_start(step, before) => "{step_name(step, before)} isn't the start of a batch"
+    :was_not_cooking(batch) => "batch {batch} wasn't cooking at that point"
+    :was_not_started(batch) => "batch {batch} hadn't been started at that point"
+    :was_in_use(kettle, batch) => "batch {batch} was cooking in kettle {kettle} at that point"
     :not_approved(lot) => "lot {lot} isn't on the approval list"
     :still_cooking(batch) => "batch {batch} isn't finished yet"
     :already_released(batch) => "batch {batch} is already released"

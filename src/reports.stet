@@ -8,7 +8,7 @@ import ./report_rules {
 }
 import ./steps { Place, Step }
 import ./tracing
-import ./wording
+import ./wording { step_line }
 
 // A stage is never shown alone, since a ruling or a withdrawal can taint a batch after its release.
 table status(stage: Stage, has_unapproved: Bool) -> Str {
@@ -354,8 +354,4 @@ fn doubts(steps: [Step], route: [Size]) -> List<Text> {
   }
 
   lines
-}
-
-fn step_line(steps: [Step], index: Size) -> Text {
-  "{wording.step_title(steps, index + 1)}: {steps[index].outcome.words()}"
 }

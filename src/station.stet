@@ -71,7 +71,7 @@ fn abandon(folder: Path, pour: Pour) {
     folder,
     :unsure(pour.step),
     now => pour.check_saved(now),
-  ) catch Refusal(:not_open(_, _)) {
+  ) catch Refusal(:not_open(_, _, _)) {
     return
   }
 

@@ -1,4 +1,5 @@
 // The steps by which ingredients move around the kitchen.
+import ./records { StepNumber }
 
 // Anything that an ingredient can be in.
 pub type Place = lot(Text) | batch(Text) | kettle(Text)
@@ -14,12 +15,18 @@ pub type Kind =
 pub type Outcome =
   | open         // it's saved, and its cook has yet to confirm it
   | interrupted  // it was still open when the machine went down
-  | unsure       // its cook couldn't confirm it
+  | unsure       // its cook couldn't confirm it, or it was entered late as unsure
   | confirmed    // by its cook
   | ruled_in     // a supervisor found that it happened
   | ruled_out    // a supervisor found that it didn't, or for a start, that the kettle was clean
 
-pub data Step { kind: Kind, from: Place, into: Place, outcome: Outcome }
+pub data Step {
+  kind: Kind,
+  from: Place,
+  into: Place,
+  outcome: Outcome,
+  before: StepNumber? = none,  // if it was entered late, the step that it was put before
+}
 
 pub type Certainty = definite | possible
 
@@ -40,6 +47,14 @@ pub table Outcome.words(self) -> Str {
   :confirmed   => "confirmed"
   :ruled_in    => "ruled in"
   :ruled_out   => "ruled out"
+}
+
+// How a step is named, given its number and its `before`.
+pub fn step_name(number: Int, before: Int?) -> Text {
+  match before {
+    some(next) => "step {number} (late, before step {next})"
+    none => "step {number}"
+  }
 }
 
 // Whether it matters which of two steps happens first.

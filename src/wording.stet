@@ -3,7 +3,7 @@ import time
 import ./kitchen { Kitchen }
 import ./records { Event, Record }
 import ./report_rules { is_tainted }
-import ./steps { Place, Step }
+import ./steps { Place, Step, step_name }
 
 pub fn place_name(place: Place) -> Text {
   match place {
@@ -24,7 +24,12 @@ pub fn step_title(steps: [Step], number: Int) -> Text {
     :cleaning => "clean {from}"
   }
 
-  "step {number}: {what}"
+  "{step_name(number, step.before)}: {what}"
+}
+
+// A step with its state.
+pub fn step_line(steps: [Step], index: Size) -> Text {
+  "{step_title(steps, index + 1)}: {steps[index].outcome.words()}"
 }
 
 // Describes an event, given the kitchen just after it.
@@ -37,6 +42,7 @@ fn describe(event: Event, kitchen: Kitchen) -> Text {
     :add_kettle(kettle) => "added kettle {kettle}"
     :start(_, _) | :pour(_, _) | :transfer(_, _) | :clean(_) | :finish(_) =>
       step_title(steps, steps.size)
+    :late(entry) => "{step_line(steps, steps.size - 1)} ({entry.reason})"
     :confirm(number) => "confirmed {step_title(steps, number)}"
     :unsure(number) => "unsure of {step_title(steps, number)}"
     :fill(batch, jars) => "filled from batch {batch}: {jars.join(", ")}"
