@@ -1,6 +1,7 @@
 // Compares every report and receipt with a slow and plain model's, on random histories.
 import random
-import ./records { Event, Record }
+import ./records { Event, LateEntry, Record, Work }
+import ./steps { Certainty, Outcome }
 
 // What the model knows of a place. A doubt is the number of a step.
 data Load { definite: Set<Text> = Set(), possible: Set<Text> = Set(), doubts: Set<Int> = Set() }
@@ -16,9 +17,20 @@ type Model {
   doubts: List<Doubt> = [],
 }
 
+// The steps with their numbers, each late one just before the step that it names.
+fn in_kitchen_order(kitchen: Kitchen) -> List<(Int, Step)> {
+  var listed = List<(Int, Step)>()
+  for index, step in kitchen.steps {
+    at = listed.find_where(((number, _)) => step.before == number) else listed.size
+    listed.insert(at, (index + 1, step))
+  }
+
+  listed
+}
+
 fn Model.of(kitchen: Kitchen) -> Model {
   var model = Model { kitchen }
-  for index, step in kitchen.steps { model.follow(index + 1, step) }
+  for (number, step) in in_kitchen_order(kitchen) { model.follow(number, step) }
   model
 }
 
@@ -137,8 +149,8 @@ fn Model.holds(self) -> Text {
   )
 
   var others = List<Text>()
-  for index, step in @kitchen.steps {
-    line = "{wording.step_title(@kitchen.steps, index + 1)}: {step.outcome.words()}"
+  for (number, step) in in_kitchen_order(@kitchen) {
+    line = "{wording.step_title(@kitchen.steps, number)}: {step.outcome.words()}"
     if step.outcome is :open | :interrupted | :unsure and not behind.has(line) { others.push(line) }
   }
 
@@ -169,12 +181,13 @@ fn Model.stop(self, batch: Str) -> List<Text>? {
 
 fn Model.reminders(self, batch: Str) -> List<Text> {
   var lines = List<Text>()
-  for index, step in @kitchen.steps {
+  for (number, step) in in_kitchen_order(@kitchen) {
+    late = step.before.map(before => " (late, before step {before})") else ""
     if step.from == :batch(batch)
         and step.into is :batch(into)
         and step.outcome is :unsure | :interrupted {
       lines.push(
-        "In doubt: step {index + 1}: transfer from batch {batch} into batch {into}. "
+        "In doubt: step {number}{late}: transfer from batch {batch} into batch {into}. "
           + "If it's still to be done, save it again."
       )
     }
@@ -192,12 +205,24 @@ fn recent(edit rng: random.Rng, count: Int) -> Int {
   max(0, count - 1 - rng.below(if rng.below(4) == 0 { count + 1 } else { 3 }))
 }
 
+fn random_entry(edit rng: random.Rng, kitchen: Kitchen) -> LateEntry {
+  batch = "{recent(edit rng, kitchen.batches.size)}"
+  work: Work = match rng.below(3) {
+    0 => :pour(batch, pantry[rng.below(pantry.size)])
+    1 => :transfer("{recent(edit rng, kitchen.batches.size)}", batch)
+    else => :clean(kettles[rng.below(kettles.size)])
+  }
+
+  before = 1 + max(0, recent(edit rng, kitchen.steps.size) - rng.below(5))
+  LateEntry { work, before, reason: "paper log", is_unsure: rng.below(3) == 0 }
+}
+
 fn random_event(edit rng: random.Rng, kitchen: Kitchen) -> Event {
   batch = "{recent(edit rng, kitchen.batches.size)}"
   other = "{recent(edit rng, kitchen.batches.size)}"
   step = 1 + recent(edit rng, kitchen.steps.size)
   (kettle, lot) = (kettles[rng.below(kettles.size)], pantry[rng.below(pantry.size)])
-  match rng.below(30) {
+  match rng.below(38) {
     0..=2 => :start("{kitchen.batches.size}", kettle)
     3..=6 => :pour(batch, lot)
     7..=9 => :transfer(other, batch)
@@ -215,7 +240,8 @@ fn random_event(edit rng: random.Rng, kitchen: Kitchen) -> Event {
       :rule_out(step, "seen")
     }
     27..=28 => :release(batch)
-    else => :discard(batch, "spoiled")
+    29 => :discard(batch, "spoiled")
+    else => :late(random_entry(edit rng, kitchen))
   }
 }
 
@@ -244,27 +270,110 @@ fn expect_same_reports(kitchen: Kitchen) {
   }
 }
 
-test "every report and receipt is the same as the model's" (seed: u64) {
-  var kitchen = Kitchen.new(), rng = random.new(seed), boots = 0
+fn record_of(event: Event, boots: Int = 0) -> Record {
+  Record { at: Moment.epoch(), boot: "{boots}", user: 1, event }
+}
+
+fn new_kitchen() -> Kitchen {
+  var kitchen = Kitchen.new()
   opening = [Event.found]
     + kettles.map(kettle => Event.add_kettle(kettle))
     + pantry[..3].map(lot => Event.approve(lot, "C"))
-  for event in opening {
-    kitchen.admit(Record { at: Moment.epoch(), boot: "0", user: 1, event })
-  }
+  for event in opening { kitchen.admit(record_of(event)) }
+  kitchen
+}
 
+test "every report and receipt is the same as the model's" (seed: u64) {
+  var kitchen = new_kitchen(), rng = random.new(seed), boots = 0
   for _ in 0..5 {
-    for _ in 0..40 {
+    for _ in 0..50 {
       if rng.below(15) == 0 { boots += 1 }
       event = random_event(edit rng, kitchen)
-      kitchen.admit(Record { at: Moment.epoch(), boot: "{boots}", user: 1, event }) catch _ {
-        continue
-      }
+      kitchen.admit(record_of(event, boots)) catch _ { continue }
 
       advice = wording.receipt(event, kitchen).lines()[1..].map(line => copy line)
       expect advice == Model.of(kitchen).advice(event)
     }
 
     expect_same_reports(kitchen)
+  }
+}
+
+// The kitchen that results if each of these steps is saved on time, or none if one is refused.
+fn saved_on_time(steps: [Step]) -> Kitchen? {
+  var kitchen = new_kitchen()
+  for index, step in steps {
+    saving: Event = match (step.from, step.into) {
+      (:lot(lot), :batch(batch)) => :pour(batch, lot)
+      (:batch(from), :batch(into)) => :transfer(from, into)
+      (:kettle(kettle), :batch(batch)) => :start(batch, kettle)
+      (:batch(batch), :kettle(_)) => :finish(batch)
+      (:kettle(kettle), :kettle(_)) => :clean(kettle)
+      else => panic("no step goes that way")
+    }
+
+    number = index + 1
+    settling: List<Event> = match (step.kind, step.outcome) {
+      (:start, :ruled_out) => [:was_clean(number, "seen")]
+      (:start | :finish, _) | (_, :open) => []
+      (_, :confirmed | :ruled_in) => [:confirm(number)]
+      (_, :unsure | :interrupted) => [:unsure(number)]
+      (_, :ruled_out) => [:unsure(number), :rule_out(number, "seen")]
+    }
+
+    for event in [saving] + settling {
+      kitchen.admit(record_of(event)) catch _ { return none }
+    }
+  }
+
+  kitchen
+}
+
+fn with_entry(kitchen: Kitchen, entry: LateEntry) -> List<Step>? {
+  outcome: Outcome = if entry.is_unsure { :unsure } else { :confirmed }
+  step = match entry.work {
+    :pour(batch, lot) => Step { kind: :pour, from: :lot(lot), into: :batch(batch), outcome }
+    :transfer(from, into) => Step {
+      kind: :transfer,
+      from: :batch(from),
+      into: :batch(into),
+      outcome,
+    }
+    :clean(name) => Step { kind: :cleaning, from: :kettle(name), into: :kettle(name), outcome }
+  }
+
+  listed = in_kitchen_order(kitchen)
+  var steps = listed.map(((_, other)) => other)
+  steps.insert(try listed.find_where(((number, _)) => number == entry.before), step)
+  steps
+}
+
+fn places_of(kitchen: Kitchen, lot: Str, certainty: Certainty) -> Set<Place> {
+  tracing.downstream(kitchen.steps, kitchen.order, certainty, Set.of([Place.lot(lot)])).places
+}
+
+test "a late step is accepted and traced just as if it had been saved at its place" (seed: u64) {
+  var kitchen = new_kitchen(), rng = random.new(seed), boots = 0
+  for _ in 0..150 {
+    if rng.below(15) == 0 { boots += 1 }
+    kitchen.notice_boot("{boots}")
+    event = random_event(edit rng, kitchen)
+    :late(entry) = event else {
+      kitchen.admit(record_of(event, boots)) catch _ {}
+      continue
+    }
+
+    on_time = if with_entry(kitchen, entry) is some(steps) { saved_on_time(steps) } else { none }
+    some(twin) = on_time else {
+      expect kitchen.admit(record_of(event, boots)) fails _
+      continue
+    }
+
+    kitchen.admit(record_of(event, boots))
+    for lot in pantry {
+      for certainty in Certainty.all {
+        expect places_of(kitchen, lot, certainty) == places_of(twin, lot, certainty)
+      }
+    }
   }
 }
