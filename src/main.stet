@@ -7,7 +7,7 @@ import ./journal { Trouble }
 import ./kitchen { Kitchen }
 import ./lines { Damage }
 import ./output { OutputLost, print }
-import ./records { Event, Jars, Label, StepNumber, User }
+import ./records { Event, Jars, Label, LateEntry, StepNumber, User, Work }
 import ./refusals { Refusal }
 import ./reports
 import ./station
@@ -46,6 +46,7 @@ type Command =
   | rule_in(step: StepNumber, Reason)  // supervisor: the step happened
   | rule_out(step: StepNumber, Reason)  // supervisor: the pour, transfer or cleaning didn't happen
   | was_clean(step: StepNumber, Reason)  // supervisor: the kettle was clean at this start
+  | late(LateWork)  // supervisor: enter work that was done off the record
   | release(batch: Label)  // supervisor: let a batch and its jars go
   | discard(batch: Label, Reason)  // supervisor: a batch and its jars were destroyed
   | appoint(uid: User)  // supervisor: make a Linux user a supervisor
@@ -56,10 +57,22 @@ type Subject =
   | batch(batch: Label)  // print a batch's definite and possible lots
   | lot(lot: Label)      // print the batches and jars that a lot definitely or possibly reached
 
+type LateWork =
+  | pour(batch: Label, lot: Label, Late)      // a lot was poured into a batch
+  | transfer(from: Label, into: Label, Late)  // a batch was split, blended or reused
+  | clean(kettle: Label, Late)                // a kettle was cleaned
+
+data Late {
+  before: StepNumber,  // it was done just before this step
+  reason: Label,
+  unsure: Bool,  // it may not have been done, or not then
+}
+
 data Certificate { certificate: Label }
 data Reason { reason: Label }
 
 Options is cli.Cli { journal as "--journal DIR", command as "COMMAND" }
+Late is cli.Cli { before as "--before STEP" }
 
 fn run(folder: Path, command: Command) {
   match command {
@@ -85,11 +98,18 @@ fn run(folder: Path, command: Command) {
     :rule_in(step, given) => record(folder, :rule_in(step, given.reason))
     :rule_out(step, given) => record(folder, :rule_out(step, given.reason))
     :was_clean(step, given) => record(folder, :was_clean(step, given.reason))
+    :late(:pour(batch, lot, given)) => record(folder, given.event(:pour(batch, lot)))
+    :late(:transfer(from, into, given)) => record(folder, given.event(:transfer(from, into)))
+    :late(:clean(kettle, given)) => record(folder, given.event(:clean(kettle)))
     :release(batch) => record(folder, :release(batch))
     :discard(batch, given) => record(folder, :discard(batch, given.reason))
     :appoint(user) => record(folder, :appoint(user))
     :dismiss(user) => record(folder, :dismiss(user))
   }
+}
+
+fn Late.event(self, work: Work) -> Event {
+  :late(LateEntry { work, before: @before, reason: @reason, is_unsure: @unsure })
 }
 
 fn record(folder: Path, event: Event) { print(wording.receipt(event, journal.add(folder, event))) }

@@ -103,6 +103,19 @@ test "each command records the event that it names" with scenarios {
       ("was-clean 2 --reason R", "ruled out residue at step 2: start batch B in kettle K2 (R)"),
       ("finish A", "step 5: finish batch A in kettle K1"),
       ("clean K1", "step 6: clean kettle K1"),
+      (
+        "late pour A salt --before 4 --reason R",
+        "step 7 (late, before step 4): pour lot salt into batch A: ruled in (R)",
+      ),
+      (
+        "late transfer B A --before 7 --reason R --unsure",
+        "step 8 (late, before step 7): transfer from batch B into batch A: marked unsure (R)",
+      ),
+      (
+        "late clean K2 --before 2 --reason R",
+        "step 9 (late, before step 2): clean kettle K2: ruled in (R)",
+      ),
+      ("rule-out 9 --reason R", "ruled out step 9 (late, before step 2): clean kettle K2 (R)"),
       ("fill A J1 J2", "filled from batch A: J1, J2"),
       ("release A", "released batch A"),
       ("discard A --reason R", "discarded batch A (R)"),
@@ -579,6 +592,11 @@ const name_operands: List<(Text, Text)> = [
   ("add-kettle ?", "kettle"),
   ("approve ? --certificate C", "lot"),
   ("withdraw ? --reason R", "lot"),
+  ("late pour ? soy --before 2 --reason R", "batch"),
+  ("late pour A ? --before 2 --reason R", "lot"),
+  ("late transfer ? A --before 2 --reason R", "batch"),
+  ("late transfer A ? --before 2 --reason R", "batch"),
+  ("late clean ? --before 2 --reason R", "kettle"),
   ("release ?", "batch"),
   ("discard ? --reason R", "batch"),
 ]
@@ -772,7 +790,7 @@ test "others work while a station waits, and a power cut leaves its pour in doub
 
 // Has a station scan soy into B as step 5, and then restores a backup from just before that.
 fn station_across_a_restore() -> HostProcess {
-  run_all(["start A K1", "scan A wine", "confirm 2", "finish A", "start B K2"])
+  run_all(["start A K1", "scan A wine", "confirm 2", "start B K2", "finish A"])
   backup = ["books/journal", "books/seal"].map(name => (name, read_file(name) else panic("saved")))
   process = start_command("station B")
   process.type_text("soy\n")
@@ -804,5 +822,62 @@ test "a station settles no step but its own pour, whatever has taken its number"
     exit_code = process.wait_for_exit(1m)
     expect events() == before
     expect exit_code == 1
+  })
+}
+
+// Part of A was split into B as step 4, and B was released. C then followed A in K1, as step 7.
+fn cook_and_split() {
+  run_all(["approve CHILLI --certificate 'JAKIM 1'", "start A K1", "scan A CHILLI", "confirm 2"])
+  run_all(["start B K2", "transfer A B", "confirm 4", "finish B", "fill B J1 J2", "release B"])
+  run_all(["finish A", "start C K1", "scan C CHILLI", "confirm 8", "finish C", "fill C J3"])
+}
+
+test "a late step that's refused saves nothing, and a refusal names one as late" with scenarios {
+  in_kitchen(() => {
+    cook_and_split()
+    run_all(["late pour A MIRIN --before 4 --reason R"])
+    saved = read_file("books/journal")
+    for (command, message) in [
+      ("late clean K1 --before 6 --reason R", "batch A was cooking in kettle K1 at that point"),
+      ("late pour A soy --before 7 --reason R", "batch A wasn't cooking at that point"),
+      ("late transfer C A --before 10 --reason R", "batch C hadn't been started at that point"),
+      ("late pour A soy --before 11 --reason R", "the journal has no step 11"),
+      ("was-clean 10 --reason R", "step 10 (late, before step 4) isn't the start of a batch"),
+      (
+        "confirm 10",
+        "step 10 (late, before step 4) is ruled in, so tell a supervisor what happened",
+      ),
+    ] {
+      expect run_command(command) == failure(1, message)
+    }
+
+    for command in [
+      "late pour A soy --reason R",
+      "late pour A soy --before 4",
+      "late finish A --before 4 --reason R",
+    ] {
+      expect run_command(command).exit_code == 2
+    }
+
+    expect read_file("books/journal") == saved
+  })
+}
+
+test "a late pour and a release at once act as if one came first" with scenarios {
+  in_kitchen(() => {
+    run_all(["start A K1", "finish A"])
+    check_concurrent("release A", "late pour A wine --before 2 --reason R", reads: ["holds"])
+  })
+}
+
+test "a station doesn't take a late pour for its own" with scenarios {
+  in_kitchen(() => {
+    process = station_across_a_restore()
+    run_all(["late pour B soy --before 4 --reason R"])
+    process.type_text(each("OK\n", "chilli\n"))
+    process.close_input()
+    expect process.wait_for_exit(1m) == 1
+    expect process.stdout().lines().last()
+      == "NOT SAVED: the journal no longer has that pour as step 5, so tell a supervisor"
   })
 }

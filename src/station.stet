@@ -81,5 +81,7 @@ fn abandon(folder: Path, pour: Pour) {
 // If a backup was restored while the station waited, the number may now be another step's.
 fn Pour.check_saved(self, kitchen: Kitchen) {
   step = kitchen.steps.get(@step - 1) else fail Refusal.pour_lost(@step)
-  if step.from != :lot(@lot) or step.into != :batch(@batch) { fail Refusal.pour_lost(@step) }
+  if step.from != :lot(@lot) or step.into != :batch(@batch) or step.before is not none {
+    fail Refusal.pour_lost(@step)
+  }
 }
