@@ -538,6 +538,16 @@ pub fn Kitchen.trace_unapproved(self) -> tracing.Trace {
     }
   }
 
+  tracing.downstream(@steps, @order, :possible, @unapproved_lots())
+}
+
+// Returns the lots that were ever scanned or entered late, and aren't on the approval list.
+pub fn Kitchen.unapproved_lots(self) -> Set<Place> {
+  claim every place in result { place is :lot(lot) and not @approved.has(lot) }
+  claim every step in @steps {
+    if step.from is :lot(lot) and not @approved.has(lot) { result.has(step.from) }
+  }
+
   var lots = Set<Place>()
   for at, step in @steps {
     invariant every place in lots { place is :lot(lot) and not @approved.has(lot) }
@@ -548,7 +558,7 @@ pub fn Kitchen.trace_unapproved(self) -> tracing.Trace {
     if step.from is :lot(lot) and not @approved.has(lot) { lots.add(step.from) }
   }
 
-  tracing.downstream(@steps, @order, :possible, lots)
+  lots
 }
 
 // Refuses a name with a hidden character, unless the journal already has it for this kind of thing.

@@ -832,6 +832,53 @@ fn cook_and_split() {
   run_all(["finish A", "start C K1", "scan C CHILLI", "confirm 8", "finish C", "fill C J3"])
 }
 
+test "a late pour reaches what was split off after it, and a late cleaning frees the next batch"
+    with scenarios {
+  in_kitchen(() => {
+    cook_and_split()
+    expect output_of("late pour A MIRIN --before 4 --reason 'paper log'") == """
+      step 10 (late, before step 4): pour lot MIRIN into batch A: ruled in (paper log)
+      Status changed:
+        batch A: HELD
+        batch B: RECALL; jars J1, J2
+        batch C: HELD; jars J3
+
+      """
+    expect output_of("fill B J4").lines()[1..]
+      == ["STOP and call a supervisor. Not on the approval list: MIRIN"]
+    expect output_of("late clean K1 --before 7 --reason 'not signed' --unsure")
+      == "step 11 (late, before step 7): clean kettle K1: marked unsure (not signed)\n"
+    expect run_command("release C").exit_code == 1
+    expect output_of("late clean K1 --before 11 --reason 'signed sheet'") == """
+      step 12 (late, before step 11): clean kettle K1: ruled in (signed sheet)
+      Status changed:
+        batch C: ready for release; jars J3
+
+      """
+    run_all(["release C"])
+  })
+}
+
+// D had wine and was discarded. E was finished as step 6, and its transfer into F is in doubt.
+fn discard_and_release() {
+  run_all(["add-kettle K3", "start D K1", "start E K2", "start F K3", "transfer E F", "unsure 4"])
+  run_all(["scan D WINE", "confirm 5", "finish E", "fill E J1", "release E"])
+  run_all(["finish D", "discard D --reason wine"])
+}
+
+test "a late transfer can be from a batch that's since been discarded" with scenarios {
+  in_kitchen(() => {
+    discard_and_release()
+    expect output_of("late transfer D E --before 6 --reason 'a ladle or two' --unsure") == """
+      step 8 (late, before step 6): transfer from batch D into batch E: marked unsure (a ladle or two)
+      Status changed:
+        batch E: RECALL; jars J1
+      In doubt: step 4: transfer from batch E into batch F. If it's still to be done, save it again.
+
+      """
+  })
+}
+
 test "a late step that's refused saves nothing, and a refusal names one as late" with scenarios {
   in_kitchen(() => {
     cook_and_split()

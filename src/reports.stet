@@ -202,6 +202,16 @@ pub fn holds(kitchen: Kitchen) -> Report {
   Report { opening: if is_clear { "Nothing is held or in doubt.\n" } else { "" }, sections }
 }
 
+// Lists the batches whose status would be different without the step that was saved last.
+pub fn status_changes(kitchen: Kitchen) -> Report {
+  without = kitchen.order.filter(index => index != kitchen.steps.size - 1)
+  was = tracing.downstream(kitchen.steps, without, :possible, kitchen.unapproved_lots()).places
+  now = kitchen.trace_unapproved().places
+  changed = undiscarded(kitchen, now.difference(was).union(was.difference(now)))
+  lines = batch_lines(kitchen, changed, now)
+  Report { opening: "", sections: [Section { title: "Status changed", lines }] }
+}
+
 // Returns the batches among these places that haven't been discarded.
 fn undiscarded(kitchen: Kitchen, places: Set<Place>) -> Set<Place> {
   claim every name: Text {

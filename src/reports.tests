@@ -162,15 +162,24 @@ fn Model.holds(self) -> Text {
   if text.is_empty() { "Nothing is held or in doubt.\n" } else { text }
 }
 
-// The lines of a receipt that come after its first.
-fn Model.advice(self, event: Event) -> List<Text> {
+// The lines of a receipt that come after its first. `was` is the kitchen before the event.
+fn Model.advice(self, event: Event, was: Kitchen) -> List<Text> {
   go_ahead: List<Text> = ["Saved. Go ahead, and then confirm it."]
   match event {
     :pour(batch, _) | :transfer(_, batch) => (@stop(batch) else go_ahead) + @reminders(batch)
     :start(batch, _) | :fill(batch, _) => @stop(batch) else []
     :clean(_) => go_ahead
+    :late(entry) => match entry.work {
+      :pour(batch, _) | :transfer(_, batch) => @changes(Model.of(was)) + @reminders(batch)
+      :clean(_) => @changes(Model.of(was))
+    }
     else => []
   }
+}
+
+fn Model.changes(self, was: Model) -> List<Text> {
+  changed = @kitchen.batches.keys().filter(name => @heading(name) != was.heading(name))
+  titled("Status changed", changed.map(name => @batch_line(name))).lines().map(line => copy line)
 }
 
 fn Model.stop(self, batch: Str) -> List<Text>? {
@@ -289,10 +298,11 @@ test "every report and receipt is the same as the model's" (seed: u64) {
     for _ in 0..50 {
       if rng.below(15) == 0 { boots += 1 }
       event = random_event(edit rng, kitchen)
+      was = copy kitchen
       kitchen.admit(record_of(event, boots)) catch _ { continue }
 
       advice = wording.receipt(event, kitchen).lines()[1..].map(line => copy line)
-      expect advice == Model.of(kitchen).advice(event)
+      expect advice == Model.of(kitchen).advice(event, was)
     }
 
     expect_same_reports(kitchen)

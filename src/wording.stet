@@ -1,8 +1,9 @@
 // Puts records and steps into words.
 import time
 import ./kitchen { Kitchen }
-import ./records { Event, Record }
+import ./records { Event, LateEntry, Record }
 import ./report_rules { is_tainted }
+import ./reports
 import ./steps { Place, Step, step_name }
 
 pub fn place_name(place: Place) -> Text {
@@ -95,6 +96,7 @@ pub fn receipt(event: Event, kitchen: Kitchen) -> Text {
     :pour(batch, _) | :transfer(_, batch) => stop_or(go_ahead, kitchen.unapproved_in(batch))
     :start(batch, _) | :fill(batch, _) => stop_or("", kitchen.unapproved_in(batch))
     :clean(_) => go_ahead
+    :late(_) => reports.status_changes(kitchen).text()
     else => ""
   }
 
@@ -113,8 +115,12 @@ fn stop_or(all_clear: Str, unapproved: [Text]) -> Text {
 // A transfer is traced from where it was saved. If it's done after something more has gone into its
 // source, it carries that too, and the journal can only know if it's saved again.
 fn reminders(event: Event, kitchen: Kitchen) -> Text {
-  (:pour(batch, _) | :transfer(_, batch)) = event else return ""
-  source = Place.batch(batch)
+  source: Place = match event {
+    :pour(batch, _) | :transfer(_, batch) => :batch(batch)
+    :late(LateEntry { work: :pour(batch, _) | :transfer(_, batch), .. }) => :batch(batch)
+    else => return ""
+  }
+
   var text = ""
   for index in kitchen.order {
     step = kitchen.steps[index]
