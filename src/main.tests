@@ -879,6 +879,66 @@ test "a late transfer can be from a batch that's since been discarded" with scen
   })
 }
 
+test "a jar's or a batch's trace lists the late steps on its way, as they stand now"
+    with scenarios {
+  in_kitchen(() => {
+    cook_and_split()
+    run_all(["late pour A MIRIN --before 4 --reason 'paper log'"])
+    expect output_of("trace jar J1") == """
+      jar J1 was filled from batch B: RECALL
+      Definite:
+        lot CHILLI: approved (JAKIM 1)
+        lot MIRIN: NOT APPROVED
+      Entered late:
+        step 10 (late, before step 4): pour lot MIRIN into batch A: ruled in
+
+      """
+    run_all([
+      "late clean K1 --before 7 --reason R --unsure",
+      "late clean K1 --before 11 --reason R",
+    ])
+    expect output_of("trace batch C") == """
+      batch C: ready for release
+      Definite:
+        lot CHILLI: approved (JAKIM 1)
+      Entered late:
+        step 12 (late, before step 11): clean kettle K1: ruled in
+        step 11 (late, before step 7): clean kettle K1: marked unsure
+      Jars:
+        J3
+
+      """
+    run_all(["rule-out 10 --reason misread"])
+    pour = "step 10 (late, before step 4): pour lot MIRIN into batch A"
+    for subject in ["jar J1", "lot MIRIN"] {
+      expect output_of("trace {subject}").ends_with("\nEntered late:\n  {pour}: ruled out\n")
+    }
+
+    expect events().has("{pour}: ruled in (paper log)")
+  })
+}
+
+test "a lot's trace lists the late steps that it met" with scenarios {
+  in_kitchen(() => {
+    discard_and_release()
+    run_all(["late transfer D E --before 6 --reason 'a ladle or two' --unsure"])
+    expect output_of("trace lot WINE") == """
+      lot WINE: NOT APPROVED
+      Definitely in:
+        batch D: discarded
+      Possibly in:
+        batch E: RECALL; jars J1
+        kettle K1
+        kettle K2
+      Doubts on the way:
+        step 8 (late, before step 6): transfer from batch D into batch E: marked unsure
+      Entered late:
+        step 8 (late, before step 6): transfer from batch D into batch E: marked unsure
+
+      """
+  })
+}
+
 test "a late step that's refused saves nothing, and a refusal names one as late" with scenarios {
   in_kitchen(() => {
     cook_and_split()

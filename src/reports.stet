@@ -83,6 +83,7 @@ fn contents(kitchen: Kitchen, batch: Str) -> Report {
       Section { title: "Definite", lines: surely },
       Section { title: "Possible", lines: maybe },
       Section { title: "Doubts on the way", lines: doubts(kitchen.steps, route) },
+      Section { title: "Entered late", lines: late_lines(kitchen.steps, route) },
     ],
   }
 }
@@ -131,6 +132,7 @@ pub fn of_lot(kitchen: Kitchen, lot: Str) -> Report {
       Section { title: "Definitely in", lines: surely },
       Section { title: "Possibly in", lines: maybe + kettle_lines(possible.places) },
       Section { title: "Doubts on the way", lines: doubts(kitchen.steps, possible.route) },
+      Section { title: "Entered late", lines: late_lines(kitchen.steps, possible.route) },
     ],
   }
 }
@@ -364,4 +366,9 @@ fn doubts(steps: [Step], route: [Size]) -> List<Text> {
   }
 
   lines
+}
+
+// Lists the late steps on a route, whatever their states, for auditors.
+fn late_lines(steps: [Step], route: [Size]) -> List<Text> {
+  route.filter(index => steps[index].before is not none).map(index => step_line(steps, index))
 }

@@ -3,18 +3,24 @@ import random
 import ./records { Event, LateEntry, Record, Work }
 import ./steps { Certainty, Outcome }
 
-// What the model knows of a place. A doubt is the number of a step.
-data Load { definite: Set<Text> = Set(), possible: Set<Text> = Set(), doubts: Set<Int> = Set() }
+// What the model knows of a place. Doubts and late steps are given by their numbers.
+data Load {
+  definite: Set<Text> = Set(),
+  possible: Set<Text> = Set(),
+  doubts: Set<Int> = Set(),
+  late: Set<Int> = Set(),
+}
 
 // `exposed` has the lots that may have been where the step took from.
-data Doubt { number: Int, line: Text, exposed: Set<Text> }
+data Mention { number: Int, line: Text, exposed: Set<Text> }
 
 // The model goes forward once, and carries everything along. It uses none of the tracing code.
 type Model {
   kitchen: Kitchen,
   loads: Map<Place, Load> = Map(),
   residues: Map<Place, Place> = Map(),  // the batch that left each dirty kettle
-  doubts: List<Doubt> = [],
+  doubts: List<Mention> = [],
+  late: List<Mention> = [],
 }
 
 // The steps with their numbers, each late one just before the step that it names.
@@ -30,7 +36,15 @@ fn in_kitchen_order(kitchen: Kitchen) -> List<(Int, Step)> {
 
 fn Model.of(kitchen: Kitchen) -> Model {
   var model = Model { kitchen }
-  for (number, step) in in_kitchen_order(kitchen) { model.follow(number, step) }
+  for (number, step) in in_kitchen_order(kitchen) {
+    exposed = model.load(step.from).possible
+    model.follow(number, step)
+    if step.before is none { continue }
+    line = "{wording.step_title(kitchen.steps, number)}: {step.outcome.words()}"
+    model.late.push(Mention { number, line, exposed })
+    model.loads.get_or_insert(step.into, Load {}).late.add(number)
+  }
+
   model
 }
 
@@ -56,6 +70,7 @@ fn Model.follow(edit self, number: Int, step: Step) {
   var into = @load(step.into)
   into.possible.add_all(from.possible)
   into.doubts.add_all(from.doubts)
+  into.late.add_all(from.late)
   if step.kind is :pour | :transfer and is_vouched_for { into.definite.add_all(from.definite) }
   if step.kind == :finish { @residues[step.into] = step.from }
 
@@ -69,7 +84,7 @@ fn Model.follow(edit self, number: Int, step: Step) {
 
   if reason is some(words) {
     line = "{wording.step_title(@kitchen.steps, number)}: {words}"
-    @doubts.push(Doubt { number, line, exposed: from.possible })
+    @doubts.push(Mention { number, line, exposed: from.possible })
     into.doubts.add(number)
   }
 
@@ -108,8 +123,12 @@ fn Model.lot_line(self, lot: Str) -> Text {
   "lot {lot}: {@kitchen.approved.get(lot).map(given => "approved ({given})") else "NOT APPROVED"}"
 }
 
-fn Model.doubt_lines(self, is_wanted: fn(Doubt) -> Bool) -> List<Text> {
+fn Model.doubt_lines(self, is_wanted: fn(Mention) -> Bool) -> List<Text> {
   @doubts.filter(is_wanted).map(doubt => copy doubt.line)
+}
+
+fn Model.late_lines(self, is_wanted: fn(Mention) -> Bool) -> List<Text> {
+  @late.filter(is_wanted).map(late => copy late.line)
 }
 
 fn titled(title: Str, lines: [Text]) -> Text {
@@ -124,6 +143,7 @@ fn Model.contents(self, name: Str) -> Text {
     + titled("Definite", load.definite.keys().sorted().map(lot => @lot_line(lot)))
     + titled("Possible", only_possible.keys().sorted().map(lot => @lot_line(lot)))
     + titled("Doubts on the way", @doubt_lines(doubt => load.doubts.has(doubt.number)))
+    + titled("Entered late", @late_lines(late => load.late.has(late.number)))
 }
 
 fn Model.spread(self, lot: Str) -> Text {
@@ -136,6 +156,7 @@ fn Model.spread(self, lot: Str) -> Text {
     + titled("Definitely in", surely.map(name => @batch_line(name)))
     + titled("Possibly in", maybe + dirty.map(name => "kettle {name}"))
     + titled("Doubts on the way", @doubt_lines(doubt => doubt.exposed.has(lot)))
+    + titled("Entered late", @late_lines(late => late.exposed.has(lot)))
 }
 
 fn Model.holds(self) -> Text {
