@@ -1,7 +1,8 @@
 #!/usr/bin/env python3
 """Runs each kind of command on five years of a busy kitchen, in which no kettle is ever cleaned.
 
-That's the worst case for a trace, since the very first pour may be in every jar.
+That's the worst case for a trace, since the very first pour may be in every jar. Then it
+enters 2,000 steps late, and runs the commands that those affect.
 """
 import json
 import os
@@ -12,6 +13,7 @@ import zlib
 BATCHES = 5 * 365 * 10
 LOTS_PER_BATCH = 10
 JARS_PER_BATCH = 50
+LATE_STEPS = 2000
 
 
 def events():
@@ -36,11 +38,30 @@ def events():
             yield {"release": batch}
 
 
-def write_journal():
-    os.mkdir("books")
+def finish_of(batch):
+    return (batch + 1) * (LOTS_PER_BATCH + 2)
+
+
+def late_events(steps):
+    """Half go near the start, which moves the most steps along. Half go near the end, each before
+    the one before it, which takes the longest search."""
+    before = finish_of(BATCHES - 2)
+    for number in range(LATE_STEPS // 2):
+        early = {"work": {"pour": [f"B{number}", "L1-1"]}, "before": finish_of(number)}
+        recent = {"work": {"transfer": ["B0", f"B{BATCHES - 2}"]}, "before": before}
+        for entry in [early, recent]:
+            yield {"late": {**entry, "reason": "paper log", "is_unsure": True}}
+            steps += 1
+        before = steps
+
+
+def add_to_journal(new_events):
     checksum = 0
-    with open("books/journal", "wb") as journal:
-        for event in events():
+    if os.path.exists("books/seal"):
+        with open("books/seal") as seal:
+            checksum = int(seal.read().split()[1], 16)
+    with open("books/journal", "ab") as journal:
+        for event in new_events:
             record = {"at": "2027-01-09T00:00:00Z", "boot": "0" * 36, "user": os.getuid()}
             body = json.dumps({**record, "event": event}).encode()
             checksum = zlib.crc32(body, checksum)
@@ -59,7 +80,8 @@ def run(command, exit_code=0):
     return done.stdout
 
 
-write_journal()
+os.mkdir("books")
+add_to_journal(events())
 last = BATCHES - 1
 assert run("holds") == "Nothing is held or in doubt.\n"
 run("withdraw L0-0 --reason forged")
@@ -84,3 +106,16 @@ for command in ["scan next L1-1", "transfer other next"]:
     advice = run(command).splitlines()[1:]
     assert [line.split()[0] for line in advice] == ["STOP", "In"], advice
 assert run("history").count("released batch") == BATCHES
+
+add_to_journal(late_events(steps=finish_of(last) + 6))
+run("approve L0-0 --certificate renewed")
+assert run(f"late pour B0 MIRIN --before {finish_of(0)} --reason paper").count("RECALL") == BATCHES
+assert run(f"trace jar J{last}-0").count("(late, before") == 2 * LATE_STEPS + 1
+assert run("trace lot MIRIN").count("RECALL") == BATCHES
+assert run("holds").count("(late, before") == LATE_STEPS
+assert "STOP" in run(f"fill B{last} another")
+run(f"late clean K --before {finish_of(last)} --reason paper", exit_code=1)
+cleaned = run(f"late clean K --before {finish_of(last - 1) + 1} --reason paper")
+assert f"batch B{last}: released" in cleaned
+assert "RECALL" in run(f"late transfer B0 B{last} --before {finish_of(last)} --reason paper")
+assert run("history").count("(late, before") == LATE_STEPS + 3
