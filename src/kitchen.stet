@@ -2,7 +2,7 @@
 import ./names { Noun }
 import ./records { Event, LateEntry, Record, StepNumber, User, Work }
 import ./refusals { Refusal }
-import ./steps { Kind, Outcome, Place, Step }
+import ./steps { Certainty, Kind, Outcome, Place, Step }
 import ./tracing
 
 pub type Stage = cooking | finished | released | discarded  // in the order that they come
@@ -23,7 +23,7 @@ pub type Kitchen {
   // Every step has just one place in the kitchen's order.
   claim every index in @order { index < @steps.size }
   claim every index in 0..@steps.size { @order.has(index) }
-  claim @order.size == @steps.size
+  claim every at in 0..@order.size, later in at + 1..@order.size { @order[at] != @order[later] }
   claim every step in @steps {
     if step.kind is :cleaning | :start { step.from is :kettle(_) }
   }
@@ -123,6 +123,11 @@ spec fn kind_met(kitchen: Kitchen, number: Int, source: Place) -> Kind? {
 
 // How many steps come before this one in the kitchen's order.
 spec fn place_of(kitchen: Kitchen, number: Int) -> Int {
+  claim 0 <= result <= kitchen.order.size
+  claim every at in 0..kitchen.order.size {
+    if kitchen.order[at] == number - 1 { result == at }
+  }
+
   kitchen.order.find_where(index => index == number - 1) else 0
 }
 
@@ -182,6 +187,39 @@ spec fn step_of(event: Event, batches: Map<Text, Batch>) -> Step? {
   }
 }
 
+// The steps that there would be if a cook had saved this work at its place, and had then confirmed
+// it or marked it unsure.
+spec fn as_if_on_time(kitchen: Kitchen, entry: LateEntry) -> [Step] {
+  step = Step {
+    ..step_of_work(entry.work),
+    outcome: if entry.is_unsure { :unsure } else { :confirmed },
+  }
+
+  tracing.inserted(kitchen.timeline(), place_of(kitchen, entry.before), step)
+}
+
+spec fn was_started(steps: [Step], batch: Str) -> Bool {
+  any step in steps { step.kind == :start and step.into == :batch(batch) }
+}
+
+spec fn was_finished(steps: [Step], batch: Str) -> Bool {
+  any step in steps { step.kind == :finish and step.from == :batch(batch) }
+}
+
+// Whether what was cooking after these steps allowed this work.
+spec fn was_possible(work: Work, steps: [Step]) -> Bool {
+  match work {
+    :pour(batch, _) => was_started(steps, batch) and not was_finished(steps, batch)
+    :transfer(from, into) =>
+      was_started(steps, from) and was_started(steps, into) and not was_finished(steps, into)
+    :clean(kettle) => every step in steps {
+      if step.kind == :start and step.from == :kettle(kettle) and step.into is :batch(batch) {
+        was_finished(steps, batch)
+      }
+    }
+  }
+}
+
 // The jars that were named, and no others, have been added, and each is from this batch.
 spec fn is_filled(was: Map<Text, Text>, batch: Str, jars: [Text], now: Map<Text, Text>) -> Bool {
   (every jar in jars { not was.has(jar) and now.get(jar) == batch })
@@ -228,7 +266,7 @@ pub fn Kitchen.notice_boot(edit self, boot: Str) {
   claim every source: Place, place: Place {
     may_hold(@timeline(), place, source) == may_hold(old @timeline(), place, source)
   } by {
-    tracing.doubt_loses_nothing(old @timeline(), @timeline(), source, place)
+    tracing.same_effect(old @timeline(), @timeline(), :possible, source, place)
   }
 
   claim @steps.size == old @steps.size
@@ -279,9 +317,40 @@ pub fn Kitchen.admit(edit self, record: Record) {
       accounts_for(record.event, old self, source)
     }
   } by {
-    if @steps.size == old @steps.size and not accounts_for(record.event, old self, source) {
-      tracing.only_lost_where_met(old @timeline(), @timeline(), source, place)
+    if not accounts_for(record.event, old self, source) {
+      if succeeds and record.event is :late(entry) {
+        at = place_of(old self, entry.before)
+        prove tracing.reaches(@timeline(), :possible, source, place)
+          == tracing.reaches(as_if_on_time(old self, entry), :possible, source, place)
+        tracing.insertion_loses_nothing(
+          old @timeline(),
+          at,
+          as_if_on_time(old self, entry)[at],
+          source,
+          place,
+        )
+      } else if @steps.size == old @steps.size {
+        prove @order == old @order
+        prove every at in 0..@order.size {
+          if may_hold((old @timeline())[..at], (old @timeline())[at].from, source) {
+            kind_met(old self, @order[at] + 1, source) == (old @timeline())[at].kind
+          }
+        }
+
+        prove every at in 0..@order.size {
+          if may_hold((old @timeline())[..at], (old @timeline())[at].from, source) {
+            tracing.loses_nothing((old @timeline())[at], @timeline()[at])
+          }
+        }
+
+        tracing.only_lost_where_met(old @timeline(), @timeline(), source, place)
+      }
     }
+  }
+
+  // A late step is only accepted at a place where it could have been done.
+  claim if succeeds and record.event is :late(entry) {
+    was_possible(entry.work, steps_before(old self, entry.before))
   }
 
   // No record brings in a name that has a hidden character.
@@ -386,6 +455,30 @@ pub fn Kitchen.apply(edit self, record: Record) {
     @steps.size == old @steps.size
   }
 
+  // A late step goes just before the step that it names, any other goes last, and none changes
+  // places.
+  claim if succeeds and record.event is :late(entry) {
+    (old @order).get(place_of(old self, entry.before)) == entry.before - 1
+      and @order == tracing.inserted(old @order, place_of(old self, entry.before), old @steps.size)
+  } else if @steps.size > old @steps.size {
+    @order == old @order + [old @steps.size]
+  } else {
+    @order == old @order
+  }
+
+  // **A late step leaves everything with just the definite and possible lots that it would have had
+  // if the step had been saved at its place.**
+  claim every certainty: Certainty, source: Place, place: Place {
+    if succeeds and record.event is :late(entry) {
+      tracing.reaches(@timeline(), certainty, source, place)
+        == tracing.reaches(as_if_on_time(old self, entry), certainty, source, place)
+    }
+  } by {
+    if succeeds and record.event is :late(entry) {
+      tracing.same_effect(as_if_on_time(old self, entry), @timeline(), certainty, source, place)
+    }
+  }
+
   // A step can only be confirmed by the cook who saved it, and before the machine restarts.
   claim if succeeds and record.event is :confirm(number) {
     (old @open).get(number - 1) == record.user and record.boot == old @boot
@@ -463,11 +556,12 @@ pub fn Kitchen.apply(edit self, record: Record) {
   // A record takes a supervisor unless it's listed as a cook's, even if it's of a new kind.
   claim if succeeds and not (old @supervisors).has(record.user) { is_open_to_cooks(record.event) }
 
-  // A supervisor can always approve a lot, or withdraw one that's on the list.
+  // A supervisor can always approve a lot, withdraw one that's on the list, or replay a release.
   claim if (old @supervisors).has(record.user) {
     match record.event {
       :approve(_, _) => succeeds
       :withdraw(lot, _) => succeeds == (old @approved).has(lot)
+      :release(batch) => succeeds == ((old @batches).get(batch)?.stage == :finished)
       else => true
     }
   }
@@ -578,6 +672,10 @@ pub fn Kitchen.check_name(self, noun: Noun, name: Str) {
 }
 
 fn Kitchen.check_names(self, event: Event) {
+  claim if succeeds and event is :fill(_, jars) {
+    every jar in jars { not looks_like_another(jar) or @jars.has(jar) }
+  }
+
   match event {
     :add_kettle(kettle) | :clean(kettle) | :late(LateEntry { work: :clean(kettle), .. }) =>
       @check_name(:kettle, kettle)
@@ -766,6 +864,8 @@ fn Kitchen.late_step(self, entry: LateEntry) -> Step {
 
 // Refuses a late step that doesn't fit what was cooking at its place.
 fn Kitchen.check_was_possible(self, entry: LateEntry) {
+  claim if succeeds { was_possible(entry.work, steps_before(self, entry.before)) }
+
   step = @late_step(entry)
   earlier = @order[..@position(@index_of(entry.before))]
   starts = earlier.filter(index => @steps[index].kind == :start).map(index => copy @steps[index])
@@ -793,6 +893,36 @@ fn Kitchen.check_was_possible(self, entry: LateEntry) {
 // An open step that comes after its place doesn't hold it up, since it was done before that was
 // saved.
 fn Kitchen.enter_late(edit self, entry: LateEntry) {
+  claim if fails { identical(self, old self) }
+  claim identical(self, Kitchen { ..old self, steps: @steps, order: @order })
+  claim if succeeds and step_of(:late(entry), @batches) is some(step) {
+    @steps == old @steps + [step]
+      and @timeline() == tracing.inserted(old @timeline(), place_of(old self, entry.before), step)
+  }
+
+  claim if succeeds {
+    (old @order).get(place_of(old self, entry.before)) == entry.before - 1
+      and @order == tracing.inserted(old @order, place_of(old self, entry.before), old @steps.size)
+  }
+
+  claim every source: Place, place: Place {
+    if may_hold(old @timeline(), place, source) and not may_hold(@timeline(), place, source) {
+      accounts_for(:late(entry), old self, source)
+    }
+  } by {
+    if succeeds
+        and step_of(:late(entry), @batches) is some(step)
+        and not accounts_for(:late(entry), old self, source) {
+      tracing.insertion_loses_nothing(
+        old @timeline(),
+        place_of(old self, entry.before),
+        step,
+        source,
+        place,
+      )
+    }
+  }
+
   step = @late_step(entry)
   at = @position(@index_of(entry.before))
   for index, _ in @open {
@@ -801,13 +931,22 @@ fn Kitchen.enter_late(edit self, entry: LateEntry) {
     }
   }
 
+  prove every i in 0..at {
+    if @open.has(@order[i]) { not step.depends_on_order(@steps[@order[i]]) }
+  }
+
+  spec was = @order
   @order.insert(at, @steps.size)
   @steps.push(step)
+  prove every i in 0..at { @order[i] == was[i] }
+  prove every i in at + 1..@order.size { @order[i] == was[i - 1] }
 }
 
 // Where a step comes in the kitchen's order. One that was saved on time has only been moved along
 // by late ones, so the search for it is short.
 fn Kitchen.position(self, index: Size) -> Size {
+  claim result < @order.size and @order[result] == index
+
   first = if @steps[index].before is none { index } else { 0 }
   first + (@order[first..].find(index) else panic("every step has a place"))
 }
@@ -854,7 +993,7 @@ fn Kitchen.close(edit self, index: Size, outcome: Outcome) {
       at = @order.find(index) else 0
       tracing.cleaning_stays_in_kettle(old @timeline(), @timeline(), at, source, place)
     } else {
-      tracing.doubt_loses_nothing(old @timeline(), @timeline(), source, place)
+      tracing.same_effect(old @timeline(), @timeline(), :possible, source, place)
     }
   }
 

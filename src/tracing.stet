@@ -37,6 +37,12 @@ pub spec fn in_order(steps: [Step], order: [Size]) -> [Step] {
   order.map(index => steps[index])
 }
 
+pub spec fn inserted<T: Exact>(items: [T], at: Int, item: T) -> [T] {
+  require 0 <= at <= items.size
+
+  items[..at] + [item] + items[at..]
+}
+
 // `route` has the index of each step that was met on the way, in the kitchen's order. It explains a
 // trace, and has no part in deciding one.
 pub data Trace { places: Set<Place>, route: List<Size> }

@@ -1,34 +1,44 @@
 // How a trace changes when the list of steps does.
 part of tracing
 
-// Changes to outcomes lose nothing, unless they rule a step out or show a kettle clean.
-pub proof fn doubt_loses_nothing(was: [Step], now: [Step], source: Place, place: Place) {
+// A trace only depends on what each step passes on and shows clean. So a doubt loses nothing, and
+// it makes no difference that a step was entered late.
+pub proof fn same_effect(
+  was: [Step],
+  now: [Step],
+  certainty: Certainty,
+  source: Place,
+  place: Place,
+) {
   require was.size == now.size
   require every i in 0..was.size {
     was[i].from == now[i].from
       and was[i].into == now[i].into
-      and passes_on(was[i], :possible) == passes_on(now[i], :possible)
+      and passes_on(was[i], certainty) == passes_on(now[i], certainty)
       and shows_clean(was[i]) == shows_clean(now[i])
   }
 
-  claim reaches(was, :possible, source, place) == reaches(now, :possible, source, place)
+  claim reaches(was, certainty, source, place) == reaches(now, certainty, source, place)
 
   if was.size > 0 {
     last = was.size - 1
-    doubt_loses_nothing(was[..last], now[..last], source, place)
-    doubt_loses_nothing(was[..last], now[..last], source, was[last].from)
+    same_effect(was[..last], now[..last], certainty, source, place)
+    same_effect(was[..last], now[..last], certainty, source, was[last].from)
   }
 }
 
-// Even those lose nothing of a source that never got to the step.
+// Whether a step still passes on what it did, and hasn't come to show a kettle clean.
+pub spec fn loses_nothing(was: Step, now: Step) -> Bool {
+  (passes_on(now, :possible) or not passes_on(was, :possible))
+    and (shows_clean(was) or not shows_clean(now))
+}
+
+// Ruling a step out or showing a kettle clean loses nothing of a source that never got to the step.
 pub proof fn only_lost_where_met(was: [Step], now: [Step], source: Place, place: Place) {
   require was.size == now.size
   require every i in 0..was.size { was[i].from == now[i].from and was[i].into == now[i].into }
   require every i in 0..was.size {
-    if (passes_on(was[i], :possible) and not passes_on(now[i], :possible))
-        or (shows_clean(now[i]) and not shows_clean(was[i])) {
-      not reaches(was[..i], :possible, source, was[i].from)
-    }
+    if reaches(was[..i], :possible, source, was[i].from) { loses_nothing(was[i], now[i]) }
   }
 
   claim if reaches(was, :possible, source, place) { reaches(now, :possible, source, place) }
@@ -37,6 +47,28 @@ pub proof fn only_lost_where_met(was: [Step], now: [Step], source: Place, place:
     last = was.size - 1
     only_lost_where_met(was[..last], now[..last], source, place)
     only_lost_where_met(was[..last], now[..last], source, was[last].from)
+  }
+}
+
+// Nor does one more step, wherever it goes, unless it cleans a kettle that the source had got to.
+pub proof fn insertion_loses_nothing(
+  was: [Step],
+  at: Int,
+  step: Step,
+  source: Place,
+  place: Place,
+) {
+  require 0 <= at <= was.size
+  require if shows_clean(step) { not reaches(was[..at], :possible, source, step.from) }
+  claim if reaches(was, :possible, source, place) {
+    reaches(inserted(was, at, step), :possible, source, place)
+  }
+
+  if at < was.size {
+    last = was.size - 1
+    prove inserted(was, at, step)[..was.size] == inserted(was[..last], at, step)
+    insertion_loses_nothing(was[..last], at, step, source, place)
+    insertion_loses_nothing(was[..last], at, step, source, was[last].from)
   }
 }
 
