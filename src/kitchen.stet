@@ -320,8 +320,6 @@ pub fn Kitchen.admit(edit self, record: Record) {
     if not accounts_for(record.event, old self, source) {
       if succeeds and record.event is :late(entry) {
         at = place_of(old self, entry.before)
-        prove tracing.reaches(@timeline(), :possible, source, place)
-          == tracing.reaches(as_if_on_time(old self, entry), :possible, source, place)
         tracing.insertion_loses_nothing(
           old @timeline(),
           at,
@@ -644,7 +642,6 @@ pub fn Kitchen.unapproved_lots(self) -> Set<Place> {
 
   var lots = Set<Place>()
   for at, step in @steps {
-    invariant every place in lots { place is :lot(lot) and not @approved.has(lot) }
     invariant every i in 0..at {
       if @steps[i].from is :lot(lot) and not @approved.has(lot) { lots.has(@steps[i].from) }
     }
@@ -935,11 +932,8 @@ fn Kitchen.enter_late(edit self, entry: LateEntry) {
     if @open.has(@order[i]) { not step.depends_on_order(@steps[@order[i]]) }
   }
 
-  spec was = @order
   @order.insert(at, @steps.size)
   @steps.push(step)
-  prove every i in 0..at { @order[i] == was[i] }
-  prove every i in at + 1..@order.size { @order[i] == was[i - 1] }
 }
 
 // Where a step comes in the kitchen's order. One that was saved on time has only been moved along

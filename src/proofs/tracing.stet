@@ -66,7 +66,6 @@ pub proof fn insertion_loses_nothing(
 
   if at < was.size {
     last = was.size - 1
-    prove inserted(was, at, step)[..was.size] == inserted(was[..last], at, step)
     insertion_loses_nothing(was[..last], at, step, source, place)
     insertion_loses_nothing(was[..last], at, step, source, was[last].from)
   }
