@@ -936,12 +936,13 @@ fn Kitchen.enter_late(edit self, entry: LateEntry) {
   @steps.push(step)
 }
 
-// Where a step comes in the kitchen's order. One that was saved on time has only been moved along
-// by late ones, so the search for it is short.
+// Where a step comes in the kitchen's order. The search starts from where the next step that was
+// on time was saved, so it only has late steps to get past, however long the journal is.
 fn Kitchen.position(self, index: Size) -> Size {
   claim result < @order.size and @order[result] == index
 
-  first = if @steps[index].before is none { index } else { 0 }
+  var first = index
+  while @steps[first].before is some(next) { first = next - 1 }
   first + (@order[first..].find(index) else panic("every step has a place"))
 }
 
