@@ -1,9 +1,12 @@
 # Notes
 
 ## Open questions about the spec
-- A pour whose time isn't known is entered "unsure at its earliest place, and again at its latest". Is
-  the second entry unsure too? It would then add nothing to the first, so README.md says to leave
-  `--unsure` off it if the pour surely happened.
+- What if something went into a batch before it was cancelled? The ticket says that a mistaken start
+  "leaves no mark on its next batch", but rules 1 and 9 don't let a cook make a lot vanish. So the
+  cancel is accepted, and what may be in the batch stays in the kettle, as after a finish. Should such
+  a cancel be refused instead, or be left to a supervisor?
+- A cancelled batch takes no scan or transfer. Does that cover late steps? They're judged at their
+  place, as ever, so one that goes before the cancel is accepted. Otherwise its lots couldn't be traced.
 
 ## Rules that must always hold
 1. A lot that may have entered a batch appears in every downstream trace until a supervisor rules it
@@ -22,6 +25,8 @@
 12. A step entered late leaves every batch, jar and kettle with just the definite and possible lots that
     it would have had if the step had been saved at its place.
 13. A step's number never changes, and always means the same step.
+14. A cancelled batch never gets a jar, and is never released.
+15. A cancel erases nothing: `history` keeps the start, and every step keeps its number.
 
 ## Other rules that a user would notice
 - Approval goes by the list as it is now. So a lot that's approved after it was poured lets its batches
@@ -36,19 +41,20 @@
 - A step is open from when it's saved until it's confirmed, marked unsure, or the machine restarts.
   After that only a supervisor can settle it. A killed command leaves its step open.
 - Only the user who saved a step can confirm it. They or a supervisor can mark it unsure.
-- While a step is open, any step whose order against it would matter is refused: taking from or
-  finishing a batch that's being added to, adding to one that's being taken from, or using a kettle
-  that's being cleaned. Several pours into one batch may be open at once. A late step is only held
-  up by an open step that comes before its place.
+- While a step is open, any step whose order against it would matter is refused: taking from,
+  finishing or cancelling a batch that's being added to, adding to one that's being taken from, or
+  using a kettle that's being cleaned. Several pours into one batch may be open at once. A late step is
+  only held up by an open step that comes before its place.
 - Nothing is taken to be poured unless it's scanned or entered late, and only a late step can add to a
-  finished batch.
+  finished or cancelled batch.
 - A late step is refused if, at its place, its receiving batch wasn't cooking, its source hadn't been
-  started, or its kettle had a batch cooking. No release or discard stops it, even one before its
-  place, and nor does a kettle that was only declared afterward.
+  started or had been cancelled, or its kettle had a batch cooking. A cancelled batch counts as cooking
+  until its cancel. No release or discard stops a late step, even one before its place, and nor does a
+  kettle that was only declared afterward.
 - A late step is named as `step 10 (late, before step 4)` everywhere, even in a refusal. `history` shows
   the state that it was entered with, and a trace shows its present one.
-- A late step's receipt has no "Go ahead" or STOP. Its "Status changed" never has a discarded batch, or
-  one that was already held and only gained another lot.
+- A late step's receipt has no "Go ahead" or STOP. Its "Status changed" never has a discarded or
+  cancelled batch, or one that was already held and only gained another lot.
 - A trace's "Entered late" has the late steps on its way, even those that are ruled out. A jar's or a
   batch's leaves out one that's cut off from it, as by a later cleaning that someone vouched for.
 - A receipt's "In doubt" lines come last, in the kitchen's order, and leave out a transfer that's been
@@ -59,14 +65,20 @@
 - A step or a fill that gets a STOP is saved like any other, and the exit code is 0. The line lists
   the batch's unapproved lots, sorted.
 - A residue is only ever possible, never definite. A new kettle counts as clean.
-- A supervisor can rule on any step but an open one or a finish, even if it was confirmed. A start
-  takes `was-clean` in place of `rule-out`. The latest ruling stands, and a released batch that it
-  taints is shown as RECALL.
+- A supervisor can rule on any step but an open one, a finish or a cancel, even if it was confirmed. A
+  start takes `was-clean` in place of `rule-out`. The latest ruling stands, and a released batch that
+  it taints is shown as RECALL.
 - In an older journal, a start that was ruled out means that its kettle was clean. Reports and
   `history` show it just as they show a `was-clean`.
 - A batch has to be finished before it's put in jars, released or discarded, and then takes nothing
   more in. Its leftovers can be reused, even while it's held, until it's discarded.
 - Discarding a batch takes it off the holds, and clears nothing that it passed on.
+- A cancel is no cleaning. The kettle keeps its residue, and the cancelled batch's trace and the lot's
+  still show that the residue may have got into it. A `was-clean` on its start still counts.
+- The next batch's doubts only name a cancelled batch if a pour or a transfer into it isn't ruled out,
+  or if sauce came from it by a transfer. That goes by the rulings and late steps as they stand now.
+- `holds` still lists a cancelled batch's kettle if that may hold an unapproved lot, and its steps that
+  are in doubt.
 - Names are compared exactly, including case. Those of batches and jars are never reused.
 - A name with a hidden character is refused before any other rule is tried. U+200E and U+200F make a
   wrong command line, as other marks of direction do. The journal has a lot's name once it's been
