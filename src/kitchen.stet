@@ -5,7 +5,8 @@ import ./refusals { Refusal }
 import ./steps { Certainty, Kind, Outcome, Place, Step }
 import ./tracing
 
-pub type Stage = cooking | finished | released | discarded  // in the order that they come
+// In the order that they come, though only a batch that's cooking can be cancelled.
+pub type Stage = cooking | finished | released | discarded | cancelled
 pub data Batch { kettle: Text, stage: Stage }
 
 pub type Kitchen {
@@ -160,7 +161,7 @@ spec fn step_of_work(work: Work) -> Step {
   }
 }
 
-// The step that an event stands for. A start or a finish needs no confirmation.
+// The step that an event stands for. A start, a finish or a cancel needs no confirmation.
 spec fn step_of(event: Event, batches: Map<Text, Batch>) -> Step? {
   match event {
     :pour(batch, lot) => step_of_work(:pour(batch, lot))
@@ -176,6 +177,12 @@ spec fn step_of(event: Event, batches: Map<Text, Batch>) -> Step? {
       kind: :finish,
       from: :batch(batch),
       into: :kettle(cooked.kettle),
+      outcome: :confirmed,
+    }
+    :cancel(batch, _) if batches.get(batch) is some(mistake) => Step {
+      kind: :cancel,
+      from: :batch(batch),
+      into: :kettle(mistake.kettle),
       outcome: :confirmed,
     }
     :late(entry) => Step {
@@ -229,7 +236,7 @@ spec fn is_filled(was: Map<Text, Text>, batch: Str, jars: [Text], now: Map<Text,
 // All that someone who isn't a supervisor may record. It's kept apart from `needs_supervisor`,
 // which it checks.
 spec fn is_open_to_cooks(event: Event) -> Bool {
-  event is :found | :start(_, _) | :finish(_) | :fill(_, _)
+  event is :found | :start(_, _) | :finish(_) | :cancel(_, _) | :fill(_, _)
     or event is :pour(_, _) | :transfer(_, _) | :clean(_) | :confirm(_) | :unsure(_)
 }
 
@@ -361,6 +368,7 @@ pub fn Kitchen.admit(edit self, record: Record) {
 
   @check_names(record.event)
   if record.event is :release(batch) {
+    @check_not_cancelled(batch)  // It isn't held, whatever may be in it.
     lots = @unapproved_in(batch)
     if not lots.is_empty() { fail Refusal.held(batch, lots) }
   }
@@ -396,7 +404,7 @@ pub fn Kitchen.apply(edit self, record: Record) {
     match record.event {
       :pour(batch, lot) => may_hold(@timeline(), :batch(batch), :lot(lot))
       :transfer(from, into) => is_carried(old @timeline(), :batch(from), @timeline(), :batch(into))
-      :finish(batch) => (old @batches).get(batch) is some(cooked)
+      :finish(batch) | :cancel(batch, _) => (old @batches).get(batch) is some(cooked)
         and is_carried(old @timeline(), :batch(batch), @timeline(), :kettle(cooked.kettle))
       :start(batch, kettle) =>
         is_carried(old @timeline(), :kettle(kettle), @timeline(), :batch(batch))
@@ -512,6 +520,7 @@ pub fn Kitchen.apply(edit self, record: Record) {
     @batches.get(name)?.stage == match record.event {
       :start(named, _) if succeeds and named == name => some(Stage.cooking)
       :finish(named) if succeeds and named == name => some(Stage.finished)
+      :cancel(named, _) if succeeds and named == name => some(Stage.cancelled)
       :release(named) if succeeds and named == name => some(Stage.released)
       :discard(named, _) if succeeds and named == name => some(Stage.discarded)
       else => (old @batches).get(name)?.stage
@@ -579,7 +588,8 @@ pub fn Kitchen.apply(edit self, record: Record) {
     :clean(kettle) => @clean(kettle, user)
     :confirm(number) => @confirm(number, user)
     :unsure(number) => @mark_unsure(number, user)
-    :finish(batch) => @finish(batch)
+    :finish(batch) => @end(batch, :finish, :finished)
+    :cancel(batch, _) => @end(batch, :cancel, :cancelled)
     :fill(batch, jars) => @fill(batch, jars)
     :approve(lot, certificate) => @approved[lot] = certificate
     :withdraw(lot, _) => @withdraw(lot)
@@ -677,7 +687,8 @@ fn Kitchen.check_names(self, event: Event) {
     :add_kettle(kettle) | :clean(kettle) | :late(LateEntry { work: :clean(kettle), .. }) =>
       @check_name(:kettle, kettle)
     :approve(lot, _) | :withdraw(lot, _) => @check_name(:lot, lot)
-    :finish(batch) | :release(batch) | :discard(batch, _) => @check_name(:batch, batch)
+    :finish(batch) | :cancel(batch, _) | :release(batch) | :discard(batch, _) =>
+      @check_name(:batch, batch)
     :start(batch, kettle) => {
       @check_name(:batch, batch)
       @check_name(:kettle, kettle)
@@ -730,7 +741,12 @@ fn Kitchen.check_free(self, kettle: Str) {
   if contents is some(batch) { fail Refusal.kettle_in_use(kettle, batch) }
 }
 
+fn Kitchen.check_not_cancelled(self, batch: Str) {
+  if @batches.get(batch)?.stage == :cancelled { fail Refusal.cancelled(batch) }
+}
+
 pub fn Kitchen.check_cooking(self, batch: Str) {
+  @check_not_cancelled(batch)
   if @batch(batch).stage != :cooking { fail Refusal.already_finished(batch) }
 }
 
@@ -738,6 +754,7 @@ fn Kitchen.check_in_stock(self, batch: Str) {
   match @batch(batch).stage {
     :cooking => fail Refusal.still_cooking(batch)
     :discarded => fail Refusal.discarded(batch)
+    :cancelled => fail Refusal.cancelled(batch)
     :finished | :released => {}
   }
 }
@@ -760,6 +777,7 @@ fn Kitchen.pour(edit self, batch: Str, lot: Str, cook: User) {
 
 // The source may be finished, which is how a leftover is reused.
 fn Kitchen.transfer(edit self, from: Str, into: Str, cook: User) {
+  @check_not_cancelled(from)
   if from == into { fail Refusal.into_itself }
   if @batch(from).stage == :discarded { fail Refusal.discarded(from) }
   @check_cooking(into)
@@ -771,12 +789,16 @@ fn Kitchen.clean(edit self, kettle: Str, cook: User) {
   @add_step(@next_step(:cleaning, :kettle(kettle), :kettle(kettle)), cook)
 }
 
-fn Kitchen.finish(edit self, batch: Str) {
+// Finishes or cancels a batch. Either way, whatever may be in it stays in its kettle, since a
+// cook's cancel neither cleans that nor rules out a pour.
+fn Kitchen.end(edit self, batch: Str, kind: Kind, stage: Stage) {
+  proved require (kind, stage) is (:finish, :finished) | (:cancel, :cancelled)
+
   @check_cooking(batch)
   kettle = copy @batch(batch).kettle
-  @add_step(@next_step(:finish, :batch(batch), :kettle(kettle)), cook: none)
+  @add_step(@next_step(kind, :batch(batch), :kettle(kettle)), cook: none)
   @kettles[kettle] = none
-  @batches[batch] = Batch { kettle, stage: :finished }
+  @batches[batch] = Batch { kettle, stage }
 }
 
 // Returns a step that may come next. One that has a cook is open until they confirm it. It really
@@ -789,7 +811,7 @@ fn Kitchen.next_step(self, kind: Kind, take from: Place, take into: Place) -> St
       kind,
       from: old from,
       into: old into,
-      outcome: if kind is :start | :finish { :confirmed } else { :open },
+      outcome: if kind is :start | :finish | :cancel { :confirmed } else { :open },
     }
   }
 
@@ -797,7 +819,7 @@ fn Kitchen.next_step(self, kind: Kind, take from: Place, take into: Place) -> St
     kind,
     from,
     into,
-    outcome: if kind is :start | :finish { :confirmed } else { :open },
+    outcome: if kind is :start | :finish | :cancel { :confirmed } else { :open },
   }
 
   for index, _ in @open {
@@ -1001,7 +1023,7 @@ fn Kitchen.rule(edit self, number: StepNumber, outcome: Outcome) {
   proved require outcome is :ruled_in | :ruled_out
 
   index = @index_of(number)
-  if @steps[index].kind == :finish { fail Refusal.nothing_to_rule(number) }
+  if @steps[index].kind is :finish | :cancel { fail Refusal.nothing_to_rule(number) }
   if @open.has(index) { fail Refusal.waiting_for(number) }  // Its cook may be about to pour.
   @steps[index].outcome = outcome
 }

@@ -180,6 +180,33 @@ test "a discarded batch keeps its name, and so do its jars" {
   expect kitchen.tell(cook, :start("A", "K1")) fails :name_taken("batch", "A")
 }
 
+test "any cook can cancel a batch, but only while it's cooking" {
+  var kitchen = busy_kitchen()
+  expect kitchen.tell(cook, :cancel("Z", "mistyped")) fails :unknown("batch", "Z")
+  for event in [Event.finish("B"), :release("B"), :discard("B", "burnt")] {
+    kitchen.tell(supervisor, event)
+    expect kitchen.tell(cook, :cancel("B", "mistyped")) fails :already_finished("B")
+  }
+
+  kitchen.tell(other_cook, :cancel("A", "mistyped"))
+  expect kitchen.tell(cook, :start("A", "K1")) fails :name_taken("batch", "A")
+  kitchen.tell(cook, each(Event.start("C", "K1"), Event.clean("K1")))
+}
+
+test "a cancel waits for a pour that's open, and takes no lot out of the kettle" {
+  var kitchen = busy_kitchen()
+  kitchen.tell(cook, :pour("A", "wine"))
+  expect kitchen.tell(other_cook, :cancel("A", "mistyped")) fails :waiting_for(3)
+  for event in [each(Event.confirm(3), Event.unsure(3)), :cancel("A", "oops"), :start("C", "K1")] {
+    kitchen.tell(cook, event)
+  }
+
+  kitchen.tell(cook, :finish("C"))
+  expect kitchen.tell(supervisor, :release("C")) fails :held("C", ["wine"])
+  kitchen.tell(supervisor, :rule_out(3, "sealed"))
+  kitchen.tell(supervisor, :release("C"))
+}
+
 test "just the listed characters are refused, and only in names" {
   listed = [0xa0, 0xad, 0x1680, 0x202f, 0x205f, 0x2060, 0x3000, 0xfeff]
   var kitchen = busy_kitchen()
@@ -372,7 +399,7 @@ fn World.act(edit self, edit rng: random.Rng) {
   names = @kettle_of.keys()
   (batch, other) = (names[recent(edit rng, names.size)], names[recent(edit rng, names.size)])
   (kettle, lot) = ("K{1 + rng.below(3)}", "L{rng.below(12)}")
-  match rng.below(24) {
+  match rng.below(25) {
     0..=2 => @plan(:pour(batch, lot), :pour(lot, batch))
     3..=4 => @plan(:transfer(other, batch), :transfer(other, batch))
     5..=6 => @plan(:clean(kettle), :clean(kettle))
@@ -389,6 +416,7 @@ fn World.act(edit self, edit rng: random.Rng) {
     13 => if @is_accepted(supervisor, :release(batch)) {
       expect @contents(batch).all(each_lot => @kitchen.approved.has(each_lot))
     }
+    14 => if @is_accepted(cook, :cancel(batch, "oops")) { @mix(batch, copy @kettle_of[batch]) }
     else => if not @tasks.is_empty() {
       index = recent(edit rng, @tasks.size)
       match rng.below(8) {

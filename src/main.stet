@@ -35,6 +35,7 @@ type Command =
   | confirm(step: StepNumber)  // say that you've done it
   | unsure(step: StepNumber)  // leave a step that you can't confirm to a supervisor
   | finish(batch: Label)  // end a batch, and free its kettle
+  | cancel(batch: Label, Reason)  // take back a batch that was started by mistake
   | fill(batch: Label, jars: Jars)  // fill jars from a finished batch
   | trace(Subject)  // print what's in a jar or a batch, or where a lot went
   | holds  // print what a supervisor has to resolve
@@ -85,6 +86,7 @@ fn run(folder: Path, command: Command) {
     :confirm(step) => record(folder, :confirm(step))
     :unsure(step) => record(folder, :unsure(step))
     :finish(batch) => record(folder, :finish(batch))
+    :cancel(batch, given) => record(folder, :cancel(batch, given.reason))
     :fill(batch, jars) => record(folder, :fill(batch, jars))
     :trace(:jar(jar)) => show(folder, kitchen => reports.of_jar(kitchen, jar).text())
     :trace(:batch(batch)) => show(folder, kitchen => reports.of_batch(kitchen, batch).text())

@@ -584,6 +584,7 @@ const name_operands: List<(Text, Text)> = [
   ("transfer A ?", "batch"),
   ("clean ?", "kettle"),
   ("finish ?", "batch"),
+  ("cancel ? --reason R", "batch"),
   ("fill ? J1", "batch"),
   ("fill A J1 ?", "jar"),
   ("trace jar ?", "jar"),
@@ -986,5 +987,87 @@ test "a station doesn't take a late pour for its own" with scenarios {
     expect process.wait_for_exit(1m) == 1
     expect process.stdout().lines().last()
       == "NOT SAVED: the journal no longer has that pour as step 5, so tell a supervisor"
+  })
+}
+
+test "a cook's cancel frees the kettle, and erases nothing" with scenarios {
+  in_kitchen(() => {
+    run_all(["appoint 7", "dismiss 0", "start SAMBL K1"])
+    receipt = "step 2: cancel batch SAMBL in kettle K1 (mistyped)"
+    expect output_of("cancel SAMBL --reason mistyped") == "{receipt}\n"
+    expect output_of("trace batch SAMBL")
+      == "batch SAMBL: cancelled\nIt has no recorded ingredients.\n"
+    expect run_command("start SAMBL K1") == failure(1, "there's already a batch SAMBL")
+    expect output_of("start SAMBAL K1") == "step 3: start batch SAMBAL in kettle K1\n"
+    expect events()[7..] == [
+      "step 1: start batch SAMBL in kettle K1",
+      receipt,
+      "step 3: start batch SAMBAL in kettle K1",
+    ]
+  })
+}
+
+test "whatever is refused because of a cancel says so, and saves nothing" with scenarios {
+  in_kitchen(() => {
+    start_in_the_wrong_kettle()
+    run_all(["cancel OOPS --reason R", "start B K2"])
+    saved = read_file("books/journal")
+    for command in [
+      "scan OOPS soy",
+      "station OOPS",
+      "transfer OOPS B",
+      "transfer B OOPS",
+      "transfer OOPS OOPS",
+      "finish OOPS",
+      "fill OOPS J1",
+      "release OOPS",
+      "discard OOPS --reason R",
+      "cancel OOPS --reason R",
+    ] {
+      expect run_command(command) == failure(1, "batch OOPS has been cancelled")
+    }
+
+    for ruling in ["rule-in", "rule-out"] {
+      expect run_command("{ruling} 5 --reason R")
+        == failure(1, "step 5 only ends a batch, so there's nothing to rule on")
+    }
+
+    expect run_command("was-clean 5 --reason R") == failure(1, "step 5 isn't the start of a batch")
+    expect run_command("cancel A --reason R") == failure(1, "batch A is already finished")
+    for command in ["cancel B", "late cancel B --before 6 --reason R"] {
+      expect run_command(command).exit_code == 2
+    }
+
+    expect read_file("books/journal") == saved
+  })
+}
+
+test "a cancelled batch leaves the holds, and what went into it stays in its kettle"
+    with scenarios {
+  in_kitchen(() => {
+    run_all(["start OOPS K1", "scan OOPS wine", "confirm 2", "cancel OOPS --reason R"])
+    expect output_of("holds") == "Kettles that may hold an unapproved lot:\n  kettle K1\n"
+    expect output_of("start NEXT K1").lines()[1..]
+      == ["STOP and call a supervisor. Not on the approval list: wine"]
+    expect output_of("trace lot wine") == """
+      lot wine: NOT APPROVED
+      Definitely in:
+        batch OOPS: cancelled
+      Possibly in:
+        batch NEXT: cooking, HELD
+        kettle K1
+      Doubts on the way:
+        step 4: start batch NEXT in kettle K1: no confirmed cleaning since batch OOPS
+
+      """
+  })
+}
+
+test "a cancel and a scan or a finish at once act as if one came first" with scenarios {
+  in_kitchen(() => {
+    run_all(["start A K1"])
+    check_concurrent("cancel A --reason R", each("scan A wine", "finish A"), reads: [
+      "trace batch A",
+    ])
   })
 }

@@ -1,7 +1,7 @@
 // What the journal saves. Everything else is worked out by replaying these.
 import json { Json }
 
-// The name of a lot, a batch, a kettle or a jar, or a supervisor's note. It's compared exactly.
+// The name of a lot, a batch, a kettle or a jar, or someone's note. It's compared exactly.
 pub type Label = Text where is_label(it), "has to be one line, with no space at either end"
 
 fn is_label(text: Str) -> Bool {
@@ -45,6 +45,7 @@ pub type Event =
   | discard(batch: Label, reason: Label)
   | was_clean(step: StepNumber, reason: Label)
   | late(entry: LateEntry)
+  | cancel(batch: Label, reason: Label)
 
 // `boot` is the kernel's id for the time between two restarts. The order of the records is what
 // counts, so `at` is only shown, and a clock that's wrong after a power cut does no harm.
@@ -59,5 +60,5 @@ pub table Event.needs_supervisor(self) -> Bool {
   :discard(_, _) or :was_clean(_, _) or :late(_)      => true
   :found or :start(_, _) or :finish(_) or :fill(_, _) => false
   :pour(_, _) or :transfer(_, _) or :clean(_)         => false
-  :confirm(_) or :unsure(_)                           => false
+  :confirm(_) or :unsure(_) or :cancel(_, _)          => false
 }

@@ -26,6 +26,7 @@ pub type Refusal =
   | still_cooking(batch: Text)
   | already_released(batch: Text)
   | discarded(batch: Text)
+  | cancelled(batch: Text)
   | nothing_to_confirm
   | pour_lost(step: Int)
   | unreadable_code
@@ -62,6 +63,7 @@ pub fn Refusal.message(self) -> Text {
     :still_cooking(batch) => "batch {batch} isn't finished yet"
     :already_released(batch) => "batch {batch} is already released"
     :discarded(batch) => "batch {batch} has been discarded"
+    :cancelled(batch) => "batch {batch} has been cancelled"
     :nothing_to_confirm => "no pour is waiting for an OK"
     :pour_lost(step) => "the journal no longer has that pour as step {step}, so tell a supervisor"
     :unreadable_code => "that isn't a lot's code, so scan it again"

@@ -31,6 +31,7 @@ pub spec fn batch_words(kitchen: Kitchen, name: Str) -> [u8] {
     some(:cooking) => if tainted { "cooking, HELD".bytes } else { "cooking".bytes }
     some(:finished) => if tainted { "HELD".bytes } else { "ready for release".bytes }
     some(:released) => if tainted { "RECALL".bytes } else { "released".bytes }
+    some(:cancelled) => "cancelled".bytes
     some(:discarded) | none => "discarded".bytes
   }
 }
@@ -96,9 +97,9 @@ pub spec fn overstates_no_batch(report: Report, kitchen: Kitchen, lot: Str) -> B
   }
 }
 
-// A batch is held, or has to be recalled, from when it's started until it's discarded.
+// A batch is held, or has to be recalled, from when it's started until it's discarded or cancelled.
 pub spec fn is_held(kitchen: Kitchen, name: Str) -> Bool {
   kitchen.batches.get(name) is some(batch)
-    and batch.stage != :discarded
+    and batch.stage is not :discarded | :cancelled
     and is_tainted(kitchen, :batch(name))
 }

@@ -19,6 +19,7 @@ table status(stage: Stage, has_unapproved: Bool) -> Str {
   :released  | false => "released"
   :released  | true  => "RECALL"
   :discarded | _     => "discarded"
+  :cancelled | _     => "cancelled"
 }
 
 pub fn of_jar(kitchen: Kitchen, jar: Str) -> Report {
@@ -172,7 +173,7 @@ pub fn holds(kitchen: Kitchen) -> Report {
   claim result.opening.is_empty() or every section in result.sections { section.lines.is_empty() }
 
   tainted = kitchen.trace_unapproved()
-  held = undiscarded(kitchen, tainted.places)
+  held = still_around(kitchen, tainted.places)
   prove every name: Text { held.has(:batch(name)) == is_held(kitchen, name) }
 
   // A step is behind a hold if it's both after an unapproved lot and before a held batch.
@@ -209,23 +210,25 @@ pub fn status_changes(kitchen: Kitchen) -> Report {
   without = kitchen.order.filter(index => index != kitchen.steps.size - 1)
   was = tracing.downstream(kitchen.steps, without, :possible, kitchen.unapproved_lots()).places
   now = kitchen.trace_unapproved().places
-  changed = undiscarded(kitchen, now.difference(was).union(was.difference(now)))
+  changed = still_around(kitchen, now.difference(was).union(was.difference(now)))
   lines = batch_lines(kitchen, changed, now)
   Report { opening: "", sections: [Section { title: "Status changed", lines }] }
 }
 
-// Returns the batches among these places that haven't been discarded.
-fn undiscarded(kitchen: Kitchen, places: Set<Place>) -> Set<Place> {
+// Returns the batches among these places that haven't been discarded or cancelled.
+fn still_around(kitchen: Kitchen, places: Set<Place>) -> Set<Place> {
   claim every name: Text {
     result.has(:batch(name))
       == (places.has(:batch(name))
         and kitchen.batches.get(name) is some(batch)
-        and batch.stage != :discarded)
+        and batch.stage is not :discarded | :cancelled)
   }
 
   var found = Set<Place>()
   for name, batch in kitchen.batches {
-    if batch.stage != :discarded and places.has(:batch(name)) { found.add(:batch(name)) }
+    if batch.stage is not :discarded | :cancelled and places.has(:batch(name)) {
+      found.add(:batch(name))
+    }
   }
 
   found
@@ -353,7 +356,7 @@ fn doubts(steps: [Step], route: [Size]) -> List<Text> {
     step = steps[index]
     if step.empties() { _ = residue_of.swap_remove(step.from) }
     match step.kind {
-      :finish => residue_of[step.into] = step.from
+      :finish | :cancel => residue_of[step.into] = step.from
       :start => if residue_of.swap_remove(step.from) is some(batch) {
         title = wording.step_title(steps, index + 1)
         lines.push("{title}: no confirmed cleaning since {wording.place_name(batch)}")

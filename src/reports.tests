@@ -106,6 +106,7 @@ fn Model.heading(self, name: Str) -> Text {
     :finished => if is_tainted { "HELD" } else { "ready for release" }
     :released => if is_tainted { "RECALL" } else { "released" }
     :discarded => "discarded"
+    :cancelled => "cancelled"
   }
 
   "batch {name}: {words}"
@@ -346,7 +347,7 @@ fn saved_on_time(steps: [Step]) -> Kitchen? {
     number = index + 1
     settling: List<Event> = match (step.kind, step.outcome) {
       (:start, :ruled_out) => [:was_clean(number, "seen")]
-      (:start | :finish, _) | (_, :open) => []
+      (:start | :finish | :cancel, _) | (_, :open) => []
       (_, :confirmed | :ruled_in) => [:confirm(number)]
       (_, :unsure | :interrupted) => [:unsure(number)]
       (_, :ruled_out) => [:unsure(number), :rule_out(number, "seen")]

@@ -9,6 +9,7 @@ pub type Kind =
   | transfer  // from one batch into another: a split, a blend or a reused leftover
   | start     // a batch begins, and picks up whatever its kettle holds
   | finish    // a batch ends, and leaves a residue in its kettle
+  | cancel    // a batch is taken back, and whatever may be in it stays in its kettle
   | cleaning  // of a kettle, which is both `from` and `into`
 
 // What the journal knows about whether a step happened.
@@ -66,7 +67,7 @@ pub fn Step.depends_on_order(self, other: Step) -> Bool {
 pub fn Step.carries(self, certainty: Certainty) -> Bool {
   match @kind {
     :cleaning => false
-    :start | :finish => certainty == :possible and @outcome != :ruled_out
+    :start | :finish | :cancel => certainty == :possible and @outcome != :ruled_out
     :pour | :transfer => match certainty {
       :definite => @outcome.is_vouched_for()
       :possible => @outcome != :ruled_out
@@ -79,6 +80,6 @@ pub fn Step.empties(self) -> Bool {
   match @kind {
     :cleaning => @outcome.is_vouched_for()
     :start => @outcome == :ruled_out
-    :pour | :transfer | :finish => false
+    :pour | :transfer | :finish | :cancel => false
   }
 }

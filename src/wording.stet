@@ -22,6 +22,7 @@ pub fn step_title(steps: [Step], number: Int) -> Text {
     :transfer => "transfer from {from} into {into}"
     :start => "start {into} in {from}"
     :finish => "finish {from} in {into}"
+    :cancel => "cancel {from} in {into}"
     :cleaning => "clean {from}"
   }
 
@@ -43,6 +44,7 @@ fn describe(event: Event, kitchen: Kitchen) -> Text {
     :add_kettle(kettle) => "added kettle {kettle}"
     :start(_, _) | :pour(_, _) | :transfer(_, _) | :clean(_) | :finish(_) =>
       step_title(steps, steps.size)
+    :cancel(_, reason) => "{step_title(steps, steps.size)} ({reason})"
     :late(entry) => "{step_line(steps, steps.size - 1)} ({entry.reason})"
     :confirm(number) => "confirmed {step_title(steps, number)}"
     :unsure(number) => "unsure of {step_title(steps, number)}"
