@@ -213,15 +213,23 @@ spec fn was_finished(steps: [Step], batch: Str) -> Bool {
   any step in steps { step.kind == :finish and step.from == :batch(batch) }
 }
 
+spec fn was_cancelled(steps: [Step], batch: Str) -> Bool {
+  any step in steps { step.kind == :cancel and step.from == :batch(batch) }
+}
+
+spec fn was_cooking(steps: [Step], batch: Str) -> Bool {
+  was_started(steps, batch) and not was_finished(steps, batch) and not was_cancelled(steps, batch)
+}
+
 // Whether what was cooking after these steps allowed this work.
 spec fn was_possible(work: Work, steps: [Step]) -> Bool {
   match work {
-    :pour(batch, _) => was_started(steps, batch) and not was_finished(steps, batch)
+    :pour(batch, _) => was_cooking(steps, batch)
     :transfer(from, into) =>
-      was_started(steps, from) and was_started(steps, into) and not was_finished(steps, into)
+      was_started(steps, from) and not was_cancelled(steps, from) and was_cooking(steps, into)
     :clean(kettle) => every step in steps {
       if step.kind == :start and step.from == :kettle(kettle) and step.into is :batch(batch) {
-        was_finished(steps, batch)
+        not was_cooking(steps, batch)
       }
     }
   }
@@ -888,9 +896,18 @@ fn Kitchen.check_was_possible(self, entry: LateEntry) {
   step = @late_step(entry)
   earlier = @order[..@position(@index_of(entry.before))]
   starts = earlier.filter(index => @steps[index].kind == :start).map(index => copy @steps[index])
-  finishes = earlier.filter(index => @steps[index].kind == :finish)
-  finished = Set.of(finishes.map(index => copy @steps[index].from))
-  cooking = starts.filter(start => not finished.has(start.into))
+  ends = earlier.filter(index => @steps[index].kind is :finish | :cancel)
+  ended = Set.of(ends.map(index => copy @steps[index].from))
+  cooking = starts.filter(start => not ended.has(start.into))
+
+  for index in ends {
+    end = @steps[index]
+    if end.kind == :cancel
+        and end.from is :batch(batch)
+        and (end.from == step.from or end.from == step.into) {
+      fail Refusal.was_cancelled(batch)
+    }
+  }
 
   if step.from is :batch(source) and not starts.any(start => start.into == step.from) {
     fail Refusal.was_not_started(source)

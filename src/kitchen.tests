@@ -287,6 +287,21 @@ test "a late step has to fit what was cooking at its place, whatever came later"
   for before in [1, 4] { kitchen.tell(supervisor, late(:clean("K1"), before)) }
 }
 
+test "a late step can use a cancelled batch before its cancel, and its kettle afterward" {
+  var kitchen = busy_kitchen()
+  for event in [Event.cancel("A", "mistyped"), :start("C", "K1")] { kitchen.tell(cook, event) }
+  uses_of_batch = [Work.pour("A", "wine"), :transfer("A", "B"), :transfer("B", "A")]
+  for work in uses_of_batch {
+    expect kitchen.tell(supervisor, late(work, 4)) fails :was_cancelled("A")
+  }
+
+  expect kitchen.tell(supervisor, late(:clean("K1"), 3)) fails :was_in_use("K1", "A")
+  for work in uses_of_batch { kitchen.tell(supervisor, late(work, 3)) }
+  for batch in ["B", "C"] { expect kitchen.unapproved_in(batch) == ["wine"] }
+  kitchen.tell(supervisor, late(:clean("K1"), 4))
+  expect kitchen.unapproved_in("C").is_empty()
+}
+
 test "an open step holds up just the late steps that would follow it, if their order matters" {
   var kitchen = busy_kitchen()
   for event in [Event.transfer("A", "B"), :clean("K3"), :pour("B", "salt")] {

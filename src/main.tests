@@ -1071,3 +1071,14 @@ test "a cancel and a scan or a finish at once act as if one came first" with sce
     ])
   })
 }
+
+test "a late pour into a cancelled batch calls back its kettle's next one" with scenarios {
+  in_kitchen(() => {
+    run_all(["start OOPS K1", "cancel OOPS --reason R", "start NEXT K1", "finish NEXT"])
+    run_all(["fill NEXT J1", "release NEXT"])
+    expect run_command("late pour OOPS wine --before 3 --reason R")
+      == failure(1, "batch OOPS had been cancelled at that point")
+    expect output_of("late pour OOPS wine --before 2 --reason R").lines()[1..]
+      == ["Status changed:", "  batch NEXT: RECALL; jars J1"]
+  })
+}

@@ -21,6 +21,7 @@ pub type Refusal =
   | not_a_start(step: Int, before: Int?)
   | was_not_cooking(batch: Text)
   | was_not_started(batch: Text)
+  | was_cancelled(batch: Text)
   | was_in_use(kettle: Text, batch: Text)
   | not_approved(lot: Text)
   | still_cooking(batch: Text)
@@ -58,6 +59,7 @@ pub fn Refusal.message(self) -> Text {
     :not_a_start(step, before) => "{step_name(step, before)} isn't the start of a batch"
     :was_not_cooking(batch) => "batch {batch} wasn't cooking at that point"
     :was_not_started(batch) => "batch {batch} hadn't been started at that point"
+    :was_cancelled(batch) => "batch {batch} had been cancelled at that point"
     :was_in_use(kettle, batch) => "batch {batch} was cooking in kettle {kettle} at that point"
     :not_approved(lot) => "lot {lot} isn't on the approval list"
     :still_cooking(batch) => "batch {batch} isn't finished yet"
