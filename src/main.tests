@@ -990,7 +990,7 @@ test "a station doesn't take a late pour for its own" with scenarios {
   })
 }
 
-test "a cook's cancel frees the kettle, and erases nothing" with scenarios {
+test "a cook's cancel frees the kettle, erases nothing and leaves no doubt" with scenarios {
   in_kitchen(() => {
     run_all(["appoint 7", "dismiss 0", "start SAMBL K1"])
     receipt = "step 2: cancel batch SAMBL in kettle K1 (mistyped)"
@@ -999,6 +999,8 @@ test "a cook's cancel frees the kettle, and erases nothing" with scenarios {
       == "batch SAMBL: cancelled\nIt has no recorded ingredients.\n"
     expect run_command("start SAMBL K1") == failure(1, "there's already a batch SAMBL")
     expect output_of("start SAMBAL K1") == "step 3: start batch SAMBAL in kettle K1\n"
+    expect output_of("trace batch SAMBAL")
+      == "batch SAMBAL: cooking\nIt has no recorded ingredients.\n"
     expect events()[7..] == [
       "step 1: start batch SAMBL in kettle K1",
       receipt,
@@ -1080,5 +1082,30 @@ test "a late pour into a cancelled batch calls back its kettle's next one" with 
       == failure(1, "batch OOPS had been cancelled at that point")
     expect output_of("late pour OOPS wine --before 2 --reason R").lines()[1..]
       == ["Status changed:", "  batch NEXT: RECALL; jars J1"]
+  })
+}
+
+test "a residue gets past a cancel, whose batch is only blamed if something went into it"
+    with scenarios {
+  in_kitchen(() => {
+    start_in_the_wrong_kettle()
+    run_all(["scan OOPS soy", "unsure 5", "cancel OOPS --reason R", "start NEXT K1"])
+    expect output_of("trace batch NEXT").lines()[1..] == [
+      "Possible:",
+      "  lot WINE: NOT APPROVED",
+      "  lot soy: approved (C2)",
+      "Doubts on the way:",
+      "  step 4: start batch OOPS in kettle K1: no confirmed cleaning since batch A",
+      "  step 5: pour lot soy into batch OOPS: marked unsure",
+      "  step 7: start batch NEXT in kettle K1: no confirmed cleaning since batch OOPS",
+    ]
+
+    run_all(["rule-out 5 --reason sealed"])
+    expect output_of("trace batch NEXT").lines()[1..] == [
+      "Possible:",
+      "  lot WINE: NOT APPROVED",
+      "Doubts on the way:",
+      "  step 7: start batch NEXT in kettle K1: no confirmed cleaning since batch A",
+    ]
   })
 }

@@ -71,8 +71,7 @@ fn contents(kitchen: Kitchen, batch: Str) -> Report {
   stage = kitchen.batch(batch).stage
   lots = tracing.lots_in(kitchen.steps, kitchen.order, :possible, batch)
   definite = Set.of(tracing.lots_in(kitchen.steps, kitchen.order, :definite, batch))
-  route =
-    tracing.upstream(kitchen.steps, kitchen.order, :possible, Set.of([Place.batch(batch)])).route
+  route = route_to(kitchen, Set.of([Place.batch(batch)]))
 
   var opening = "batch {batch}: {status(stage, lots.any(lot => not kitchen.approved.has(lot)))}\n"
   if lots.is_empty() { opening += "It has no recorded ingredients.\n" }
@@ -124,6 +123,7 @@ pub fn of_lot(kitchen: Kitchen, lot: Str) -> Report {
   held = kitchen.trace_unapproved().places
   surely = batch_lines(kitchen, definite, held)
   maybe = batch_lines(kitchen, possible.places.difference(definite), held)
+  route = without_empty_cancels(kitchen.steps, possible.route)
 
   var opening = "{lot_line(kitchen, lot)}\n"
   if surely.is_empty() and maybe.is_empty() { opening += "It's in no batch.\n" }
@@ -132,8 +132,8 @@ pub fn of_lot(kitchen: Kitchen, lot: Str) -> Report {
     sections: [
       Section { title: "Definitely in", lines: surely },
       Section { title: "Possibly in", lines: maybe + kettle_lines(possible.places) },
-      Section { title: "Doubts on the way", lines: doubts(kitchen.steps, possible.route) },
-      Section { title: "Entered late", lines: late_lines(kitchen.steps, possible.route) },
+      Section { title: "Doubts on the way", lines: doubts(kitchen.steps, route) },
+      Section { title: "Entered late", lines: late_lines(kitchen.steps, route) },
     ],
   }
 }
@@ -177,9 +177,11 @@ pub fn holds(kitchen: Kitchen) -> Report {
   prove every name: Text { held.has(:batch(name)) == is_held(kitchen, name) }
 
   // A step is behind a hold if it's both after an unapproved lot and before a held batch.
-  origins = tracing.upstream(kitchen.steps, kitchen.order, :possible, held)
   after_unapproved = Set.of(tainted.route)
-  behind = doubts(kitchen.steps, origins.route.filter(index => after_unapproved.has(index)))
+  route = route_to(kitchen, held).filter(index => after_unapproved.has(index))
+  behind = doubts(kitchen.steps, route)
+
+  origins = tracing.upstream(kitchen.steps, kitchen.order, :possible, held)
   lots = origins.places.filter(place => place is :lot(lot) and not kitchen.approved.has(lot))
   prove every name: Text, lot: Text {
     if is_held(kitchen, name) and may_be_in(kitchen, lot, :batch(name)) {
@@ -349,6 +351,29 @@ spec fn is_grouped(
   }
 }
 
+// Returns the steps that explain what's in these places.
+fn route_to(kitchen: Kitchen, targets: Set<Place>) -> List<Size> {
+  order = without_empty_cancels(kitchen.steps, kitchen.order)
+  tracing.upstream(kitchen.steps, order, :possible, targets).route
+}
+
+// Leaves out the cancel of each batch that nothing was put in. It only gives its kettle what that
+// already had, so no trace is explained by way of it.
+fn without_empty_cancels(steps: [Step], indexes: [Size]) -> List<Size> {
+  var empty = Set<Place>()
+  for step in steps {
+    if step.kind == :cancel { empty.add(step.from) }
+  }
+
+  for step in steps {
+    if step.kind is :pour | :transfer and step.carries(:possible) {
+      _ = empty.swap_remove(step.into)
+    }
+  }
+
+  indexes.filter(index => steps[index].kind != :cancel or not empty.has(steps[index].from))
+}
+
 // Lists the steps on a route that a supervisor could rule on to make its trace surer.
 fn doubts(steps: [Step], route: [Size]) -> List<Text> {
   var residue_of = Map<Place, Place>(), lines = List<Text>()  // the last batch in each dirty kettle
@@ -357,7 +382,7 @@ fn doubts(steps: [Step], route: [Size]) -> List<Text> {
     if step.empties() { _ = residue_of.swap_remove(step.from) }
     match step.kind {
       :finish | :cancel => residue_of[step.into] = step.from
-      :start => if residue_of.swap_remove(step.from) is some(batch) {
+      :start => if residue_of.get(step.from) is some(batch) {
         title = wording.step_title(steps, index + 1)
         lines.push("{title}: no confirmed cleaning since {wording.place_name(batch)}")
       }

@@ -19,6 +19,7 @@ type Model {
   kitchen: Kitchen,
   loads: Map<Place, Load> = Map(),
   residues: Map<Place, Place> = Map(),  // the batch that left each dirty kettle
+  used: Set<Place> = Set(),             // the batches that something may have been put in
   doubts: List<Mention> = [],
   late: List<Mention> = [],
 }
@@ -66,13 +67,16 @@ fn Model.follow(edit self, number: Int, step: Step) {
   }
 
   if step.outcome == :ruled_out { return }
+  if step.kind is :pour | :transfer { @used.add(step.into) }
+  if step.kind == :cancel and not @used.has(step.from) { return }
+
   from = @load(step.from)
   var into = @load(step.into)
   into.possible.add_all(from.possible)
   into.doubts.add_all(from.doubts)
   into.late.add_all(from.late)
   if step.kind is :pour | :transfer and is_vouched_for { into.definite.add_all(from.definite) }
-  if step.kind == :finish { @residues[step.into] = step.from }
+  if step.kind is :finish | :cancel { @residues[step.into] = step.from }
 
   residue = @residues.get(step.from)
   reason: Text? = match step.kind {
@@ -162,7 +166,8 @@ fn Model.spread(self, lot: Str) -> Text {
 
 fn Model.holds(self) -> Text {
   held = @kitchen.batches.keys()
-    .filter(name => @kitchen.batches[name].stage != :discarded and @is_tainted(:batch(name)))
+    .filter(name => @kitchen.batches[name].stage is not :discarded | :cancelled)
+    .filter(name => @is_tainted(:batch(name)))
   lots = Set.of(held.flat_map(name => @unapproved(@load(:batch(name)).possible).keys()))
   dirty = kettles.filter(name => @is_tainted(:kettle(name)))
   behind = @doubt_lines(
@@ -253,7 +258,7 @@ fn random_event(edit rng: random.Rng, kitchen: Kitchen) -> Event {
   other = "{recent(edit rng, kitchen.batches.size)}"
   step = 1 + recent(edit rng, kitchen.steps.size)
   (kettle, lot) = (kettles[rng.below(kettles.size)], pantry[rng.below(pantry.size)])
-  match rng.below(38) {
+  match rng.below(40) {
     0..=2 => :start("{kitchen.batches.size}", kettle)
     3..=6 => :pour(batch, lot)
     7..=9 => :transfer(other, batch)
@@ -272,6 +277,7 @@ fn random_event(edit rng: random.Rng, kitchen: Kitchen) -> Event {
     }
     27..=28 => :release(batch)
     29 => :discard(batch, "spoiled")
+    30..=31 => :cancel(batch, "mistyped")
     else => :late(random_entry(edit rng, kitchen))
   }
 }
@@ -331,6 +337,31 @@ test "every report and receipt is the same as the model's" (seed: u64) {
   }
 }
 
+// What's said of a kettle's next batch, after a start there or in another kettle was taken back.
+fn next_batch_reports(take kitchen: Kitchen, kettle: Str, mistaken_in: Str) -> List<Text>? {
+  for event in [
+    Event.add_kettle("spare"),
+    :start("OOPS", mistaken_in),
+    :cancel("OOPS", "mistyped"),
+    :start("NEXT", kettle),
+  ] {
+    kitchen.admit(record_of(event)) catch _ { return none }
+  }
+
+  [of_batch(kitchen, "NEXT").text(), holds(kitchen).text()]
+}
+
+test "a start that's taken back leaves no mark on its kettle's next batch" (seed: u64) {
+  var kitchen = new_kitchen(), rng = random.new(seed)
+  for _ in 0..100 {
+    kitchen.admit(record_of(random_event(edit rng, kitchen))) catch _ { continue }
+    for kettle in kettles {
+      expect next_batch_reports(kitchen, kettle, mistaken_in: kettle)
+        == next_batch_reports(kitchen, kettle, mistaken_in: "spare")
+    }
+  }
+}
+
 // The kitchen that results if each of these steps is saved on time, or none if one is refused.
 fn saved_on_time(steps: [Step]) -> Kitchen? {
   var kitchen = new_kitchen()
@@ -339,6 +370,7 @@ fn saved_on_time(steps: [Step]) -> Kitchen? {
       (:lot(lot), :batch(batch)) => :pour(batch, lot)
       (:batch(from), :batch(into)) => :transfer(from, into)
       (:kettle(kettle), :batch(batch)) => :start(batch, kettle)
+      (:batch(batch), :kettle(_)) if step.kind == :cancel => :cancel(batch, "mistyped")
       (:batch(batch), :kettle(_)) => :finish(batch)
       (:kettle(kettle), :kettle(_)) => :clean(kettle)
       else => panic("no step goes that way")
