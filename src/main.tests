@@ -521,10 +521,17 @@ test "taking back a start leaves the residue in its kettle" with scenarios {
   in_kitchen(() => {
     start_in_the_wrong_kettle()
     outcome = run_command("rule-out 4 --reason 'wrong kettle'")
-    run_all(["finish OOPS", "discard OOPS --reason R", "start NEXT K1", "finish NEXT"])
+    if each(true, false) {
+      run_all(["cancel OOPS --reason R"])
+    } else {
+      run_all(["finish OOPS", "discard OOPS --reason R"])
+    }
+
+    run_all(["start NEXT K1", "finish NEXT"])
     expect run_command("release NEXT")
       == failure(1, "batch NEXT is held, as it may contain unapproved WINE")
     expect outcome.exit_code == 1 and outcome.stdout == "" and outcome.stderr.contains("was-clean")
+    expect outcome.stderr.contains("`kettle cancel`")
   })
 }
 

@@ -54,8 +54,8 @@ pub fn Refusal.message(self) -> Text {
       "{step_name(step, before)} is {outcome.words()}, so tell a supervisor what happened"
     :not_your_step(step) => "step {step} belongs to another cook"
     :nothing_to_rule(step) => "step {step} only ends a batch, so there's nothing to rule on"
-    :is_a_start(step) => "step {step} is a start: to take it back, finish and discard its batch, "
-      + "or if its kettle was clean, a supervisor can say so with `kettle was-clean`"
+    :is_a_start(step) => "step {step} is a start: to take it back, use `kettle cancel` while its "
+      + "batch is cooking, or if its kettle was clean, a supervisor can say so with `kettle was-clean`"
     :not_a_start(step, before) => "{step_name(step, before)} isn't the start of a batch"
     :was_not_cooking(batch) => "batch {batch} wasn't cooking at that point"
     :was_not_started(batch) => "batch {batch} hadn't been started at that point"
