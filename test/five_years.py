@@ -2,7 +2,8 @@
 """Runs each kind of command on five years of a busy kitchen, in which no kettle is ever cleaned.
 
 That's the worst case for a trace, since the very first pour may be in every jar. Then it
-enters 2,000 steps late, and runs the commands that those affect.
+enters 2,000 steps late, and runs the commands that those affect. Last, it takes back 2,000
+starts.
 """
 import json
 import os
@@ -14,6 +15,7 @@ BATCHES = 5 * 365 * 10
 LOTS_PER_BATCH = 10
 JARS_PER_BATCH = 50
 LATE_STEPS = 2000
+CANCELS = 2000
 
 
 def events():
@@ -53,6 +55,12 @@ def late_events(steps):
             yield {"late": {**entry, "reason": "paper log", "is_unsure": True}}
             steps += 1
         before = steps
+
+
+def mistakes():
+    for number in range(CANCELS):
+        yield {"start": [f"M{number}", "K"]}
+        yield {"cancel": [f"M{number}", "mistyped"]}
 
 
 def add_to_journal(new_events):
@@ -119,3 +127,14 @@ cleaned = run(f"late clean K --before {finish_of(last - 1) + 1} --reason paper")
 assert f"batch B{last}: released" in cleaned
 assert "RECALL" in run(f"late transfer B0 B{last} --before {finish_of(last)} --reason paper")
 assert run("history").count("(late, before") == LATE_STEPS + 3
+
+add_to_journal([{"finish": "next"}, *mistakes()])
+assert "STOP" in run("start oops K")
+run("cancel oops --reason mistyped")
+run("release oops", exit_code=1)
+assert "STOP" in run("start right K")
+trace = run("trace batch right")
+assert "start batch right in kettle K: no confirmed cleaning since batch next" in trace
+for report in [trace, run("holds")]:
+    assert "batch M" not in report and "batch oops" not in report
+assert run("trace lot MIRIN").count(": cancelled") == CANCELS + 1
