@@ -52,8 +52,9 @@ pub type Kitchen {
       @kettles.get(batch.kettle) is some(some(cooking)) and cooking == name
     }
   }
+  // **A cancelled batch never gets a jar,** and nor does one that's still cooking.
   claim every _, name in @jars {
-    @batches.get(name) is some(batch) and batch.stage != :cooking
+    @batches.get(name) is some(batch) and batch.stage is not :cooking | :cancelled
   }
   // **A jar keeps its batch for good,** so it can always be traced, and its name is never reused.
   claim every method {
@@ -65,6 +66,13 @@ pub type Kitchen {
       @batches.get(name) is some(now)
         and now.kettle == was.kettle
         and Int(now.stage) >= Int(was.stage)
+    }
+  }
+  // **A cancelled batch is never released,** before its cancel or after it.
+  claim every method {
+    every name, was in old @batches {
+      was.stage == :cooking
+        or (was.stage == :cancelled) == (@batches.get(name)?.stage == :cancelled)
     }
   }
 
@@ -96,6 +104,16 @@ spec fn step_ruled_on(event: Event) -> StepNumber? {
   match event {
     :rule_in(number, _) | :rule_out(number, _) | :was_clean(number, _) => number
     else => none
+  }
+}
+
+// Whether an event that's on time does anything with this batch.
+spec fn names_batch(event: Event, name: Str) -> Bool {
+  match event {
+    :start(batch, _) | :pour(batch, _) | :finish(batch) | :cancel(batch, _) => batch == name
+    :fill(batch, _) | :release(batch) | :discard(batch, _) => batch == name
+    :transfer(from, into) => from == name or into == name
+    else => false
   }
 }
 
@@ -161,6 +179,10 @@ spec fn step_of_work(work: Work) -> Step {
   }
 }
 
+spec fn ending(kind: Kind, name: Str, batch: Batch) -> Step {
+  Step { kind, from: :batch(name), into: :kettle(batch.kettle), outcome: :confirmed }
+}
+
 // The step that an event stands for. A start, a finish or a cancel needs no confirmation.
 spec fn step_of(event: Event, batches: Map<Text, Batch>) -> Step? {
   match event {
@@ -173,18 +195,8 @@ spec fn step_of(event: Event, batches: Map<Text, Batch>) -> Step? {
       into: :batch(batch),
       outcome: :confirmed,
     }
-    :finish(batch) if batches.get(batch) is some(cooked) => Step {
-      kind: :finish,
-      from: :batch(batch),
-      into: :kettle(cooked.kettle),
-      outcome: :confirmed,
-    }
-    :cancel(batch, _) if batches.get(batch) is some(mistake) => Step {
-      kind: :cancel,
-      from: :batch(batch),
-      into: :kettle(mistake.kettle),
-      outcome: :confirmed,
-    }
+    :finish(name) if batches.get(name) is some(batch) => ending(:finish, name, batch)
+    :cancel(name, _) if batches.get(name) is some(batch) => ending(:cancel, name, batch)
     :late(entry) => Step {
       ..step_of_work(entry.work),
       outcome: if entry.is_unsure { :unsure } else { :ruled_in },
@@ -462,6 +474,26 @@ pub fn Kitchen.apply(edit self, record: Record) {
     @steps.get(number - 1)?.kind == :start
   }
 
+  // A finish or a cancel is never ruled on.
+  claim if succeeds and step_ruled_on(record.event) is some(number) {
+    @steps.get(number - 1)?.kind is some(:pour | :transfer | :cleaning | :start)
+  }
+
+  // Only a late step can still use a cancelled batch.
+  claim every name: Text {
+    if succeeds and names_batch(record.event, name) {
+      (old @batches).get(name)?.stage != :cancelled
+    }
+  }
+
+  // Anyone can cancel a batch that's cooking, unless they have to wait for an open step.
+  claim if record.event is :cancel(name, _)
+      and (old @batches).get(name) is some(batch)
+      and batch.stage == :cooking
+      and is_independent(ending(:cancel, name, batch), old @steps, old @open) {
+    succeeds and @kettles.get(batch.kettle) is some(none)
+  }
+
   // A record adds the one step that it describes, if any.
   claim if succeeds and step_of(record.event, @batches) is some(step) {
     @steps.size == old @steps.size + 1 and @steps.last() == step
@@ -508,7 +540,7 @@ pub fn Kitchen.apply(edit self, record: Record) {
     else => identical(@jars, old @jars)
   }
 
-  // Once a batch is finished, only a ruling or a late step changes what may be in it or its jars.
+  // Once a batch has ended, only a ruling or a late step changes what may be in it or its jars.
   claim every name: Text, source: Place {
     if (old @batches).get(name) is some(batch)
         and batch.stage != :cooking
@@ -778,6 +810,8 @@ fn Kitchen.start(edit self, batch: Str, kettle: Str) {
 
 // An unapproved lot is recorded like any other, since it may be in the kettle already.
 fn Kitchen.pour(edit self, batch: Str, lot: Str, cook: User) {
+  claim if succeeds { may_hold(@timeline(), :batch(batch), :lot(lot)) }
+
   proof tracing.lot_holds_itself(@timeline(), :lot(lot))
   @check_cooking(batch)
   @add_step(@next_step(:pour, :lot(lot), :batch(batch)), cook)
@@ -813,7 +847,8 @@ fn Kitchen.end(edit self, batch: Str, kind: Kind, stage: Stage) {
 // happens at some time in between, but is traced from where it was saved. So no step may come in
 // between if their order would matter.
 fn Kitchen.next_step(self, kind: Kind, take from: Place, take into: Place) -> Step {
-  claim if succeeds { is_independent(result, @steps, @open) }
+  claim succeeds
+    == is_independent(Step { kind, from: old from, into: old into, outcome: :open }, @steps, @open)
   claim if succeeds {
     result == Step {
       kind,
@@ -899,6 +934,11 @@ fn Kitchen.check_was_possible(self, entry: LateEntry) {
   ends = earlier.filter(index => @steps[index].kind is :finish | :cancel)
   ended = Set.of(ends.map(index => copy @steps[index].from))
   cooking = starts.filter(start => not ended.has(start.into))
+
+  spec timeline = steps_before(self, entry.before)
+  prove every batch: Text {
+    ended.has(:batch(batch)) == (was_finished(timeline, batch) or was_cancelled(timeline, batch))
+  }
 
   for index in ends {
     end = @steps[index]

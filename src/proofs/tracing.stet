@@ -145,9 +145,10 @@ pub proof fn definite_is_possible(steps: [Step], source: Place, place: Place) {
 // **An unconfirmed cleaning never breaks the chain.** What a batch left in its kettle is still
 // there after any steps, unless one is a cleaning that someone vouched for, or a start at which a
 // supervisor found the kettle clean. It's worded by outcomes, so that it checks `shows_clean` too.
+// `finish` may be a cancel.
 pub proof fn residue_stays(steps: [Step], finish: Int, source: Place) {
   require 0 <= finish < steps.size
-  require steps[finish].kind == :finish and steps[finish].outcome == :confirmed
+  require steps[finish].kind is :finish | :cancel and steps[finish].outcome == :confirmed
   require reaches(steps[..finish], :possible, source, steps[finish].from)
   require every i in finish + 1..steps.size {
     if steps[i].from == steps[finish].into {
@@ -166,11 +167,13 @@ pub proof fn residue_stays(steps: [Step], finish: Int, source: Place) {
 // That residue is then in the kettle's next batch for good, whatever steps follow.
 pub proof fn residue_reaches_next_batch(steps: [Step], finish: Int, start: Int, source: Place) {
   require 0 <= finish < start < steps.size
-  require steps[finish].kind == :finish and steps[finish].outcome == :confirmed
+  require steps[finish].kind is :finish | :cancel and steps[finish].outcome == :confirmed
   require reaches(steps[..finish], :possible, source, steps[finish].from)
   require every i in finish + 1..start {
     if steps[i].from == steps[finish].into {
-      steps[i].kind == :cleaning and steps[i].outcome is :open | :interrupted | :unsure | :ruled_out
+      (steps[i].kind == :cleaning
+          and steps[i].outcome is :open | :interrupted | :unsure | :ruled_out)
+        or (steps[i].kind == :start and steps[i].outcome != :ruled_out)
     }
   }
 
