@@ -1,5 +1,6 @@
 #!/usr/bin/env python3
 """Runs the backup and the restore that README.md shows, on real files."""
+import itertools
 import os
 import re
 import shutil
@@ -10,6 +11,18 @@ from pathlib import Path
 README = (Path(__file__).resolve().parent.parent / "README.md").read_text()
 TOP = Path.cwd()
 BOOKS = Path("books")
+
+# What can become of a journal. Any part of it may be damaged or gone.
+LOSSES = [
+    "truncate -s 100 books/journal",
+    "sed -i s/K1/K9/ books/journal",
+    "echo 9 > books/seal",
+    "rm books/journal",
+    "rm books/seal",
+    "rm books/journal books/seal",
+    "rm -r books",
+    'rm -r "$(realpath books)"',
+]
 
 
 def shown(comment):
@@ -43,6 +56,16 @@ def expect_success(done):
     assert done.returncode == 0 and done.stderr == "", done.stderr
 
 
+def expect_failure(done):
+    assert done.returncode != 0 and done.stderr != "", "it should have failed, and said so"
+
+
+def cases(*choices):
+    for case in itertools.product(*choices):
+        print(" ", case)
+        yield case
+
+
 def new_kitchen(is_linked):
     """Moves to a new folder, and begins a journal there. Returns its history."""
     os.chdir(tempfile.mkdtemp(dir=TOP))
@@ -67,6 +90,64 @@ def test_a_deleted_folder_comes_back():
     shutil.rmtree(BOOKS)
     expect_success(restore(latest_backup()))
     assert output_of("kettle history") == history
+
+
+def test_whatever_is_lost_the_journal_comes_back_as_it_was_backed_up():
+    for is_linked, loss in cases([False, True], ["true", *LOSSES]):
+        history = new_kitchen(is_linked)
+        expect_success(back_up())
+        output_of(f"kettle add-kettle K2 && {loss}")
+        was_linked = BOOKS.is_symlink()
+        expect_success(restore(latest_backup()))
+        assert output_of("kettle history") == history
+        assert BOOKS.is_symlink() == was_linked
+        output_of("kettle add-kettle K3")
+        assert output_of(f"kettle --journal {latest_backup()} history") == history
+
+
+def test_a_backup_is_a_journal_and_is_up_to_date_each_time():
+    for is_linked in [False, True]:
+        new_kitchen(is_linked)
+        for kettle in ["K2", "K3"]:
+            output_of(f"kettle add-kettle {kettle}")
+            expect_success(back_up())
+            copied = output_of(f"kettle --journal {latest_backup()} history")
+            assert copied == output_of("kettle history")
+
+
+def test_a_backup_that_comes_too_late_fails_and_spoils_nothing():
+    for is_linked, loss in cases([False, True], LOSSES):
+        history = new_kitchen(is_linked)
+        expect_success(back_up())
+        output_of(loss)
+        names = sorted(os.listdir())
+        expect_failure(back_up())
+        assert sorted(os.listdir()) == names
+        expect_success(restore(latest_backup()))
+        assert output_of("kettle history") == history
+
+
+def test_a_restore_from_a_bad_backup_fails_and_spoils_nothing():
+    only_a_link = 'rm -r books && ln -s "$KETTLE_JOURNAL" books'
+    for is_linked, loss in cases([False, True], [*LOSSES, only_a_link]):
+        new_kitchen(is_linked)
+        expect_success(back_up())
+        backup = latest_backup()
+        output_of(f"kettle add-kettle K2 && {loss.replace('books', str(backup))}")
+        history = output_of("kettle history")
+        expect_failure(restore(backup))
+        assert output_of("kettle history") == history
+
+
+def test_both_wait_for_a_command_that_is_writing():
+    new_kitchen(is_linked=True)
+    expect_success(back_up())
+    for run in [back_up, lambda: restore(latest_backup())]:
+        writer = ["flock", "books/", "sh", "-c", "echo locked; sleep 1; touch written"]
+        with subprocess.Popen(writer, stdout=subprocess.PIPE) as process:
+            process.stdout.readline()
+            expect_success(run())
+            os.remove("written")
 
 
 os.mkdir("on_path")

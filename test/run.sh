@@ -35,15 +35,6 @@ test -s told
 test -z "$(comm -23 told traced)"
 "$PROGRAM" add-kettle K2
 
-# The README's backup is a journal in its own right, and is up to date each time that it's taken.
-back_up=$(grep '^flock --shared' "$(dirname "$0")/../README.md")
-for kettle in K3 K4; do
-  "$PROGRAM" add-kettle "$kettle"
-  sh -c "$back_up"
-  "$PROGRAM" history > out
-  "$PROGRAM" --journal "$(ls -d backup* | tail -n 1)" history | diff out -
-done
-
 # Supervisors are known by the kernel's user id.
 "$PROGRAM" appoint "$(($(id -u) + 1))"
 "$PROGRAM" dismiss "$(id -u)"
