@@ -1,5 +1,9 @@
 #!/usr/bin/env python3
-"""Runs the backup and the restore that README.md shows, on real files."""
+"""Runs the backup and the restore that README.md shows, on real files.
+
+There's only one user. To play one of several, root gives the files to another id and drops its
+privileges, so that it's left with what the files' group may do. Anyone else only checks the modes.
+"""
 import itertools
 import os
 import re
@@ -11,6 +15,9 @@ from pathlib import Path
 README = (Path(__file__).resolve().parent.parent / "README.md").read_text()
 TOP = Path.cwd()
 BOOKS = Path("books")
+IS_ROOT = os.getuid() == 0
+UNPRIVILEGED = ["setpriv", "--bounding-set=-all", "--inh-caps=-all"] if IS_ROOT else []
+COLLEAGUE = 1001
 
 # What can become of a journal. Any part of it may be damaged or gone.
 LOSSES = [
@@ -30,8 +37,9 @@ def shown(comment):
     return re.search(rf"^.*# {comment}\n(?:(?!```|.*# restore one\n).*\n)*", README, re.M)[0]
 
 
-def shell(command):
-    return subprocess.run(["sh", "-c", command], capture_output=True, text=True, timeout=60)
+def shell(command, umask=0o022, is_privileged=True):
+    arguments = ([] if is_privileged else UNPRIVILEGED) + ["sh", "-c", command]
+    return subprocess.run(arguments, umask=umask, capture_output=True, text=True, timeout=60)
 
 
 def output_of(command):
@@ -40,16 +48,16 @@ def output_of(command):
     return done.stdout
 
 
-def back_up():
-    return shell(shown("take today's"))
+def back_up(**how):
+    return shell(shown("take today's"), **how)
 
 
 def latest_backup():
     return max(Path().glob("backup-*"))
 
 
-def restore(backup):
-    return shell(shown("restore one").replace("backup-2027-01-09", str(backup)))
+def restore(backup, **how):
+    return shell(shown("restore one").replace("backup-2027-01-09", str(backup)), **how)
 
 
 def expect_success(done):
@@ -74,6 +82,22 @@ def new_kitchen(is_linked):
         BOOKS.symlink_to("disk")
     output_of("kettle init && kettle add-kettle K1 && kettle start A K1")
     return output_of("kettle history")
+
+
+def share():
+    output_of(f"chgrp -R {os.getgid()} books/ && chmod 2770 books/ && chmod 660 books/*")
+
+
+def give_to_colleague(folder):
+    if IS_ROOT:
+        output_of(f"chown -R {COLLEAGUE} {folder}/")
+
+
+def expect_cooks_can_write():
+    modes = output_of("stat -c '%g %a' books/ books/journal books/seal").splitlines()
+    assert modes == [f"{os.getgid()} {mode}" for mode in [2770, 660, 660]], modes
+    give_to_colleague(BOOKS)
+    expect_success(shell("kettle scan A SOY && kettle confirm 2", is_privileged=False))
 
 
 def test_a_linked_folder_comes_back():
@@ -148,6 +172,16 @@ def test_both_wait_for_a_command_that_is_writing():
             process.stdout.readline()
             expect_success(run())
             os.remove("written")
+
+
+def test_cooks_can_write_once_a_lost_file_is_restored():
+    for name in ["seal", "journal"]:
+        new_kitchen(is_linked=False)
+        share()
+        expect_success(back_up())
+        os.remove(BOOKS / name)
+        expect_success(restore(latest_backup(), umask=0o022))
+        expect_cooks_can_write()
 
 
 os.mkdir("on_path")
