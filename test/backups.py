@@ -93,6 +93,12 @@ def give_to_colleague(folder):
         output_of(f"chown -R {COLLEAGUE} {folder}/")
 
 
+def give_new_files_another_group():
+    """As if the supervisor's own group weren't the kitchen's."""
+    if IS_ROOT:
+        output_of("chgrp 1002 . && chmod g+s .")
+
+
 def expect_cooks_can_write():
     modes = output_of("stat -c '%g %a' books/ books/journal books/seal").splitlines()
     assert modes == [f"{os.getgid()} {mode}" for mode in [2770, 660, 660]], modes
@@ -182,6 +188,70 @@ def test_cooks_can_write_once_a_lost_file_is_restored():
         os.remove(BOOKS / name)
         expect_success(restore(latest_backup(), umask=0o022))
         expect_cooks_can_write()
+
+
+def test_whoever_restores_whatever_was_lost_cooks_can_write():
+    begun_again = "rm -r books && kettle init"
+    locked_out_already = "chmod g-w books/seal"
+    for loss, umask, is_privileged, has_own_group in cases(
+        [*LOSSES, begun_again, locked_out_already], [0o022, 0o077], [False, True], [False, True]
+    ):
+        history = new_kitchen(is_linked=True)
+        share()
+        give_to_colleague(BOOKS)
+        if has_own_group:
+            give_new_files_another_group()
+        for _ in range(2):
+            expect_success(back_up(umask=umask, is_privileged=is_privileged))
+            give_to_colleague(latest_backup())
+        output_of(loss)
+        expect_success(restore(latest_backup(), umask=umask, is_privileged=is_privileged))
+        assert output_of("kettle history") == history
+        expect_cooks_can_write()
+
+
+def test_a_folder_that_was_shared_after_its_backup_stays_shared():
+    new_kitchen(is_linked=False)
+    expect_success(back_up())
+    share()
+    os.remove("books/seal")
+    expect_success(restore(latest_backup()))
+    expect_cooks_can_write()
+
+
+def test_a_plain_copy_is_only_restored_into_a_folder_that_says_who_may_write():
+    new_kitchen(is_linked=False)
+    share()
+    output_of("cp -rT books copy && rm -r books")
+    expect_failure(restore("copy"))
+    output_of("mkdir -m 2770 books")
+    expect_success(restore("copy"))
+    expect_cooks_can_write()
+
+
+def test_a_private_folder_comes_back_as_its_owners_alone():
+    access = "stat -c '%u %g %a' books/ books/journal books/seal"
+    for loss, umask in cases(LOSSES, [0o000, 0o077]):
+        new_kitchen(is_linked=False)
+        output_of("chmod 750 books && chmod 640 books/*")
+        give_to_colleague(BOOKS)
+        before = output_of(access)
+        expect_success(back_up(umask=umask))
+        output_of(loss)
+        expect_success(restore(latest_backup(), umask=umask))
+        assert output_of(access) == before
+
+
+def test_a_restore_that_would_lock_someone_out_fails_each_time():
+    if not IS_ROOT:
+        return
+    for not_ours in [f"chown -R {COLLEAGUE} books", "chgrp -R 1002 books && chmod 2770 books"]:
+        new_kitchen(is_linked=False)
+        output_of(not_ours)
+        expect_success(back_up(is_privileged=False))
+        shutil.rmtree(BOOKS)
+        for _ in range(2):
+            expect_failure(restore(latest_backup(), is_privileged=False))
 
 
 os.mkdir("on_path")
