@@ -1116,3 +1116,38 @@ test "a residue gets past a cancel, whose batch is only blamed if something went
     ]
   })
 }
+
+// A was released with soy in jars J1 and J2.
+fn release_with_jars() {
+  run_all(["start A K1", "scan A soy", "confirm 2", "finish A", "fill A J1 J2", "release A"])
+}
+
+test "throwing away a released batch's leftover doesn't hide its recall" with scenarios {
+  in_kitchen(() => {
+    release_with_jars()
+    outcome = run_command("discard A --reason 'leftover thrown away'")
+    run_all(["withdraw soy --reason forged"])
+    expect output_of("holds").lines()[1] == "  batch A: RECALL; jars J1, J2"
+    expect outcome.exit_code == 1 and outcome.stdout == ""
+    expect outcome.stderr.contains("--jars-destroyed")
+  })
+}
+
+test "an older journal's traces say which discarded batches had been released" with scenarios {
+  in_kitchen(() => {
+    release_with_jars()
+    add_old_records([:discard("A", "spoiled")])
+    run_all(["start B K2", "scan B soy", "confirm 5", "finish B", "fill B J3"])
+    run_all(["discard B --reason burnt", "withdraw soy --reason forged"])
+    expect output_of("trace lot soy") == """
+      lot soy: NOT APPROVED
+      Definitely in:
+        batch A: discarded after release; jars J1, J2
+        batch B: discarded; jars J3
+      Possibly in:
+        kettle K1
+        kettle K2
+
+      """
+  })
+}
