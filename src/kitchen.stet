@@ -6,7 +6,7 @@ import ./steps { Certainty, Kind, Outcome, Place, Step }
 import ./tracing
 
 // In the order that they come, though only a batch that's cooking can be cancelled.
-pub type Stage = cooking | finished | released | discarded | cancelled
+pub type Stage = cooking | finished | released | discarded | discarded_after_release | cancelled
 pub data Batch { kettle: Text, stage: Stage }
 
 pub type Kitchen {
@@ -66,6 +66,20 @@ pub type Kitchen {
       @batches.get(name) is some(now)
         and now.kettle == was.kettle
         and Int(now.stage) >= Int(was.stage)
+    }
+  }
+  // **A release is never forgotten,** even once the batch is discarded.
+  claim every method {
+    every name, was in old @batches {
+      if was.stage is :released | :discarded_after_release {
+        @batches.get(name)?.stage is some(:released | :discarded_after_release)
+      }
+    }
+  }
+  // A discard is final.
+  claim every method {
+    every name, was in old @batches {
+      if was.stage is :discarded | :discarded_after_release { @batches.get(name) == was }
     }
   }
   // **A cancelled batch is never released,** before its cancel or after it.
@@ -313,8 +327,9 @@ pub fn Kitchen.notice_boot(edit self, boot: Str) {
   @boot = boot
 }
 
-// Applies a new record, or fails with the reason that it isn't allowed.
-pub fn Kitchen.admit(edit self, record: Record) {
+// Applies a new record, or fails with the reason that it isn't allowed. `jars_destroyed` is the
+// user's word that a discard is meant to cover jars that were released.
+pub fn Kitchen.admit(edit self, record: Record, jars_destroyed: Bool = false) {
   // **No batch is released with an unapproved possible ingredient.**
   claim if succeeds and record.event is :release(batch) {
     every lot: Text {
@@ -334,6 +349,22 @@ pub fn Kitchen.admit(edit self, record: Record) {
   claim every name, batch in @batches {
     if batch.stage == :released and (old @batches).get(name)?.stage != :released {
       succeeds and record.event is :release(released) and released == name
+    }
+  }
+
+  // **A jar that was released stays open to recall, until someone says that it was destroyed.**
+  claim every _, name in old @jars {
+    if (old @batches).get(name)?.stage == :released and not jars_destroyed {
+      @batches.get(name)?.stage == :released
+    }
+  }
+
+  // A supervisor needn't say that of any other batch.
+  claim if record.event is :discard(batch, _) and (old @supervisors).has(record.user) {
+    succeeds == match (old @batches).get(batch)?.stage {
+      some(:finished) => true
+      some(:released) => jars_destroyed or every _, from in old @jars { from != batch }
+      else => false
     }
   }
 
@@ -479,10 +510,11 @@ pub fn Kitchen.apply(edit self, record: Record) {
     @steps.get(number - 1)?.kind is some(:pour | :transfer | :cleaning | :start)
   }
 
-  // Only a late step can still use a cancelled batch.
+  // Only a late step can still use a cancelled or a discarded batch.
   claim every name: Text {
     if succeeds and names_batch(record.event, name) {
-      (old @batches).get(name)?.stage != :cancelled
+      (old @batches).get(name)?.stage
+        is not some(:cancelled | :discarded | :discarded_after_release)
     }
   }
 
@@ -562,7 +594,10 @@ pub fn Kitchen.apply(edit self, record: Record) {
       :finish(named) if succeeds and named == name => some(Stage.finished)
       :cancel(named, _) if succeeds and named == name => some(Stage.cancelled)
       :release(named) if succeeds and named == name => some(Stage.released)
-      :discard(named, _) if succeeds and named == name => some(Stage.discarded)
+      :discard(named, _) if succeeds and named == name => match (old @batches).get(name)?.stage {
+        some(:released) => some(Stage.discarded_after_release)
+        else => some(Stage.discarded)
+      }
       else => (old @batches).get(name)?.stage
     }
   }
@@ -793,7 +828,7 @@ pub fn Kitchen.check_cooking(self, batch: Str) {
 fn Kitchen.check_in_stock(self, batch: Str) {
   match @batch(batch).stage {
     :cooking => fail Refusal.still_cooking(batch)
-    :discarded => fail Refusal.discarded(batch)
+    :discarded | :discarded_after_release => fail Refusal.discarded(batch)
     :cancelled => fail Refusal.cancelled(batch)
     :finished | :released => {}
   }

@@ -32,6 +32,7 @@ pub spec fn batch_words(kitchen: Kitchen, name: Str) -> [u8] {
     some(:finished) => if tainted { "HELD".bytes } else { "ready for release".bytes }
     some(:released) => if tainted { "RECALL".bytes } else { "released".bytes }
     some(:cancelled) => "cancelled".bytes
+    some(:discarded_after_release) => "discarded after release".bytes
     some(:discarded) | none => "discarded".bytes
   }
 }
@@ -100,6 +101,6 @@ pub spec fn overstates_no_batch(report: Report, kitchen: Kitchen, lot: Str) -> B
 // A batch is held, or has to be recalled, from when it's started until it's discarded or cancelled.
 pub spec fn is_held(kitchen: Kitchen, name: Str) -> Bool {
   kitchen.batches.get(name) is some(batch)
-    and batch.stage is not :discarded | :cancelled
+    and batch.stage is :cooking | :finished | :released
     and is_tainted(kitchen, :batch(name))
 }

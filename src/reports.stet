@@ -12,14 +12,15 @@ import ./wording { step_line }
 
 // A stage is never shown alone, since a ruling or a withdrawal can taint a batch after its release.
 table status(stage: Stage, has_unapproved: Bool) -> Str {
-  :cooking   | false => "cooking"
-  :cooking   | true  => "cooking, HELD"
-  :finished  | false => "ready for release"
-  :finished  | true  => "HELD"
-  :released  | false => "released"
-  :released  | true  => "RECALL"
-  :discarded | _     => "discarded"
-  :cancelled | _     => "cancelled"
+  :cooking                 | false => "cooking"
+  :cooking                 | true  => "cooking, HELD"
+  :finished                | false => "ready for release"
+  :finished                | true  => "HELD"
+  :released                | false => "released"
+  :released                | true  => "RECALL"
+  :discarded               | _     => "discarded"
+  :discarded_after_release | _     => "discarded after release"
+  :cancelled               | _     => "cancelled"
 }
 
 pub fn of_jar(kitchen: Kitchen, jar: Str) -> Report {

@@ -110,6 +110,7 @@ fn Model.heading(self, name: Str) -> Text {
     :finished => if is_tainted { "HELD" } else { "ready for release" }
     :released => if is_tainted { "RECALL" } else { "released" }
     :discarded => "discarded"
+    :discarded_after_release => "discarded after release"
     :cancelled => "cancelled"
   }
 
@@ -166,7 +167,7 @@ fn Model.spread(self, lot: Str) -> Text {
 
 fn Model.holds(self) -> Text {
   held = @kitchen.batches.keys()
-    .filter(name => @kitchen.batches[name].stage is not :discarded | :cancelled)
+    .filter(name => @kitchen.batches[name].stage is :cooking | :finished | :released)
     .filter(name => @is_tainted(:batch(name)))
   lots = Set.of(held.flat_map(name => @unapproved(@load(:batch(name)).possible).keys()))
   dirty = kettles.filter(name => @is_tainted(:kettle(name)))
