@@ -21,12 +21,16 @@
 9. A residue only leaves a kettle when someone vouches that it was cleaned or was clean, or rules out
    a step that brought it.
 10. No cook is told to go ahead into a batch that may hold an unapproved lot.
-11. Every journal written so far opens, and gives the same reports.
+11. Every journal written so far opens, and gives the same reports, but that a batch that was released
+    and then discarded is "discarded after release".
 12. A step entered late leaves every batch, jar and kettle with just the definite and possible lots that
     it would have had if the step had been saved at its place.
 13. A step's number never changes, and always means the same step.
 14. A cancelled batch never gets a jar, and is never released.
 15. A cancel erases nothing: `history` keeps the start, and every step keeps its number.
+16. README.md's backup and restore, run as shown, bring back a journal that every cook can use, or fail
+    and say so.
+17. A jar that was released stays open to recall, until a supervisor says that it was destroyed.
 
 ## Other rules that a user would notice
 - Approval goes by the list as it is now. So a lot that's approved after it was poured lets its batches
@@ -72,7 +76,9 @@
   `history` show it just as they show a `was-clean`.
 - A batch has to be finished before it's put in jars, released or discarded, and then takes nothing
   more in. Its leftovers can be reused, even while it's held, until it's discarded.
-- Discarding a batch takes it off the holds, and clears nothing that it passed on.
+- Discarding a batch takes it off the holds, and clears nothing that it passed on. `--jars-destroyed`
+  is accepted for any batch, and isn't saved. One that's "discarded after release", with jars or
+  without, is a discarded batch in every other way.
 - A cancel is no cleaning. The kettle keeps its residue, and the cancelled batch's trace and the lot's
   still show that the residue may have got into it. A `was-clean` on its start still counts.
 - The next batch's doubts only name a cancelled batch if a pour or a transfer into it isn't ruled out,

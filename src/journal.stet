@@ -22,14 +22,21 @@ pub fn create(folder: Path) -> Kitchen {
 }
 
 // Records an event, and returns the kitchen that results. It's on the disk when this returns.
-// `check` sees the kitchen first, under the same lock, and may refuse.
-pub fn add(folder: Path, take event: Event, check: fn(Kitchen) fails Refusal = accept) -> Kitchen {
+// `check` sees the kitchen first, under the same lock, and may refuse. `jars_destroyed` is for
+// `admit`, and isn't saved.
+pub fn add(
+  folder: Path,
+  take event: Event,
+  check: fn(Kitchen) fails Refusal = accept,
+  jars_destroyed: Bool = false,
+) -> Kitchen {
   // Only a record that the kitchen's rules admitted is written, and it's synced before anyone is
   // told.
   claim before append(_, _, written) {
-    last Kitchen.admit(_, judged) returned _ and judged == written
+    last Kitchen.admit(_, judged, _) returned _ and judged == written
   }
 
+  claim before Kitchen.admit(_, _, said) { said == jars_destroyed }
   claim if succeeds { append returned _ }
 
   // It's the event that was asked for, with the user and the boot id that the kernel gave.
@@ -49,7 +56,7 @@ pub fn add(folder: Path, take event: Event, check: fn(Kitchen) fails Refusal = a
 
   check(kitchen)
   record = Record { at: Clock.now(), boot: boot_id(), user: Process.user(), event }
-  kitchen.admit(record)
+  kitchen.admit(record, jars_destroyed)
   append(folder, end, record) catch e { fail Trouble.maybe_saved(e) }
   kitchen
 }

@@ -433,13 +433,19 @@ pub fn Kitchen.admit(edit self, record: Record, jars_destroyed: Bool = false) {
     @check_was_possible(entry)
   }
 
+  if record.event is :discard(batch, _) and not jars_destroyed {
+    @check_supervisor(record.user)
+    @check_no_released_jars(batch)
+  }
+
   @apply(record)
 }
 
 // Applies a record that may be an old one. It doesn't judge a release, or what was cooking at a
 // late step's place. Those take a pass over every step, which is too slow to repeat for each one in
 // a journal that's being read. It also accepts what older journals have: a name with a hidden
-// character, and a start that's ruled out, which means that its kettle was clean.
+// character, a start that's ruled out, which means that its kettle was clean, and a discard of jars
+// that were released.
 pub fn Kitchen.apply(edit self, record: Record) {
   // **A possible ingredient stays until a supervisor rules it out.** The only other thing that
   // removes one is a cleaning that someone vouches for. A cook's only clears that kettle.
@@ -834,6 +840,12 @@ fn Kitchen.check_in_stock(self, batch: Str) {
   }
 }
 
+fn Kitchen.check_no_released_jars(self, batch: Str) {
+  if @batches.get(batch)?.stage == :released and @jars.any((_, from) => from == batch) {
+    fail Refusal.jars_released(batch)
+  }
+}
+
 fn Kitchen.start(edit self, batch: Str, kettle: Str) {
   if @batches.has(batch) { fail Refusal.name_taken("batch", batch) }
   @check_free(kettle)
@@ -856,7 +868,7 @@ fn Kitchen.pour(edit self, batch: Str, lot: Str, cook: User) {
 fn Kitchen.transfer(edit self, from: Str, into: Str, cook: User) {
   @check_not_cancelled(from)
   if from == into { fail Refusal.into_itself }
-  if @batch(from).stage == :discarded { fail Refusal.discarded(from) }
+  if @batch(from).stage is :discarded | :discarded_after_release { fail Refusal.discarded(from) }
   @check_cooking(into)
   @add_step(@next_step(:transfer, :batch(from), :batch(into)), cook)
 }
@@ -1157,5 +1169,6 @@ fn Kitchen.release(edit self, batch: Str) {
 // This ends a hold or a recall. What the batch passed on to others stays in their traces.
 fn Kitchen.discard(edit self, batch: Str) {
   @check_in_stock(batch)
-  @batches[batch].stage = :discarded
+  edit stage = @batches[batch].stage
+  stage = if stage == :released { :discarded_after_release } else { :discarded }
 }

@@ -49,7 +49,7 @@ type Command =
   | was_clean(step: StepNumber, Reason)  // supervisor: the kettle was clean at this start
   | late(LateWork)  // supervisor: enter work that was done off the record
   | release(batch: Label)  // supervisor: let a batch and its jars go
-  | discard(batch: Label, Reason)  // supervisor: a batch and its jars were destroyed
+  | discard(batch: Label, Discard)  // supervisor: a batch and its jars were destroyed
   | appoint(uid: User)  // supervisor: make a Linux user a supervisor
   | dismiss(uid: User)  // supervisor: undo that
 
@@ -67,6 +67,11 @@ data Late {
   before: StepNumber,  // it was done just before this step
   reason: Label,
   unsure: Bool,  // it may not have been done, or not then
+}
+
+data Discard {
+  reason: Label,
+  jars_destroyed: Bool,  // needed if it was released with jars, which no recall will list again
 }
 
 data Certificate { certificate: Label }
@@ -104,7 +109,7 @@ fn run(folder: Path, command: Command) {
     :late(:transfer(from, into, given)) => record(folder, given.event(:transfer(from, into)))
     :late(:clean(kettle, given)) => record(folder, given.event(:clean(kettle)))
     :release(batch) => record(folder, :release(batch))
-    :discard(batch, given) => record(folder, :discard(batch, given.reason))
+    :discard(batch, given) => record(folder, :discard(batch, given.reason), given.jars_destroyed)
     :appoint(user) => record(folder, :appoint(user))
     :dismiss(user) => record(folder, :dismiss(user))
   }
@@ -114,7 +119,9 @@ fn Late.event(self, work: Work) -> Event {
   :late(LateEntry { work, before: @before, reason: @reason, is_unsure: @unsure })
 }
 
-fn record(folder: Path, event: Event) { print(wording.receipt(event, journal.add(folder, event))) }
+fn record(folder: Path, event: Event, jars_destroyed: Bool = false) {
+  print(wording.receipt(event, journal.add(folder, event, jars_destroyed: jars_destroyed)))
+}
 
 fn show(folder: Path, report_on: fn(Kitchen) -> Text fails Refusal) {
   reading = journal.load(folder)

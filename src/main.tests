@@ -118,7 +118,7 @@ test "each command records the event that it names" with scenarios {
       ("rule-out 9 --reason R", "ruled out step 9 (late, before step 2): clean kettle K2 (R)"),
       ("fill A J1 J2", "filled from batch A: J1, J2"),
       ("release A", "released batch A"),
-      ("discard A --reason R", "discarded batch A (R)"),
+      ("discard A --reason R --jars-destroyed", "discarded batch A (R)"),
       ("appoint 7", "appointed user 7 as a supervisor"),
       ("dismiss 7", "dismissed user 7 as a supervisor"),
     ]
@@ -1149,5 +1149,54 @@ test "an older journal's traces say which discarded batches had been released" w
         kettle K2
 
       """
+  })
+}
+
+test "a recalled batch is only discarded with the word that its jars were destroyed"
+    with scenarios {
+  in_kitchen(() => {
+    release_with_jars()
+    run_all(["withdraw soy --reason forged", "start B K2"])
+    saved = read_file("books/journal")
+    expect run_command("discard A --reason 'all returned'") == failure(
+      1,
+      "batch A was released with jars, and a discard takes them out of any recall, "
+        + "so add --jars-destroyed if they were all destroyed",
+    )
+    expect read_file("books/journal") == saved
+
+    receipt = "discarded batch A (all returned)"
+    expect output_of("discard A --reason 'all returned' --jars-destroyed") == "{receipt}\n"
+    expect events().last() == receipt
+    expect output_of("holds") == "Kettles that may hold an unapproved lot:\n  kettle K1\n"
+    expect output_of("trace jar J1").lines()[0]
+      == "jar J1 was filled from batch A: discarded after release"
+    for command in ["transfer A B", "fill A J3", "discard A --reason R"] {
+      expect run_command(command) == failure(1, "batch A has been discarded")
+    }
+  })
+}
+
+test "--jars-destroyed changes nothing for any other batch, or for a cook" with scenarios {
+  in_kitchen(() => {
+    option = each("", " --jars-destroyed")
+    release_with_jars()
+    run_all(["start B K1", "finish B", "fill B J3", "start C K1", "finish C", "release C"])
+    for (batch, status) in [("B", "discarded"), ("C", "discarded after release")] {
+      expect output_of("discard {batch} --reason R{option}") == "discarded batch {batch} (R)\n"
+      expect output_of("trace batch {batch}").lines()[0] == "batch {batch}: {status}"
+    }
+
+    run_all(["start D K1"])
+    expect run_command("discard D --reason R{option}") == failure(1, "batch D isn't finished yet")
+    run_all(["appoint 7", "dismiss 0"])
+    expect run_command("discard A --reason R{option}") == failure(1, "user 0 isn't a supervisor")
+  })
+}
+
+test "a fill and a discard of a released batch at once act as if one came first" with scenarios {
+  in_kitchen(() => {
+    run_all(["start A K1", "finish A", "release A"])
+    check_concurrent("fill A J1", "discard A --reason R", reads: ["trace batch A"])
   })
 }

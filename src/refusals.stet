@@ -26,6 +26,7 @@ pub type Refusal =
   | not_approved(lot: Text)
   | still_cooking(batch: Text)
   | already_released(batch: Text)
+  | jars_released(batch: Text)
   | discarded(batch: Text)
   | cancelled(batch: Text)
   | nothing_to_confirm
@@ -64,6 +65,8 @@ pub fn Refusal.message(self) -> Text {
     :not_approved(lot) => "lot {lot} isn't on the approval list"
     :still_cooking(batch) => "batch {batch} isn't finished yet"
     :already_released(batch) => "batch {batch} is already released"
+    :jars_released(batch) => "batch {batch} was released with jars, and a discard takes them out "
+      + "of any recall, so add --jars-destroyed if they were all destroyed"
     :discarded(batch) => "batch {batch} has been discarded"
     :cancelled(batch) => "batch {batch} has been cancelled"
     :nothing_to_confirm => "no pour is waiting for an OK"

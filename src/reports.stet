@@ -224,12 +224,12 @@ fn still_around(kitchen: Kitchen, places: Set<Place>) -> Set<Place> {
     result.has(:batch(name))
       == (places.has(:batch(name))
         and kitchen.batches.get(name) is some(batch)
-        and batch.stage is not :discarded | :cancelled)
+        and batch.stage is :cooking | :finished | :released)
   }
 
   var found = Set<Place>()
   for name, batch in kitchen.batches {
-    if batch.stage is not :discarded | :cancelled and places.has(:batch(name)) {
+    if batch.stage is :cooking | :finished | :released and places.has(:batch(name)) {
       found.add(:batch(name))
     }
   }

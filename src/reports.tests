@@ -328,7 +328,7 @@ test "every report and receipt is the same as the model's" (seed: u64) {
       if rng.below(15) == 0 { boots += 1 }
       event = random_event(edit rng, kitchen)
       was = copy kitchen
-      kitchen.admit(record_of(event, boots)) catch _ { continue }
+      kitchen.admit(record_of(event, boots), jars_destroyed: rng.below(2) == 0) catch _ { continue }
 
       advice = wording.receipt(event, kitchen).lines()[1..].map(line => copy line)
       expect advice == Model.of(kitchen).advice(event, was)
