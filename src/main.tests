@@ -1200,3 +1200,13 @@ test "a fill and a discard of a released batch at once act as if one came first"
     check_concurrent("fill A J1", "discard A --reason R", reads: ["trace batch A"])
   })
 }
+
+test "a cook can't end a hold by cancelling the batch" with scenarios {
+  in_kitchen(() => {
+    run_all(["appoint 7", "dismiss 0", "start A K1", "scan A WINE", "confirm 2"])
+    outcome = run_command("cancel A --reason 'wrong bottle'")
+    for command in ["clean K1", "confirm 4"] { _ = run_command(command) }
+    expect output_of("holds").contains("  batch A: cooking, HELD\n")
+    expect outcome.exit_code == 1 and outcome.stdout == "" and outcome.stderr.contains("supervisor")
+  })
+}
