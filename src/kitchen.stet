@@ -2,6 +2,7 @@
 import ./names { Noun }
 import ./records { Event, LateEntry, Record, StepNumber, User, Work }
 import ./refusals { Refusal }
+import ./report_rules { is_held }
 import ./steps { Certainty, Kind, Outcome, Place, Step }
 import ./tracing
 
@@ -247,6 +248,13 @@ spec fn was_cooking(steps: [Step], batch: Str) -> Bool {
   was_started(steps, batch) and not was_finished(steps, batch) and not was_cancelled(steps, batch)
 }
 
+// Whether a pour or a transfer may have put something in this batch.
+spec fn was_added_to(steps: [Step], batch: Str) -> Bool {
+  any step in steps {
+    step.kind is :pour | :transfer and step.into == :batch(batch) and step.outcome != :ruled_out
+  }
+}
+
 // Whether what was cooking after these steps allowed this work.
 spec fn was_possible(work: Work, steps: [Step]) -> Bool {
   match work {
@@ -350,6 +358,27 @@ pub fn Kitchen.admit(edit self, record: Record, jars_destroyed: Bool = false) {
     if batch.stage == :released and (old @batches).get(name)?.stage != :released {
       succeeds and record.event is :release(released) and released == name
     }
+  }
+
+  // **Only a supervisor can take a batch off the holds once something has gone into it.**
+  claim every name: Text {
+    if is_held(old self, name) and was_added_to(old @steps, name) and not is_held(self, name) {
+      (old @supervisors).has(record.user)
+    }
+  }
+
+  // Nor can a cook cancel such a batch while it isn't held.
+  claim if succeeds and record.event is :cancel(name, _) and was_added_to(old @steps, name) {
+    (old @supervisors).has(record.user)
+  }
+
+  // Any other cancel of a batch that's cooking is accepted, unless it has to wait for an open step.
+  claim if record.event is :cancel(name, _)
+      and (old @batches).get(name) is some(batch)
+      and batch.stage == :cooking
+      and is_independent(ending(:cancel, name, batch), old @steps, old @open)
+      and ((old @supervisors).has(record.user) or not was_added_to(old @steps, name)) {
+    succeeds
   }
 
   // **A jar that was released stays open to recall, until someone says that it was destroyed.**

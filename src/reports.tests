@@ -338,6 +338,29 @@ test "every report and receipt is the same as the model's" (seed: u64) {
   }
 }
 
+// The batches on the holds that a pour or a transfer may have put something in.
+fn held_after_use(kitchen: Kitchen) -> Set<Place> {
+  listed = holds(kitchen).text()
+  Model.of(kitchen).used.filter(place => listed.contains("\n  {wording.place_name(place)}: "))
+}
+
+test "nothing that a cook records takes a batch off the holds, once something has gone into it" (
+  seed: u64,
+) {
+  var kitchen = new_kitchen(), rng = random.new(seed), boots = 0
+  for _ in 0..200 {
+    if rng.below(15) == 0 { boots += 1 }
+    record = record_of(random_event(edit rng, kitchen), boots)
+    was = copy kitchen
+    kitchen.admit(Record { ..record, user: 2 }) catch _ {
+      kitchen.admit(record) catch _ {}
+      continue
+    }
+
+    expect held_after_use(kitchen).has_all(held_after_use(was))
+  }
+}
+
 // What's said of a kettle's next batch, after a start there or in another kettle was taken back.
 fn next_batch_reports(take kitchen: Kitchen, kettle: Str, mistaken_in: Str) -> List<Text>? {
   for event in [
