@@ -1,10 +1,6 @@
 # Notes
 
 ## Open questions about the spec
-- What if something went into a batch before it was cancelled? The ticket says that a mistaken start
-  "leaves no mark on its next batch", but rules 1 and 9 don't let a cook make a lot vanish. So the
-  cancel is accepted, and what may be in the batch stays in the kettle, as after a finish. Should such
-  a cancel be refused instead, or be left to a supervisor?
 - A cancelled batch takes no scan or transfer. Does that cover late steps? They're judged at their
   place, as ever, so one that goes before the cancel is accepted. Otherwise its lots couldn't be traced.
 
@@ -31,6 +27,7 @@
 16. README.md's backup and restore, run as shown, bring back a journal that every cook can use, or fail
     and say so.
 17. A jar that was released stays open to recall, until a supervisor says that it was destroyed.
+18. Only a supervisor can take a batch off the holds once something has gone into it.
 
 ## Other rules that a user would notice
 - Approval goes by the list as it is now. So a lot that's approved after it was poured lets its batches
@@ -79,6 +76,9 @@
 - Discarding a batch takes it off the holds, and clears nothing that it passed on. `--jars-destroyed`
   is accepted for any batch, and isn't saved. One that's "discarded after release", with jars or
   without, is a discarded batch in every other way.
+- A cook can cancel a batch that's only held for its kettle's residue, or was only transferred from. If
+  a pour or a transfer into it is still open, they're told that it takes a supervisor, and not to wait.
+  A cook's cancel that's already saved stands, whatever is in its batch.
 - A cancel is no cleaning. The kettle keeps its residue, and the cancelled batch's trace and the lot's
   still show that the residue may have got into it. A `was-clean` on its start still counts.
 - The next batch's doubts only name a cancelled batch if a pour or a transfer into it isn't ruled out,

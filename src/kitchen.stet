@@ -462,6 +462,11 @@ pub fn Kitchen.admit(edit self, record: Record, jars_destroyed: Bool = false) {
     @check_was_possible(entry)
   }
 
+  if record.event is :cancel(batch, _) and not @supervisors.has(record.user) {
+    @check_cooking(batch)
+    @check_nothing_added(batch)
+  }
+
   if record.event is :discard(batch, _) and not jars_destroyed {
     @check_supervisor(record.user)
     @check_no_released_jars(batch)
@@ -473,8 +478,8 @@ pub fn Kitchen.admit(edit self, record: Record, jars_destroyed: Bool = false) {
 // Applies a record that may be an old one. It doesn't judge a release, or what was cooking at a
 // late step's place. Those take a pass over every step, which is too slow to repeat for each one in
 // a journal that's being read. It also accepts what older journals have: a name with a hidden
-// character, a start that's ruled out, which means that its kettle was clean, and a discard of jars
-// that were released.
+// character, a start that's ruled out, which means that its kettle was clean, a discard of jars
+// that were released, and a cook's cancel of a batch that something had gone into.
 pub fn Kitchen.apply(edit self, record: Record) {
   // **A possible ingredient stays until a supervisor rules it out.** The only other thing that
   // removes one is a cleaning that someone vouches for. A cook's only clears that kettle.
@@ -553,7 +558,7 @@ pub fn Kitchen.apply(edit self, record: Record) {
     }
   }
 
-  // Anyone can cancel a batch that's cooking, unless they have to wait for an open step.
+  // A saved cancel of a batch that's cooking stands, whoever gave it, unless a step was open.
   claim if record.event is :cancel(name, _)
       and (old @batches).get(name) is some(batch)
       and batch.stage == :cooking
@@ -869,6 +874,11 @@ fn Kitchen.check_in_stock(self, batch: Str) {
   }
 }
 
+fn Kitchen.check_nothing_added(self, batch: Str) {
+  place = Place.batch(batch)
+  if @steps.any(step => step.into == place and step.may_add()) { fail Refusal.was_added_to(batch) }
+}
+
 fn Kitchen.check_no_released_jars(self, batch: Str) {
   if @batches.get(batch)?.stage == :released and @jars.any((_, from) => from == batch) {
     fail Refusal.jars_released(batch)
@@ -908,7 +918,7 @@ fn Kitchen.clean(edit self, kettle: Str, cook: User) {
 }
 
 // Finishes or cancels a batch. Either way, whatever may be in it stays in its kettle, since a
-// cook's cancel neither cleans that nor rules out a pour.
+// cancel neither cleans that nor rules out a pour.
 fn Kitchen.end(edit self, batch: Str, kind: Kind, stage: Stage) {
   proved require (kind, stage) is (:finish, :finished) | (:cancel, :cancelled)
 

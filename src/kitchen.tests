@@ -180,7 +180,7 @@ test "a discarded batch keeps its name, and so do its jars" {
   expect kitchen.tell(cook, :start("A", "K1")) fails :name_taken("batch", "A")
 }
 
-test "any cook can cancel a batch, but only while it's cooking" {
+test "any cook can cancel an empty batch, but only while it's cooking" {
   var kitchen = busy_kitchen()
   expect kitchen.tell(cook, :cancel("Z", "mistyped")) fails :unknown("batch", "Z")
   for event in [Event.finish("B"), :release("B"), :discard("B", "burnt")] {
@@ -196,15 +196,46 @@ test "any cook can cancel a batch, but only while it's cooking" {
 test "a cancel waits for a pour that's open, and takes no lot out of the kettle" {
   var kitchen = busy_kitchen()
   kitchen.tell(cook, :pour("A", "wine"))
-  expect kitchen.tell(other_cook, :cancel("A", "mistyped")) fails :waiting_for(3)
-  for event in [each(Event.confirm(3), Event.unsure(3)), :cancel("A", "oops"), :start("C", "K1")] {
-    kitchen.tell(cook, event)
-  }
-
-  kitchen.tell(cook, :finish("C"))
+  expect kitchen.tell(supervisor, :cancel("A", "mistyped")) fails :waiting_for(3)
+  kitchen.tell(cook, each(Event.confirm(3), Event.unsure(3)))
+  kitchen.tell(supervisor, :cancel("A", "oops"))
+  for event in [Event.start("C", "K1"), :finish("C")] { kitchen.tell(cook, event) }
   expect kitchen.tell(supervisor, :release("C")) fails :held("C", ["wine"])
   kitchen.tell(supervisor, :rule_out(3, "sealed"))
   kitchen.tell(supervisor, :release("C"))
+}
+
+test "a cancel takes a supervisor until every pour and transfer into its batch is ruled out" {
+  var kitchen = busy_kitchen()
+  kitchen.tell(supervisor, :approve("soy", "JAKIM 1"))
+  kitchen.tell(
+    supervisor,
+    each(Event.pour("A", "soy"), Event.transfer("B", "A"), late(:pour("A", "soy"), 2)),
+  )
+
+  cancel = Event.cancel("A", "oops")
+  for boot in ["first", "second"] {
+    expect kitchen.tell(cook, cancel, boot) fails :was_added_to("A")
+  }
+
+  kitchen.tell(supervisor, :rule_in(3, "seen"), boot: "second")
+  expect kitchen.tell(cook, cancel, boot: "second") fails :was_added_to("A")
+  kitchen.tell(supervisor, :rule_out(3, "sealed"), boot: "second")
+  kitchen.tell(cook, cancel, boot: "second")
+}
+
+test "a cook can cancel a batch that's only held for its kettle's residue, or was only taken from" {
+  var kitchen = busy_kitchen()
+  for event in [Event.pour("A", "wine"), :confirm(3), :finish("A"), :start("C", "K1")] {
+    kitchen.tell(cook, event)
+  }
+
+  expect kitchen.tell(cook, :cancel("A", "oops")) fails :already_finished("A")
+  for event in [Event.transfer("C", "B"), :unsure(6), :cancel("C", "oops")] {
+    kitchen.tell(cook, event)
+  }
+
+  expect kitchen.tell(cook, :cancel("B", "oops")) fails :was_added_to("B")
 }
 
 test "just the listed characters are refused, and only in names" {
@@ -431,7 +462,9 @@ fn World.act(edit self, edit rng: random.Rng) {
     13 => if @is_accepted(supervisor, :release(batch)) {
       expect @contents(batch).all(each_lot => @kitchen.approved.has(each_lot))
     }
-    14 => if @is_accepted(cook, :cancel(batch, "oops")) { @mix(batch, copy @kettle_of[batch]) }
+    14 => if @is_accepted(supervisor, :cancel(batch, "oops")) {
+      @mix(batch, copy @kettle_of[batch])
+    }
     else => if not @tasks.is_empty() {
       index = recent(edit rng, @tasks.size)
       match rng.below(8) {

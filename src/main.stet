@@ -35,7 +35,7 @@ type Command =
   | confirm(step: StepNumber)  // say that you've done it
   | unsure(step: StepNumber)  // leave a step that you can't confirm to a supervisor
   | finish(batch: Label)  // end a batch, and free its kettle
-  | cancel(batch: Label, Reason)  // take back a batch that was started by mistake
+  | cancel(batch: Label, Reason)  // take back a mistaken batch (supervisor, if anything went in)
   | fill(batch: Label, jars: Jars)  // fill jars from a finished batch
   | trace(Subject)  // print what's in a jar or a batch, or where a lot went
   | holds  // print what a supervisor has to resolve

@@ -1207,6 +1207,22 @@ test "a cook can't end a hold by cancelling the batch" with scenarios {
     outcome = run_command("cancel A --reason 'wrong bottle'")
     for command in ["clean K1", "confirm 4"] { _ = run_command(command) }
     expect output_of("holds").contains("  batch A: cooking, HELD\n")
-    expect outcome.exit_code == 1 and outcome.stdout == "" and outcome.stderr.contains("supervisor")
+    expect outcome
+      == failure(1, "something may have gone into batch A, so it takes a supervisor to cancel it")
+  })
+}
+
+test "a cook's cancel that an older version saved stands, whatever had gone in" with scenarios {
+  in_kitchen(() => {
+    run_all(["appoint 7", "dismiss 0", "start A K1", "scan A WINE", "confirm 2"])
+    add_old_records([:cancel("A", "wrong bottle")])
+    expect output_of("trace batch A") == "batch A: cancelled\nDefinite:\n  lot WINE: NOT APPROVED\n"
+  })
+}
+
+test "a cook's cancel and a scan at once act as if one came first" with scenarios {
+  in_kitchen(() => {
+    run_all(["appoint 7", "dismiss 0", "start A K1"])
+    check_concurrent("cancel A --reason R", "scan A wine", reads: ["holds"])
   })
 }

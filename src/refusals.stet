@@ -28,6 +28,7 @@ pub type Refusal =
   | already_released(batch: Text)
   | jars_released(batch: Text)
   | discarded(batch: Text)
+  | was_added_to(batch: Text)
   | cancelled(batch: Text)
   | nothing_to_confirm
   | pour_lost(step: Int)
@@ -68,6 +69,8 @@ pub fn Refusal.message(self) -> Text {
     :jars_released(batch) => "batch {batch} was released with jars, and a discard takes them out "
       + "of any recall, so add --jars-destroyed if they were all destroyed"
     :discarded(batch) => "batch {batch} has been discarded"
+    :was_added_to(batch) =>
+      "something may have gone into batch {batch}, so it takes a supervisor to cancel it"
     :cancelled(batch) => "batch {batch} has been cancelled"
     :nothing_to_confirm => "no pour is waiting for an OK"
     :pour_lost(step) => "the journal no longer has that pour as step {step}, so tell a supervisor"

@@ -367,9 +367,7 @@ fn without_empty_cancels(steps: [Step], indexes: [Size]) -> List<Size> {
   }
 
   for step in steps {
-    if step.kind is :pour | :transfer and step.carries(:possible) {
-      _ = empty.swap_remove(step.into)
-    }
+    if step.may_add() { _ = empty.swap_remove(step.into) }
   }
 
   indexes.filter(index => steps[index].kind != :cancel or not empty.has(steps[index].from))

@@ -75,6 +75,9 @@ pub fn Step.carries(self, certainty: Certainty) -> Bool {
   }
 }
 
+// Whether it's a pour or a transfer that isn't ruled out.
+pub fn Step.may_add(self) -> Bool { @kind is :pour | :transfer and @carries(:possible) }
+
 // Whether `from` is known to have nothing in it after this step.
 pub fn Step.empties(self) -> Bool {
   match @kind {
