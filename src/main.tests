@@ -1226,3 +1226,11 @@ test "a cook's cancel and a scan at once act as if one came first" with scenario
     check_concurrent("cancel A --reason R", "scan A wine", reads: ["holds"])
   })
 }
+
+test "a lot that was withdrawn before it was used can be traced" with scenarios {
+  in_kitchen(() => {
+    run_all(["withdraw soy --reason forged"])
+    expect output_of("trace lot soy") == "lot soy: NOT APPROVED\nIt's in no batch.\n"
+    expect run_command("trace lot soi") == failure(1, "the journal has no lot soi")
+  })
+}
