@@ -289,7 +289,7 @@ spec fn looks_like_another(name: Str) -> Bool {
   }
 }
 
-spec fn has_name(kitchen: Kitchen, noun: Noun, name: Str) -> Bool {
+pub spec fn has_name(kitchen: Kitchen, noun: Noun, name: Str) -> Bool {
   match noun {
     :lot => kitchen.approved.has(name)
       or kitchen.withdrawn.has(name)
@@ -656,6 +656,13 @@ pub fn Kitchen.apply(edit self, record: Record) {
     @kettles.has(name)
       == ((old @kettles).has(name)
         or (succeeds and record.event is :add_kettle(added) and added == name))
+  }
+
+  // A lot that has ever been approved stays known.
+  claim every lot: Text {
+    if (old @approved).has(lot) or (old @withdrawn).has(lot) {
+      @approved.has(lot) or @withdrawn.has(lot)
+    }
   }
 
   claim every lot in @withdrawn { (old @withdrawn).has(lot) or (old @approved).has(lot) }

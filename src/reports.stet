@@ -1,5 +1,5 @@
 // The reports that people read: what's in a jar or a batch, where a lot went, and what's held.
-import ./kitchen { Kitchen, Stage }
+import ./kitchen { Kitchen, Stage, has_name }
 import ./layout { Report, Section }
 import ./refusals { Refusal }
 import ./report_rules {
@@ -97,6 +97,9 @@ pub fn of_lot(kitchen: Kitchen, lot: Str) -> Report {
   } by {
     tracing.leaves_by_a_step(kitchen.timeline(), :lot(lot), :batch(name))
   }
+
+  // Every lot that the journal has ever had can be traced, and no other name.
+  claim succeeds == has_name(kitchen, :lot, lot)
 
   claim if succeeds { omits_no_batch(result, kitchen, lot) }
   claim if succeeds { overstates_no_batch(result, kitchen, lot) }

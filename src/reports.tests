@@ -283,7 +283,15 @@ fn random_event(edit rng: random.Rng, kitchen: Kitchen) -> Event {
   }
 }
 
-fn expect_same_reports(kitchen: Kitchen) {
+fn lot_named(event: Event) -> Text? {
+  match event {
+    :approve(lot, _) | :pour(_, lot) | :late(LateEntry { work: :pour(_, lot), .. }) => lot
+    else => none
+  }
+}
+
+// `named` has every lot that a record has named.
+fn expect_same_reports(kitchen: Kitchen, named: Set<Text>) {
   model = Model.of(kitchen)
   expect holds(kitchen).text() == model.holds()
   expect approval_list(kitchen)
@@ -300,7 +308,7 @@ fn expect_same_reports(kitchen: Kitchen) {
   }
 
   for lot in pantry {
-    if kitchen.approved.has(lot) or kitchen.steps.any(step => step.from == :lot(lot)) {
+    if named.has(lot) {
       expect of_lot(kitchen, lot).text() == model.spread(lot)
     } else {
       expect of_lot(kitchen, lot) fails :unknown("lot", _)
@@ -323,6 +331,7 @@ fn new_kitchen() -> Kitchen {
 
 test "every report and receipt is the same as the model's" (seed: u64) {
   var kitchen = new_kitchen(), rng = random.new(seed), boots = 0
+  var named = Set.of(kitchen.approved.keys())
   for _ in 0..5 {
     for _ in 0..50 {
       if rng.below(15) == 0 { boots += 1 }
@@ -330,11 +339,12 @@ test "every report and receipt is the same as the model's" (seed: u64) {
       was = copy kitchen
       kitchen.admit(record_of(event, boots), jars_destroyed: rng.below(2) == 0) catch _ { continue }
 
+      if lot_named(event) is some(lot) { named.add(lot) }
       advice = wording.receipt(event, kitchen).lines()[1..].map(line => copy line)
       expect advice == Model.of(kitchen).advice(event, was)
     }
 
-    expect_same_reports(kitchen)
+    expect_same_reports(kitchen, named)
   }
 }
 
