@@ -18,7 +18,7 @@
    a step that brought it.
 10. No cook is told to go ahead into a batch that may hold an unapproved lot.
 11. Every journal written so far opens, and gives the same reports, but that a batch that was released
-    and then discarded is "discarded after release".
+    and then discarded is "discarded after release", and a withdrawn lot can always be traced.
 12. A step entered late leaves every batch, jar and kettle with just the definite and possible lots that
     it would have had if the step had been saved at its place.
 13. A step's number never changes, and always means the same step.
@@ -90,6 +90,7 @@
   wrong command line, as other marks of direction do. The journal has a lot's name once it's been
   scanned or approved, even if that was ruled out or withdrawn. Such an old name and the plain one
   are still two lots.
+- Any lot whose name the journal has can be traced, even if it's in no batch. Any other is refused.
 - A byte-order mark at the very start of a station's input is dropped, and is no part of a name.
 - Approving a lot again replaces its certificate. The last supervisor can't be dismissed.
 - At a station, a pour that gets no OK before the next line or the end of input is marked unsure. A

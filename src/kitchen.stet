@@ -784,20 +784,23 @@ pub fn Kitchen.unapproved_lots(self) -> Set<Place> {
   lots
 }
 
-// Refuses a name with a hidden character, unless the journal already has it for this kind of thing.
-pub fn Kitchen.check_name(self, noun: Noun, name: Str) {
-  claim fails == (looks_like_another(name) and not has_name(self, noun, name))
-
-  character = names.first_hidden(name) else return
-  is_known = match noun {
+// Whether the journal has ever had this name for this kind of thing.
+pub fn Kitchen.knows(self, noun: Noun, name: Str) -> Bool {
+  match noun {
     :lot =>
       @approved.has(name) or @withdrawn.has(name) or @steps.any(step => step.from == :lot(name))
     :batch => @batches.has(name)
     :kettle => @kettles.has(name)
     :jar => @jars.has(name)
   }
+}
 
-  if not is_known { fail Refusal.hidden_character(noun, character) }
+// Refuses a name with a hidden character, unless the journal already has it for this kind of thing.
+pub fn Kitchen.check_name(self, noun: Noun, name: Str) {
+  claim fails == (looks_like_another(name) and not has_name(self, noun, name))
+
+  character = names.first_hidden(name) else return
+  if not @knows(noun, name) { fail Refusal.hidden_character(noun, character) }
 }
 
 fn Kitchen.check_names(self, event: Event) {

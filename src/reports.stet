@@ -117,11 +117,9 @@ pub fn of_lot(kitchen: Kitchen, lot: Str) -> Report {
   }
 
   kitchen.check_name(:lot, lot)
-  source = Place.lot(lot)
-  if not kitchen.approved.has(lot) and not kitchen.steps.any(step => step.from == source) {
-    fail Refusal.unknown("lot", lot)
-  }
+  if not kitchen.knows(:lot, lot) { fail Refusal.unknown("lot", lot) }
 
+  source = Place.lot(lot)
   possible = tracing.downstream(kitchen.steps, kitchen.order, :possible, Set.of([source]))
   definite = tracing.downstream(kitchen.steps, kitchen.order, :definite, Set.of([source])).places
   held = kitchen.trace_unapproved().places
