@@ -510,6 +510,8 @@ pub fn Kitchen.apply(edit self, record: Record) {
         or (record.event is :confirm(number) | :rule_in(number, _) and number == i + 1)
         or (record.event is :late(entry) and not entry.is_unsure and i == old @steps.size)
     }
+  } by {
+    cases i < old @steps.size
   }
 
   // A ruling on one step settles no other.
