@@ -1,8 +1,7 @@
 # Notes
 
 ## Open questions about the spec
-- A cancelled batch takes no scan or transfer. Does that cover late steps? They're judged at their
-  place, as ever, so one that goes before the cancel is accepted. Otherwise its lots couldn't be traced.
+None.
 
 ## Rules that must always hold
 1. A lot that may have entered a batch appears in every downstream trace until a supervisor rules it
@@ -50,14 +49,15 @@
   finished or cancelled batch.
 - A late step is refused if, at its place, its receiving batch wasn't cooking, its source hadn't been
   started or had been cancelled, or its kettle had a batch cooking. A cancelled batch counts as cooking
-  until its cancel. No release or discard stops a late step, even one before its place, and nor does a
-  kettle that was only declared afterward.
+  until its cancel, so a late step may go before that. No release or discard stops a late step, even
+  one before its place, and nor does a kettle that was only declared afterward.
 - A late step is named as `step 10 (late, before step 4)` everywhere, even in a refusal. `history` shows
   the state that it was entered with, and a trace shows its present one.
 - A late step's receipt has no "Go ahead" or STOP. Its "Status changed" never has a discarded or
   cancelled batch, or one that was already held and only gained another lot.
 - A trace's "Entered late" has the late steps on its way, even those that are ruled out. A jar's or a
-  batch's leaves out one that's cut off from it, as by a later cleaning that someone vouched for.
+  batch's leaves out one that's cut off from it, as by a later cleaning that someone vouched for. A
+  cancelled batch whose pours and transfers are all ruled out leaves no mark on the next batch, even here.
 - A receipt's "In doubt" lines come last, in the kitchen's order, and leave out a transfer that's been
   ruled on. A late step's receipt has them all, whether they're before its place or after it. Saving a
   transfer again, or entering it late, doesn't settle the old one, so its line stays until a supervisor

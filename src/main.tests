@@ -1234,3 +1234,12 @@ test "a lot that was withdrawn before it was used can be traced" with scenarios 
     expect run_command("trace lot soi") == failure(1, "the journal has no lot soi")
   })
 }
+
+test "a late step into a cancelled batch leaves no mark on the next one, once it's ruled out"
+    with scenarios {
+  in_kitchen(() => {
+    run_all(["start OOPS K1", "cancel OOPS --reason R", "start NEXT K1"])
+    run_all(["late pour OOPS wine --before 2 --reason R", "rule-out 4 --reason misread"])
+    expect output_of("trace batch NEXT") == "batch NEXT: cooking\nIt has no recorded ingredients.\n"
+  })
+}
