@@ -3,7 +3,7 @@
 
 That's the worst case for a trace, since the very first pour may be in every jar. Then it
 enters 2,000 steps late, and runs the commands that those affect. Last, it takes back 2,000
-starts.
+starts, discards a released batch, and tries a cook's cancels.
 """
 import json
 import os
@@ -138,3 +138,13 @@ assert "start batch right in kettle K: no confirmed cleaning since batch next" i
 for report in [trace, run("holds")]:
     assert "batch M" not in report and "batch oops" not in report
 assert run("trace lot MIRIN").count(": cancelled") == CANCELS + 1
+
+run(f"discard B{last} --reason leftover", exit_code=1)
+run(f"discard B{last} --reason returned --jars-destroyed")
+assert f"batch B{last}: discarded after release; jars" in run("trace lot MIRIN")
+run("approve UNUSED --certificate new")
+run("withdraw UNUSED --reason forged")
+assert run("trace lot UNUSED") == "lot UNUSED: NOT APPROVED\nIt's in no batch.\n"
+add_to_journal([{"appoint": os.getuid() + 1}, {"dismiss": os.getuid()}])
+run("cancel other --reason spoiled", exit_code=1)
+run("cancel right --reason mistyped")
