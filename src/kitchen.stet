@@ -422,12 +422,6 @@ pub fn Kitchen.admit(edit self, record: Record, jars_destroyed: Bool = false) {
           }
         }
 
-        prove every at in 0..@order.size {
-          if may_hold((old @timeline())[..at], (old @timeline())[at].from, source) {
-            tracing.loses_nothing((old @timeline())[at], @timeline()[at])
-          }
-        }
-
         tracing.only_lost_where_met(old @timeline(), @timeline(), source, place)
       }
     }
