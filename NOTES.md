@@ -57,7 +57,8 @@ None.
   cancelled batch, or one that was already held and only gained another lot.
 - A trace's "Entered late" has the late steps on its way, even those that are ruled out. A jar's or a
   batch's leaves out one that's cut off from it, as by a later cleaning that someone vouched for. A
-  cancelled batch whose pours and transfers are all ruled out leaves no mark on the next batch, even here.
+  cancelled batch whose pours and transfers are all ruled out leaves no mark on the next batch, even
+  under "Entered late".
 - A receipt's "In doubt" lines come last, in the kitchen's order, and leave out a transfer that's been
   ruled on. A late step's receipt has them all, whether they're before its place or after it. Saving a
   transfer again, or entering it late, doesn't settle the old one, so its line stays until a supervisor
