@@ -4,7 +4,7 @@ import server/scenarios {
   CommandResult, HostProcess, becomes_true, check_concurrent, power_loss, read_file, remove_file,
   run_command, set_disk_fault, start_command, write_file,
 }
-import ./records { Event, Record }
+import ./records { Event, Record, User }
 
 const boot_id_file: Str = "/proc/sys/kernel/random/boot_id"
 
@@ -43,12 +43,18 @@ fn cut_power() {
   write_file(boot_id_file, "boot at {Clock.now()}\n")
 }
 
-// Adds records as an older version did, which had fewer rules.
-fn add_old_records(old_events: [Event]) {
-  var whole = read_file("books/journal") else panic("init made it")
-  var end = lines.parse_seal(read_file("books/seal") else "") else panic("init made it")
+// The tests run as user 0, whom `init` made the supervisor. This hands that job to someone else.
+fn become_a_cook() { run_all(["appoint 7", "dismiss 0"]) }
+
+fn saved_journal() -> Text { read_file("books/journal") else panic("there's no journal") }
+fn saved_seal() -> Text { read_file("books/seal") else panic("there's no seal") }
+
+// Adds records without asking the kitchen's rules, as an older version with fewer of them could.
+fn add_old_records(old_events: [Event], user: User = 0) {
+  var whole = saved_journal()
+  var end = lines.parse_seal(saved_seal()) else panic("the seal is damaged")
   for event in old_events {
-    (line, next) = end.next_line(Record { at: Clock.now(), boot: "first", user: 0, event })
+    (line, next) = end.next_line(Record { at: Clock.now(), boot: "first", user, event })
     whole += line
     end = next
   }
@@ -197,13 +203,13 @@ test "adding to a batch reminds the cook of each transfer out of it that's in do
 
 test "a refused command saves nothing" with scenarios {
   in_kitchen(() => {
-    saved = read_file("books/journal")
+    saved = saved_journal()
     expect run_command("init") == failure(1, "there's already a journal here")
     expect run_command("scan A soy") == failure(1, "the journal has no batch A")
     expect run_command(each("start '' K1", "start ' A' K1", "confirm 0", "fill A")).exit_code == 2
     expect run_command("--journal elsewhere start A K1")
       == failure(3, "there's no journal in elsewhere: `kettle init` begins one")
-    expect read_file("books/journal") == saved
+    expect saved_journal() == saved
   })
 }
 
@@ -263,7 +269,7 @@ test "whatever fails, a power cut changes no report that gave no warning" with s
 
 test "the approval list warns of a withdrawal that was cut short" with scenarios {
   in_kitchen(() => {
-    old_seal = read_file("books/seal") else panic("init made it")
+    old_seal = saved_seal()
     run_all(["withdraw soy --reason forged"])
     write_file("books/seal", old_seal)
     expect output_of("approved") == "lot chilli: approved (C1)\n{report_warning}"
@@ -324,7 +330,7 @@ test "a trace that's read during a scan is the one from before it or after it" w
 
 test "a supervisor who has been dismissed can't change the approval list" with scenarios {
   in_kitchen(() => {
-    run_all(["appoint 7", "dismiss 0"])
+    become_a_cook()
     expect run_command(
       each("approve wine --certificate C3", "withdraw soy --reason R", "appoint 0")
     ) == failure(1, "user 0 isn't a supervisor")
@@ -334,19 +340,19 @@ test "a supervisor who has been dismissed can't change the approval list" with s
 
 test "a torn write is replaced, and nothing before it is lost" with scenarios {
   in_kitchen(() => {
-    whole = read_file("books/journal") else panic("init made it")
+    whole = saved_journal()
     before = events()
     write_file("books/journal", whole + each("0123", "\0\0\0\}\n", "x".repeat(900)))
     expect events() == before
     run_all(["start A K1"])
     expect events() == before + ["step 1: start batch A in kettle K1"]
-    expect read_file("books/journal")?.ends_with("\}\n") == true
+    expect saved_journal().ends_with("\}\n")
   })
 }
 
 test "a damaged journal is neither believed nor written over" with scenarios {
   in_kitchen(() => {
-    whole = read_file("books/journal") else panic("init made it")
+    whole = saved_journal()
     var problem = "line 5 is missing or has been changed"
     match each(0..5) {
       0 => write_file("books/journal", whole.replace("soy", "soi"))
@@ -372,12 +378,9 @@ test "a damaged journal is neither believed nor written over" with scenarios {
 
 test "a record that breaks the kitchen's rules isn't passed over" with scenarios {
   in_kitchen(() => {
-    whole = read_file("books/journal") else panic("init made it")
-    seal = lines.parse_seal(read_file("books/seal") else "") else panic("init made it")
-    by_a_cook = Record { at: Clock.now(), boot: "first", user: 7, event: :approve("wine", "C3") }
-    (line, end) = seal.next_line(by_a_cook)
-    write_file("books/journal", whole + line)
-    if each(false, true) { write_file("books/seal", end.seal()) }
+    old_seal = saved_seal()
+    add_old_records([:approve("wine", "C3")], user: 7)  // who isn't a supervisor
+    if each(true, false) { write_file("books/seal", old_seal) }
     for command in ["approved", "start A K1"] {
       expect run_command(command)
         == failure(3, "the journal is damaged: line 6 isn't a record that this version accepts")
@@ -418,7 +421,7 @@ test "whatever fails, a withdrawal that's said to be done stays done" with scena
 
 test "a seal that's out of date loses nothing" with scenarios {
   in_kitchen(() => {
-    old_seal = read_file("books/seal") else panic("init made it")
+    old_seal = saved_seal()
     run_all(["start A K1", "scan A soy"])
     write_file("books/seal", old_seal)
     expect events()[6..] == ["step 2: pour lot soy into batch A", unsealed_warning]
@@ -430,9 +433,9 @@ test "a seal that's out of date loses nothing" with scenarios {
 test "a seal that's out of date doesn't turn damage into a torn write" with scenarios {
   in_kitchen(() => {
     run_all(["start A K1"])
-    old_seal = read_file("books/seal") else panic("init made it")
+    old_seal = saved_seal()
     run_all(["scan A chilli", "confirm 2", "scan A wine", "confirm 3"])
-    whole = read_file("books/journal") else panic("init made it")
+    whole = saved_journal()
     damaged = whole.replace(`"A","chilli"`, `"A","chilly"`)
     write_file("books/journal", damaged)
     write_file("books/seal", old_seal)
@@ -625,13 +628,13 @@ test "every command refuses a hidden character, unless that kind of thing has th
 
     add_old_records([old_event])
     for (command, noun) in name_operands {
-      saved = read_file("books/journal")
+      saved = saved_journal()
       outcome = run_command(command.replace("?", "'{name}'"))
       if noun == known {
         expect outcome.exit_code <= 1 and not outcome.stderr.contains("U+")
       } else {
         expect outcome == failure(1, hidden_in(noun, "U+200B"))
-        expect read_file("books/journal") == saved
+        expect saved_journal() == saved
       }
     }
   })
@@ -799,7 +802,7 @@ test "others work while a station waits, and a power cut leaves its pour in doub
 // Has a station scan soy into B as step 5, and then restores a backup from just before that.
 fn station_across_a_restore() -> HostProcess {
   run_all(["start A K1", "scan A wine", "confirm 2", "start B K2", "finish A"])
-  backup = ["books/journal", "books/seal"].map(name => (name, read_file(name) else panic("saved")))
+  backup = [("books/journal", saved_journal()), ("books/seal", saved_seal())]
   process = start_command("station B")
   process.type_text("soy\n")
   expect becomes_true(1s, () => process.stdout().contains("step 5"))
@@ -951,7 +954,7 @@ test "a late step that's refused saves nothing, and a refusal names one as late"
   in_kitchen(() => {
     cook_and_split()
     run_all(["late pour A MIRIN --before 4 --reason R"])
-    saved = read_file("books/journal")
+    saved = saved_journal()
     for (command, message) in [
       ("late clean K1 --before 6 --reason R", "batch A was cooking in kettle K1 at that point"),
       ("late pour A soy --before 7 --reason R", "batch A wasn't cooking at that point"),
@@ -974,7 +977,7 @@ test "a late step that's refused saves nothing, and a refusal names one as late"
       expect run_command(command).exit_code == 2
     }
 
-    expect read_file("books/journal") == saved
+    expect saved_journal() == saved
   })
 }
 
@@ -999,7 +1002,8 @@ test "a station doesn't take a late pour for its own" with scenarios {
 
 test "a cook's cancel frees the kettle, erases nothing and leaves no doubt" with scenarios {
   in_kitchen(() => {
-    run_all(["appoint 7", "dismiss 0", "start SAMBL K1"])
+    become_a_cook()
+    run_all(["start SAMBL K1"])
     receipt = "step 2: cancel batch SAMBL in kettle K1 (mistyped)"
     expect output_of("cancel SAMBL --reason mistyped") == "{receipt}\n"
     expect output_of("trace batch SAMBL")
@@ -1020,7 +1024,7 @@ test "whatever is refused because of a cancel says so, and saves nothing" with s
   in_kitchen(() => {
     start_in_the_wrong_kettle()
     run_all(["cancel OOPS --reason R", "start B K2"])
-    saved = read_file("books/journal")
+    saved = saved_journal()
     for command in [
       "scan OOPS soy",
       "station OOPS",
@@ -1047,7 +1051,7 @@ test "whatever is refused because of a cancel says so, and saves nothing" with s
       expect run_command(command).exit_code == 2
     }
 
-    expect read_file("books/journal") == saved
+    expect saved_journal() == saved
   })
 }
 
@@ -1157,13 +1161,13 @@ test "a recalled batch is only discarded with the word that its jars were destro
   in_kitchen(() => {
     release_with_jars()
     run_all(["withdraw soy --reason forged", "start B K2"])
-    saved = read_file("books/journal")
+    saved = saved_journal()
     expect run_command("discard A --reason 'all returned'") == failure(
       1,
       "batch A was released with jars, and a discard takes them out of any recall, "
         + "so add --jars-destroyed if they were all destroyed",
     )
-    expect read_file("books/journal") == saved
+    expect saved_journal() == saved
 
     receipt = "discarded batch A (all returned)"
     expect output_of("discard A --reason 'all returned' --jars-destroyed") == "{receipt}\n"
@@ -1189,7 +1193,7 @@ test "--jars-destroyed changes nothing for any other batch, or for a cook" with 
 
     run_all(["start D K1"])
     expect run_command("discard D --reason R{option}") == failure(1, "batch D isn't finished yet")
-    run_all(["appoint 7", "dismiss 0"])
+    become_a_cook()
     expect run_command("discard A --reason R{option}") == failure(1, "user 0 isn't a supervisor")
   })
 }
@@ -1203,7 +1207,8 @@ test "a fill and a discard of a released batch at once act as if one came first"
 
 test "a cook can't end a hold by cancelling the batch" with scenarios {
   in_kitchen(() => {
-    run_all(["appoint 7", "dismiss 0", "start A K1", "scan A WINE", "confirm 2"])
+    become_a_cook()
+    run_all(["start A K1", "scan A WINE", "confirm 2"])
     outcome = run_command("cancel A --reason 'wrong bottle'")
     for command in ["clean K1", "confirm 4"] { _ = run_command(command) }
     expect output_of("holds").contains("  batch A: cooking, HELD\n")
@@ -1214,7 +1219,8 @@ test "a cook can't end a hold by cancelling the batch" with scenarios {
 
 test "a cook's cancel that an older version saved stands, whatever had gone in" with scenarios {
   in_kitchen(() => {
-    run_all(["appoint 7", "dismiss 0", "start A K1", "scan A WINE", "confirm 2"])
+    become_a_cook()
+    run_all(["start A K1", "scan A WINE", "confirm 2"])
     add_old_records([:cancel("A", "wrong bottle")])
     expect output_of("trace batch A") == "batch A: cancelled\nDefinite:\n  lot WINE: NOT APPROVED\n"
   })
@@ -1222,7 +1228,8 @@ test "a cook's cancel that an older version saved stands, whatever had gone in" 
 
 test "a cook's cancel and a scan at once act as if one came first" with scenarios {
   in_kitchen(() => {
-    run_all(["appoint 7", "dismiss 0", "start A K1"])
+    become_a_cook()
+    run_all(["start A K1"])
     check_concurrent("cancel A --reason R", "scan A wine", reads: ["holds"])
   })
 }
