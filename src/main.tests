@@ -1,4 +1,5 @@
-// These tests run the real main on a simulated machine.
+// These tests run the real main on a simulated machine. This file has the helpers, and the tests of
+// the command line as a whole. commands/ has a file for each other subject.
 import tasks
 import server/scenarios {
   CommandResult, HostProcess, becomes_true, check_concurrent, power_loss, read_file, remove_file,
@@ -6,7 +7,7 @@ import server/scenarios {
 }
 import ./records { Event, Record, User }
 
-const boot_id_file: Str = "/proc/sys/kernel/random/boot_id"
+pub const boot_id_file: Str = "/proc/sys/kernel/random/boot_id"
 
 const unsealed_warning: Str =
   "(a power cut could still lose the last record, so don't act on it: run its command again)"
@@ -14,43 +15,49 @@ const unsealed_warning: Str =
 const report_warning: Str =
   "(this counts a record that a power cut could still lose, so first check `kettle history`)\n"
 
-// Runs a scene in a kitchen that has kettles K1 and K2, and approves of chilli and soy.
-fn in_kitchen(scene: fn()) {
+pub fn on_new_machine(scene: fn()) {
   scenarios.run(main, autostart: false, settings: ["KETTLE_JOURNAL=books"], () => {
     write_file(boot_id_file, "first\n")
+    scene()
+  })
+}
+
+// Runs a scene in a kitchen that has kettles K1 and K2, and approves of chilli and soy.
+pub fn in_kitchen(scene: fn()) {
+  on_new_machine(() => {
     run_all(["init", "add-kettle K1", "add-kettle K2"])
     run_all(["approve chilli --certificate C1", "approve soy --certificate C2"])
     scene()
   })
 }
 
-fn output_of(arguments: Str) -> Text {
+pub fn output_of(arguments: Str) -> Text {
   outcome = run_command(arguments)
   expect outcome == CommandResult { stdout: outcome.stdout }
   outcome.stdout
 }
 
-fn run_all(commands: [Str]) {
+pub fn run_all(commands: [Str]) {
   for command in commands { _ = output_of(command) }
 }
 
-fn failure(exit_code: Int, message: Str) -> CommandResult {
+pub fn failure(exit_code: Int, message: Str) -> CommandResult {
   CommandResult { exit_code, stderr: "kettle: {message}\n" }
 }
 
-fn cut_power() {
+pub fn cut_power() {
   power_loss()
   write_file(boot_id_file, "boot at {Clock.now()}\n")
 }
 
 // The tests run as user 0, whom `init` made the supervisor. This hands that job to someone else.
-fn become_a_cook() { run_all(["appoint 7", "dismiss 0"]) }
+pub fn become_a_cook() { run_all(["appoint 7", "dismiss 0"]) }
 
-fn saved_journal() -> Text { read_file("books/journal") else panic("there's no journal") }
-fn saved_seal() -> Text { read_file("books/seal") else panic("there's no seal") }
+pub fn saved_journal() -> Text { read_file("books/journal") else panic("there's no journal") }
+pub fn saved_seal() -> Text { read_file("books/seal") else panic("there's no seal") }
 
 // Adds records without asking the kitchen's rules, as an older version with fewer of them could.
-fn add_old_records(old_events: [Event], user: User = 0) {
+pub fn add_old_records(old_events: [Event], user: User = 0) {
   var whole = saved_journal()
   var end = lines.parse_seal(saved_seal()) else panic("the seal is damaged")
   for event in old_events {
@@ -64,8 +71,13 @@ fn add_old_records(old_events: [Event], user: User = 0) {
 }
 
 // The history, without its times and users.
-fn events() -> List<Text> {
+pub fn events() -> List<Text> {
   output_of("history").lines().map(line => copy (line.split_text("  ").last() else line))
+}
+
+// A had wine in K1, and then OOPS was started there as step 4, with no cleaning in between.
+pub fn start_in_the_wrong_kettle() {
+  run_all(["start A K1", "scan A WINE", "confirm 2", "finish A", "start OOPS K1"])
 }
 
 test "a pour is saved, survives a power cut, and is then the supervisor's to settle"
@@ -280,8 +292,7 @@ test "the approval list warns of a withdrawal that was cut short" with scenarios
 }
 
 test "whatever fails, a journal can still be begun" with scenarios {
-  scenarios.run(main, autostart: false, settings: ["KETTLE_JOURNAL=books"], () => {
-    write_file(boot_id_file, "first\n")
+  on_new_machine(() => {
     first = simulate(() => run_command("init"))
     write_file(boot_id_file, "first\n")
     second = run_command("init")
@@ -515,29 +526,6 @@ test "each way of settling the doubt lets the batch go" with scenarios {
   })
 }
 
-// A had wine in K1, and then OOPS was started there as step 4, with no cleaning in between.
-fn start_in_the_wrong_kettle() {
-  run_all(["start A K1", "scan A WINE", "confirm 2", "finish A", "start OOPS K1"])
-}
-
-test "taking back a start leaves the residue in its kettle" with scenarios {
-  in_kitchen(() => {
-    start_in_the_wrong_kettle()
-    outcome = run_command("rule-out 4 --reason 'wrong kettle'")
-    if each(true, false) {
-      run_all(["cancel OOPS --reason R"])
-    } else {
-      run_all(["finish OOPS", "discard OOPS --reason R"])
-    }
-
-    run_all(["start NEXT K1", "finish NEXT"])
-    expect run_command("release NEXT")
-      == failure(1, "batch NEXT is held, as it may contain unapproved WINE")
-    expect outcome.exit_code == 1 and outcome.stdout == "" and outcome.stderr.contains("was-clean")
-    expect outcome.stderr.contains("`kettle cancel`")
-  })
-}
-
 test "a kettle that's found clean passes nothing on, until its start is ruled in" with scenarios {
   in_kitchen(() => {
     start_in_the_wrong_kettle()
@@ -742,100 +730,6 @@ test "a batch is on the holds while it's still cooking" with scenarios {
   })
 }
 
-test "a discarded batch and its jars can still be traced" with scenarios {
-  in_kitchen(() => {
-    run_all(["start A K1", "scan A wine", "confirm 2", "finish A", "fill A J1 J2"])
-    run_all(["discard A --reason wine"])
-    expect output_of("trace lot wine").lines()[1..3]
-      == ["Definitely in:", "  batch A: discarded; jars J1, J2"]
-    expect output_of("trace jar J2")
-      == "jar J2 was filled from batch A: discarded\nDefinite:\n  lot wine: NOT APPROVED\n"
-  })
-}
-
-test "a station confirms only the pour just before an OK" with scenarios {
-  in_kitchen(() => {
-    run_all(["start A K1"])
-    outcome = run_command("station A", input: "soy\r\n\r\nOK\r\nchilli\nbad\tcode\nOK\nwine\n")
-    expect outcome.stdout == """
-      Batch A: scan a lot, pour it, and then scan OK.
-      step 2: pour lot soy into batch A
-      Saved. Go ahead, and then confirm it.
-      confirmed step 2: pour lot soy into batch A
-      step 3: pour lot chilli into batch A
-      Saved. Go ahead, and then confirm it.
-      unsure of step 3: pour lot chilli into batch A
-      NOT SAVED: that isn't a lot's code, so scan it again
-      NOT SAVED: no pour is waiting for an OK
-      step 4: pour lot wine into batch A
-      STOP and call a supervisor. Not on the approval list: wine
-      unsure of step 4: pour lot wine into batch A
-
-      """
-    expect outcome.exit_code == 1 and outcome.stderr == "kettle: 2 lines couldn't be saved\n"
-    expect output_of("trace batch A").lines()[1..6] == [
-      "Definite:",
-      "  lot soy: approved (C2)",
-      "Possible:",
-      "  lot chilli: approved (C1)",
-      "  lot wine: NOT APPROVED",
-    ]
-    expect run_command("station B") == failure(1, "the journal has no batch B")
-  })
-}
-
-test "others work while a station waits, and a power cut leaves its pour in doubt" with scenarios {
-  in_kitchen(() => {
-    run_all(["start A K1"])
-    process = start_command("station A")
-    process.type_text("soy\n")
-    expect becomes_true(1s, () => process.stdout().contains("step 2"))
-    run_all(["confirm 2"])
-    process.type_text("chilli\n")
-    expect becomes_true(1s, () => process.stdout().contains("step 3"))
-    cut_power()
-    expect output_of("holds").lines()[1..]
-      == ["  step 3: pour lot chilli into batch A: in doubt after a power cut or restart"]
-  })
-}
-
-// Has a station scan soy into B as step 5, and then restores a backup from just before that.
-fn station_across_a_restore() -> HostProcess {
-  run_all(["start A K1", "scan A wine", "confirm 2", "start B K2", "finish A"])
-  backup = [("books/journal", saved_journal()), ("books/seal", saved_seal())]
-  process = start_command("station B")
-  process.type_text("soy\n")
-  expect becomes_true(1s, () => process.stdout().contains("step 5"))
-  for (name, contents) in backup { write_file(name, contents) }
-  process
-}
-
-test "an OK for a pour that a restore lost doesn't confirm a cleaning" with scenarios {
-  in_kitchen(() => {
-    process = station_across_a_restore()
-    run_all(["clean K1"])
-    process.type_text("OK\n")
-    process.close_input()
-    expect process.wait_for_exit(1m) == 1
-    expect process.stdout().lines().last()
-      == "NOT SAVED: the journal no longer has that pour as step 5, so tell a supervisor"
-    expect output_of("trace lot wine").contains("kettle K1")
-  })
-}
-
-test "a station settles no step but its own pour, whatever has taken its number" with scenarios {
-  in_kitchen(() => {
-    process = station_across_a_restore()
-    run_all([each("holds", "clean K1", "transfer A B", "scan B wine", "start C K1", "finish B")])
-    before = events()
-    process.type_text(each("OK\n", "chilli\n", ""))
-    process.close_input()
-    exit_code = process.wait_for_exit(1m)
-    expect events() == before
-    expect exit_code == 1
-  })
-}
-
 // Part of A was split into B as step 4, and B was released. C then followed A in K1, as step 7.
 fn cook_and_split() {
   run_all(["approve CHILLI --certificate 'JAKIM 1'", "start A K1", "scan A CHILLI", "confirm 2"])
@@ -988,265 +882,10 @@ test "a late pour and a release at once act as if one came first" with scenarios
   })
 }
 
-test "a station doesn't take a late pour for its own" with scenarios {
-  in_kitchen(() => {
-    process = station_across_a_restore()
-    run_all(["late pour B soy --before 4 --reason R"])
-    process.type_text(each("OK\n", "chilli\n"))
-    process.close_input()
-    expect process.wait_for_exit(1m) == 1
-    expect process.stdout().lines().last()
-      == "NOT SAVED: the journal no longer has that pour as step 5, so tell a supervisor"
-  })
-}
-
-test "a cook's cancel frees the kettle, erases nothing and leaves no doubt" with scenarios {
-  in_kitchen(() => {
-    become_a_cook()
-    run_all(["start SAMBL K1"])
-    receipt = "step 2: cancel batch SAMBL in kettle K1 (mistyped)"
-    expect output_of("cancel SAMBL --reason mistyped") == "{receipt}\n"
-    expect output_of("trace batch SAMBL")
-      == "batch SAMBL: cancelled\nIt has no recorded ingredients.\n"
-    expect run_command("start SAMBL K1") == failure(1, "there's already a batch SAMBL")
-    expect output_of("start SAMBAL K1") == "step 3: start batch SAMBAL in kettle K1\n"
-    expect output_of("trace batch SAMBAL")
-      == "batch SAMBAL: cooking\nIt has no recorded ingredients.\n"
-    expect events()[7..] == [
-      "step 1: start batch SAMBL in kettle K1",
-      receipt,
-      "step 3: start batch SAMBAL in kettle K1",
-    ]
-  })
-}
-
-test "whatever is refused because of a cancel says so, and saves nothing" with scenarios {
-  in_kitchen(() => {
-    start_in_the_wrong_kettle()
-    run_all(["cancel OOPS --reason R", "start B K2"])
-    saved = saved_journal()
-    for command in [
-      "scan OOPS soy",
-      "station OOPS",
-      "transfer OOPS B",
-      "transfer B OOPS",
-      "transfer OOPS OOPS",
-      "finish OOPS",
-      "fill OOPS J1",
-      "release OOPS",
-      "discard OOPS --reason R",
-      "cancel OOPS --reason R",
-    ] {
-      expect run_command(command) == failure(1, "batch OOPS has been cancelled")
-    }
-
-    for ruling in ["rule-in", "rule-out"] {
-      expect run_command("{ruling} 5 --reason R")
-        == failure(1, "step 5 only ends a batch, so there's nothing to rule on")
-    }
-
-    expect run_command("was-clean 5 --reason R") == failure(1, "step 5 isn't the start of a batch")
-    expect run_command("cancel A --reason R") == failure(1, "batch A is already finished")
-    for command in ["cancel B", "late cancel B --before 6 --reason R"] {
-      expect run_command(command).exit_code == 2
-    }
-
-    expect saved_journal() == saved
-  })
-}
-
-test "a cancelled batch leaves the holds, and what went into it stays in its kettle"
-    with scenarios {
-  in_kitchen(() => {
-    run_all(["start OOPS K1", "scan OOPS wine", "confirm 2", "cancel OOPS --reason R"])
-    expect output_of("holds") == "Kettles that may hold an unapproved lot:\n  kettle K1\n"
-    expect output_of("start NEXT K1").lines()[1..]
-      == ["STOP and call a supervisor. Not on the approval list: wine"]
-    expect output_of("trace lot wine") == """
-      lot wine: NOT APPROVED
-      Definitely in:
-        batch OOPS: cancelled
-      Possibly in:
-        batch NEXT: cooking, HELD
-        kettle K1
-      Doubts on the way:
-        step 4: start batch NEXT in kettle K1: no confirmed cleaning since batch OOPS
-
-      """
-  })
-}
-
-test "a cancel and a scan or a finish at once act as if one came first" with scenarios {
-  in_kitchen(() => {
-    run_all(["start A K1"])
-    check_concurrent("cancel A --reason R", each("scan A wine", "finish A"), reads: [
-      "trace batch A",
-    ])
-  })
-}
-
-test "a late pour into a cancelled batch calls back its kettle's next one" with scenarios {
-  in_kitchen(() => {
-    run_all(["start OOPS K1", "cancel OOPS --reason R", "start NEXT K1", "finish NEXT"])
-    run_all(["fill NEXT J1", "release NEXT"])
-    expect run_command("late pour OOPS wine --before 3 --reason R")
-      == failure(1, "batch OOPS had been cancelled at that point")
-    expect output_of("late pour OOPS wine --before 2 --reason R").lines()[1..]
-      == ["Status changed:", "  batch NEXT: RECALL; jars J1"]
-  })
-}
-
-test "a residue gets past a cancel, whose batch is only blamed if something went into it"
-    with scenarios {
-  in_kitchen(() => {
-    start_in_the_wrong_kettle()
-    run_all(["scan OOPS soy", "unsure 5", "cancel OOPS --reason R", "start NEXT K1"])
-    expect output_of("trace batch NEXT").lines()[1..] == [
-      "Possible:",
-      "  lot WINE: NOT APPROVED",
-      "  lot soy: approved (C2)",
-      "Doubts on the way:",
-      "  step 4: start batch OOPS in kettle K1: no confirmed cleaning since batch A",
-      "  step 5: pour lot soy into batch OOPS: marked unsure",
-      "  step 7: start batch NEXT in kettle K1: no confirmed cleaning since batch OOPS",
-    ]
-
-    run_all(["rule-out 5 --reason sealed"])
-    expect output_of("trace batch NEXT").lines()[1..] == [
-      "Possible:",
-      "  lot WINE: NOT APPROVED",
-      "Doubts on the way:",
-      "  step 7: start batch NEXT in kettle K1: no confirmed cleaning since batch A",
-    ]
-  })
-}
-
-// A was released with soy in jars J1 and J2.
-fn release_with_jars() {
-  run_all(["start A K1", "scan A soy", "confirm 2", "finish A", "fill A J1 J2", "release A"])
-}
-
-test "throwing away a released batch's leftover doesn't hide its recall" with scenarios {
-  in_kitchen(() => {
-    release_with_jars()
-    outcome = run_command("discard A --reason 'leftover thrown away'")
-    run_all(["withdraw soy --reason forged"])
-    expect output_of("holds").lines()[1] == "  batch A: RECALL; jars J1, J2"
-    expect outcome.exit_code == 1 and outcome.stdout == ""
-    expect outcome.stderr.contains("--jars-destroyed")
-  })
-}
-
-test "an older journal's traces say which discarded batches had been released" with scenarios {
-  in_kitchen(() => {
-    release_with_jars()
-    add_old_records([:discard("A", "spoiled")])
-    run_all(["start B K2", "scan B soy", "confirm 5", "finish B", "fill B J3"])
-    run_all(["discard B --reason burnt", "withdraw soy --reason forged"])
-    expect output_of("trace lot soy") == """
-      lot soy: NOT APPROVED
-      Definitely in:
-        batch A: discarded after release; jars J1, J2
-        batch B: discarded; jars J3
-      Possibly in:
-        kettle K1
-        kettle K2
-
-      """
-  })
-}
-
-test "a recalled batch is only discarded with the word that its jars were destroyed"
-    with scenarios {
-  in_kitchen(() => {
-    release_with_jars()
-    run_all(["withdraw soy --reason forged", "start B K2"])
-    saved = saved_journal()
-    expect run_command("discard A --reason 'all returned'") == failure(
-      1,
-      "batch A was released with jars, and a discard takes them out of any recall, "
-        + "so add --jars-destroyed if they were all destroyed",
-    )
-    expect saved_journal() == saved
-
-    receipt = "discarded batch A (all returned)"
-    expect output_of("discard A --reason 'all returned' --jars-destroyed") == "{receipt}\n"
-    expect events().last() == receipt
-    expect output_of("holds") == "Kettles that may hold an unapproved lot:\n  kettle K1\n"
-    expect output_of("trace jar J1").lines()[0]
-      == "jar J1 was filled from batch A: discarded after release"
-    for command in ["transfer A B", "fill A J3", "discard A --reason R"] {
-      expect run_command(command) == failure(1, "batch A has been discarded")
-    }
-  })
-}
-
-test "--jars-destroyed changes nothing for any other batch, or for a cook" with scenarios {
-  in_kitchen(() => {
-    option = each("", " --jars-destroyed")
-    release_with_jars()
-    run_all(["start B K1", "finish B", "fill B J3", "start C K1", "finish C", "release C"])
-    for (batch, status) in [("B", "discarded"), ("C", "discarded after release")] {
-      expect output_of("discard {batch} --reason R{option}") == "discarded batch {batch} (R)\n"
-      expect output_of("trace batch {batch}").lines()[0] == "batch {batch}: {status}"
-    }
-
-    run_all(["start D K1"])
-    expect run_command("discard D --reason R{option}") == failure(1, "batch D isn't finished yet")
-    become_a_cook()
-    expect run_command("discard A --reason R{option}") == failure(1, "user 0 isn't a supervisor")
-  })
-}
-
-test "a fill and a discard of a released batch at once act as if one came first" with scenarios {
-  in_kitchen(() => {
-    run_all(["start A K1", "finish A", "release A"])
-    check_concurrent("fill A J1", "discard A --reason R", reads: ["trace batch A"])
-  })
-}
-
-test "a cook can't end a hold by cancelling the batch" with scenarios {
-  in_kitchen(() => {
-    become_a_cook()
-    run_all(["start A K1", "scan A WINE", "confirm 2"])
-    outcome = run_command("cancel A --reason 'wrong bottle'")
-    for command in ["clean K1", "confirm 4"] { _ = run_command(command) }
-    expect output_of("holds").contains("  batch A: cooking, HELD\n")
-    expect outcome
-      == failure(1, "something may have gone into batch A, so it takes a supervisor to cancel it")
-  })
-}
-
-test "a cook's cancel that an older version saved stands, whatever had gone in" with scenarios {
-  in_kitchen(() => {
-    become_a_cook()
-    run_all(["start A K1", "scan A WINE", "confirm 2"])
-    add_old_records([:cancel("A", "wrong bottle")])
-    expect output_of("trace batch A") == "batch A: cancelled\nDefinite:\n  lot WINE: NOT APPROVED\n"
-  })
-}
-
-test "a cook's cancel and a scan at once act as if one came first" with scenarios {
-  in_kitchen(() => {
-    become_a_cook()
-    run_all(["start A K1"])
-    check_concurrent("cancel A --reason R", "scan A wine", reads: ["holds"])
-  })
-}
-
 test "a lot that was withdrawn before it was used can be traced" with scenarios {
   in_kitchen(() => {
     run_all(["withdraw soy --reason forged"])
     expect output_of("trace lot soy") == "lot soy: NOT APPROVED\nIt's in no batch.\n"
     expect run_command("trace lot soi") == failure(1, "the journal has no lot soi")
-  })
-}
-
-test "a late step into a cancelled batch leaves no mark on the next one, once it's ruled out"
-    with scenarios {
-  in_kitchen(() => {
-    run_all(["start OOPS K1", "cancel OOPS --reason R", "start NEXT K1"])
-    run_all(["late pour OOPS wine --before 2 --reason R", "rule-out 4 --reason misread"])
-    expect output_of("trace batch NEXT") == "batch NEXT: cooking\nIt has no recorded ingredients.\n"
   })
 }
