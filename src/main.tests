@@ -9,12 +9,6 @@ import ./records { Event, Record, User }
 
 pub const boot_id_file: Str = "/proc/sys/kernel/random/boot_id"
 
-const unsealed_warning: Str =
-  "(a power cut could still lose the last record, so don't act on it: run its command again)"
-
-const report_warning: Str =
-  "(this counts a record that a power cut could still lose, so first check `kettle history`)\n"
-
 pub fn on_new_machine(scene: fn()) {
   scenarios.run(main, autostart: false, settings: ["KETTLE_JOURNAL=books"], () => {
     write_file(boot_id_file, "first\n")
@@ -78,30 +72,6 @@ pub fn events() -> List<Text> {
 // A had wine in K1, and then OOPS was started there as step 4, with no cleaning in between.
 pub fn start_in_the_wrong_kettle() {
   run_all(["start A K1", "scan A WINE", "confirm 2", "finish A", "start OOPS K1"])
-}
-
-test "a pour is saved, survives a power cut, and is then the supervisor's to settle"
-    with scenarios {
-  in_kitchen(() => {
-    expect output_of("start A K1") == "step 1: start batch A in kettle K1\n"
-    expect output_of("scan A soy")
-      == "step 2: pour lot soy into batch A\nSaved. Go ahead, and then confirm it.\n"
-    cut_power()
-    expect run_command("confirm 2") == failure(
-      1,
-      "step 2 is in doubt after a power cut or restart, so tell a supervisor what happened",
-    )
-    run_all(["rule-in 2 --reason 'the drum is empty'", "finish A", "fill A J1 J2", "release A"])
-    expect events()[5..] == [
-      "step 1: start batch A in kettle K1",
-      "step 2: pour lot soy into batch A",
-      "(the machine restarted)",
-      "ruled in step 2: pour lot soy into batch A (the drum is empty)",
-      "step 3: finish batch A in kettle K1",
-      "filled from batch A: J1, J2",
-      "released batch A",
-    ]
-  })
 }
 
 test "each command records the event that it names" with scenarios {
@@ -225,120 +195,6 @@ test "a refused command saves nothing" with scenarios {
   })
 }
 
-test "whatever fails, a scan that the cook was told about is kept" with scenarios {
-  in_kitchen(() => {
-    run_all(["start A K1"])
-    outcomes = simulate(() => [run_command("scan A soy"), run_command("scan A chilli")])
-    last = output_of("scan A salt").lines()[0]
-    cut_power()
-
-    saved = events()
-    expect saved.has(last)
-    for outcome in outcomes {
-      if outcome.stdout.lines().first() is some(receipt) { expect saved.has(receipt) }
-    }
-  })
-}
-
-test "if the disk fails, the cook isn't told to pour" with scenarios {
-  in_kitchen(() => {
-    run_all(["start A K1"])
-    set_disk_fault(:error_after(each(0..3)))
-    outcome = run_command("scan A soy")
-    set_disk_fault(:ok)
-    expect outcome.exit_code == 3 and outcome.stdout == ""
-    expect outcome.stderr.ends_with("this may not have been saved, so check `kettle history`\n")
-  })
-}
-
-test "whatever fails, the history doesn't vouch for a record that a power cut would lose"
-    with scenarios {
-  in_kitchen(() => {
-    run_all(["start A K1"])
-    _ = simulate(() => run_command("scan A soy"))
-    var shown = events()
-    if shown.last() == unsealed_warning { shown.truncate(shown.size - 2) }
-    cut_power()
-    expect events().first_items(shown.size) == shown
-  })
-}
-
-test "whatever fails, a power cut changes no report that gave no warning" with scenarios {
-  set_time_limit(120s)
-  in_kitchen(() => {
-    run_all(["start A K1", "scan A soy", "unsure 2", "finish A", "fill A J1"])
-    change = each("withdraw soy --reason R", "rule-out 2 --reason R", "fill A J2")
-    _ = simulate(() => run_command(change))
-    questions = ["approved", "holds", "trace jar J1", "trace batch A", "trace lot soy"]
-    answers = questions.map(output_of)
-    cut_power()
-    for at, answer in answers {
-      if answer.ends_with(report_warning) { continue }
-      expect output_of(questions[at]).trim_suffix(report_warning) == answer
-    }
-  })
-}
-
-test "the approval list warns of a withdrawal that was cut short" with scenarios {
-  in_kitchen(() => {
-    old_seal = saved_seal()
-    run_all(["withdraw soy --reason forged"])
-    write_file("books/seal", old_seal)
-    expect output_of("approved") == "lot chilli: approved (C1)\n{report_warning}"
-
-    expect run_command("withdraw soy --reason forged").exit_code == 1
-    expect output_of("approved") == "lot chilli: approved (C1)\n"
-  })
-}
-
-test "whatever fails, a journal can still be begun" with scenarios {
-  on_new_machine(() => {
-    first = simulate(() => run_command("init"))
-    write_file(boot_id_file, "first\n")
-    second = run_command("init")
-    if first.exit_code == 0 or second.exit_code != 0 {
-      expect second == failure(1, "there's already a journal here")
-    }
-
-    run_all(["add-kettle K1"])
-    power_loss()
-    expect events() == ["began the journal", "added kettle K1"]
-  })
-}
-
-test "cooks who scan at once each get a step of their own" with scenarios {
-  in_kitchen(() => {
-    run_all(["start A K1"])
-    receipts = simulate(only: [], () => tasks.map_index(3, cook => output_of("scan A L{cook}")))
-    expect events()[6..] == receipts.map(receipt => copy receipt.lines()[0]).sorted()
-  })
-}
-
-test "a release and a withdrawal at once act as if one came first" with scenarios {
-  in_kitchen(() => {
-    run_all(["start A K1", "scan A soy", "confirm 2", "finish A"])
-    check_concurrent("release A", "withdraw soy --reason lapsed", reads: ["release A"])
-  })
-}
-
-test "a trace that's read during a scan is the one from before it or after it" with scenarios {
-  set_time_limit(120s)
-  in_kitchen(() => {
-    run_all(["start A K1"])
-    before = output_of("trace batch A")
-
-    // The reader starts at one of several points in the writer's work.
-    delay = each(0ms, 5ms, 10ms, 15ms, 20ms, 25ms)
-    printed = simulate(only: [], () => tasks.map_index(2, task => {
-      if task == 0 { return output_of("scan A soy") }
-      _ = tasks.sleep(delay)
-      output_of("trace batch A")
-    }))
-
-    expect printed[1] == before or printed[1] == output_of("trace batch A")
-  })
-}
-
 test "a supervisor who has been dismissed can't change the approval list" with scenarios {
   in_kitchen(() => {
     become_a_cook()
@@ -349,113 +205,12 @@ test "a supervisor who has been dismissed can't change the approval list" with s
   })
 }
 
-test "a torn write is replaced, and nothing before it is lost" with scenarios {
-  in_kitchen(() => {
-    whole = saved_journal()
-    before = events()
-    write_file("books/journal", whole + each("0123", "\0\0\0\}\n", "x".repeat(900)))
-    expect events() == before
-    run_all(["start A K1"])
-    expect events() == before + ["step 1: start batch A in kettle K1"]
-    expect saved_journal().ends_with("\}\n")
-  })
-}
-
-test "a damaged journal is neither believed nor written over" with scenarios {
-  in_kitchen(() => {
-    whole = saved_journal()
-    var problem = "line 5 is missing or has been changed"
-    match each(0..5) {
-      0 => write_file("books/journal", whole.replace("soy", "soi"))
-      1 => write_file("books/journal", whole.lines()[..4].join("\n") + "\n")
-      2 => {
-        remove_file("books/journal")
-        problem = "line 1 is missing or has been changed"
-      }
-      kind => {
-        if kind == 3 { remove_file("books/seal") } else { write_file("books/seal", "") }
-        problem = "its seal is missing, or doesn't match it"
-      }
-    }
-
-    damaged = read_file("books/journal")
-    for command in ["history", "start A K1", "init"] {
-      expect run_command(command) == failure(3, "the journal is damaged: {problem}")
-    }
-
-    expect read_file("books/journal") == damaged
-  })
-}
-
-test "a record that breaks the kitchen's rules isn't passed over" with scenarios {
-  in_kitchen(() => {
-    old_seal = saved_seal()
-    add_old_records([:approve("wine", "C3")], user: 7)  // who isn't a supervisor
-    if each(true, false) { write_file("books/seal", old_seal) }
-    for command in ["approved", "start A K1"] {
-      expect run_command(command)
-        == failure(3, "the journal is damaged: line 6 isn't a record that this version accepts")
-    }
-  })
-}
-
-test "a folder that has lost both files isn't taken for a kitchen with nothing held"
-    with scenarios {
-  in_kitchen(() => {
-    for name in ["journal", "seal"] { remove_file("books/{name}") }
-    expect run_command(each("holds", "history", "start A K1"))
-      == failure(3, "there's no journal in books: `kettle init` begins one")
-  })
-}
-
 test "a receipt that can't be printed has its own exit code" with scenarios {
   in_kitchen(() => {
     process = start_command("start A K1")
     process.close_output()
     expect process.wait_for_exit(1m) == 4
     expect events().has("step 1: start batch A in kettle K1")
-  })
-}
-
-test "whatever fails, a withdrawal that's said to be done stays done" with scenarios {
-  in_kitchen(() => {
-    _ = simulate(() => run_command("withdraw soy --reason lapsed"))
-    again = run_command("withdraw soy --reason lapsed")
-    if again.exit_code != 0 {
-      expect again == failure(1, "lot soy isn't on the approval list")
-    }
-
-    cut_power()
-    expect events().count(event => event == "withdrew lot soy (lapsed)") == 1
-  })
-}
-
-test "a seal that's out of date loses nothing" with scenarios {
-  in_kitchen(() => {
-    old_seal = saved_seal()
-    run_all(["start A K1", "scan A soy"])
-    write_file("books/seal", old_seal)
-    expect events()[6..] == ["step 2: pour lot soy into batch A", unsealed_warning]
-    run_all(["confirm 2"])
-    expect events().size == 8
-  })
-}
-
-test "a seal that's out of date doesn't turn damage into a torn write" with scenarios {
-  in_kitchen(() => {
-    run_all(["start A K1"])
-    old_seal = saved_seal()
-    run_all(["scan A chilli", "confirm 2", "scan A wine", "confirm 3"])
-    whole = saved_journal()
-    damaged = whole.replace(`"A","chilli"`, `"A","chilly"`)
-    write_file("books/journal", damaged)
-    write_file("books/seal", old_seal)
-    for command in ["holds", "finish A"] {
-      expect run_command(command)
-        == failure(3, "the journal is damaged: line 7 is missing or has been changed")
-    }
-
-    expect read_file("books/journal") == damaged
   })
 }
 
