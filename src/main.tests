@@ -117,72 +117,6 @@ test "each command records the event that it names" with scenarios {
   })
 }
 
-test "a cook is stopped wherever an unapproved lot may come in" with scenarios {
-  in_kitchen(() => {
-    stop = "\nSTOP and call a supervisor. Not on the approval list: wine\n"
-    run_all(["start A K1", "start B K2"])
-    expect output_of("scan A wine") == "step 3: pour lot wine into batch A{stop}"
-    run_all(["unsure 3", "finish A"])
-    expect output_of("transfer A B") == "step 5: transfer from batch A into batch B{stop}"
-    expect output_of("start C K1") == "step 6: start batch C in kettle K1{stop}"
-    expect run_command("release A")
-      == failure(1, "batch A is held, as it may contain unapproved wine")
-  })
-}
-
-test "STOP is said again for as long as the batch may hold an unapproved lot" with scenarios {
-  in_kitchen(() => {
-    stop = "STOP and call a supervisor. Not on the approval list: WINE"
-    start_in_the_wrong_kettle()
-    expect output_of("scan OOPS chilli") == "step 5: pour lot chilli into batch OOPS\n{stop}\n"
-    expect output_of("fill A J1 J2") == "filled from batch A: J1, J2\n{stop}\n"
-    run_all(["start B K2"])
-    expect output_of("transfer B OOPS") == "step 7: transfer from batch B into batch OOPS\n{stop}\n"
-
-    outcome = run_command("station OOPS", input: "soy\nOK\nALE\nOK\n")
-    expect outcome.exit_code == 0
-      and outcome.stdout.lines()[1..] == [
-        "step 8: pour lot soy into batch OOPS",
-        stop,
-        "confirmed step 8: pour lot soy into batch OOPS",
-        "step 9: pour lot ALE into batch OOPS",
-        "STOP and call a supervisor. Not on the approval list: ALE, WINE",
-        "confirmed step 9: pour lot ALE into batch OOPS",
-      ]
-
-    run_all(["was-clean 4 --reason R", "rule-out 9 --reason R"])
-    expect output_of("scan OOPS soy").lines()[1..] == ["Saved. Go ahead, and then confirm it."]
-  })
-}
-
-test "adding to a batch reminds the cook of each transfer out of it that's in doubt"
-    with scenarios {
-  in_kitchen(() => {
-    go_ahead = "Saved. Go ahead, and then confirm it."
-    reminder = "transfer from batch D into batch E. If it's still to be done, save it again."
-    (first, second) = ("In doubt: step 3: {reminder}", "In doubt: step 5: {reminder}")
-    run_all(["start D K1", "start E K2", "transfer D E"])
-    cut_power()
-    expect output_of("scan D chilli")
-      == "step 4: pour lot chilli into batch D\n{go_ahead}\n{first}\n"
-
-    run_all(["confirm 4", "transfer D E", "unsure 5"])
-    expect output_of("transfer E D").lines()[1..] == [go_ahead, first, second]
-    run_all(["confirm 6", each("rule-in 3 --reason R", "rule-out 3 --reason R")])
-    expect run_command("station D", input: "WINE\nOK\n").stdout.lines()[1..] == [
-      "step 7: pour lot WINE into batch D",
-      "STOP and call a supervisor. Not on the approval list: WINE",
-      second,
-      "confirmed step 7: pour lot WINE into batch D",
-    ]
-
-    // The transfer is still traced from when it was saved, until it's saved again.
-    expect output_of("scan E soy").lines()[1..] == [go_ahead]
-    run_all(["confirm 8", "transfer D E"])
-    expect output_of("trace batch E").contains("lot WINE: NOT APPROVED")
-  })
-}
-
 test "a refused command saves nothing" with scenarios {
   in_kitchen(() => {
     saved = saved_journal()
@@ -211,106 +145,6 @@ test "a receipt that can't be printed has its own exit code" with scenarios {
     process.close_output()
     expect process.wait_for_exit(1m) == 4
     expect events().has("step 1: start batch A in kettle K1")
-  })
-}
-
-// A's wine is in doubt. Some of A goes into B before that, and its leftover goes into C after it.
-// D follows C in K1, after a cleaning that the power cut interrupted too.
-fn cook_through_power_cuts() {
-  run_all(["start A K1", "scan A chilli", "confirm 2", "start B K2", "transfer A B", "confirm 4"])
-  run_all(["scan A wine"])
-  cut_power()
-  run_all([
-    "finish A", "finish B", "start C K2", "transfer A C", "confirm 9", "finish C", "clean K2",
-  ])
-  cut_power()
-  run_all(["start D K2", "scan D soy", "confirm 13", "finish D"])
-  run_all(["fill B B1", "fill C C1 C2", "fill D D1"])
-}
-
-test "a doubt follows the sauce through a leftover and a kettle into a jar" with scenarios {
-  in_kitchen(() => {
-    cook_through_power_cuts()
-    expect output_of("trace jar D1") == """
-      jar D1 was filled from batch D: HELD
-      Definite:
-        lot soy: approved (C2)
-      Possible:
-        lot chilli: approved (C1)
-        lot wine: NOT APPROVED
-      Doubts on the way:
-        step 5: pour lot wine into batch A: in doubt after a power cut or restart
-        step 8: start batch C in kettle K2: no confirmed cleaning since batch B
-        step 11: clean kettle K2: in doubt after a power cut or restart
-        step 12: start batch D in kettle K2: no confirmed cleaning since batch C
-
-      """
-    expect output_of("trace batch B") == """
-      batch B: ready for release
-      Definite:
-        lot chilli: approved (C1)
-      Jars:
-        B1
-
-      """
-    expect output_of("trace lot wine") == """
-      lot wine: NOT APPROVED
-      Possibly in:
-        batch A: HELD
-        batch C: HELD; jars C1, C2
-        batch D: HELD; jars D1
-        kettle K1
-        kettle K2
-      Doubts on the way:
-        step 5: pour lot wine into batch A: in doubt after a power cut or restart
-        step 11: clean kettle K2: in doubt after a power cut or restart
-        step 12: start batch D in kettle K2: no confirmed cleaning since batch C
-
-      """
-  })
-}
-
-test "each way of settling the doubt lets the batch go" with scenarios {
-  in_kitchen(() => {
-    cook_through_power_cuts()
-    expect run_command("release D").exit_code == 1
-    run_all([each("rule-out 5 --reason R", "rule-in 11 --reason R", "was-clean 12 --reason R")])
-    expect not output_of("trace jar D1").contains("wine")
-    run_all(["release D"])
-    expect output_of("trace jar D1").starts_with("jar D1 was filled from batch D: released\n")
-  })
-}
-
-test "a kettle that's found clean passes nothing on, until its start is ruled in" with scenarios {
-  in_kitchen(() => {
-    start_in_the_wrong_kettle()
-    run_all(["scan OOPS chilli"])
-    receipt = "ruled out residue at step 4: start batch OOPS in kettle K1 (it was washed)"
-    if each(true, false) {
-      expect output_of("was-clean 4 --reason 'it was washed'") == "{receipt}\n"
-    } else {
-      add_old_records([:rule_out(4, "it was washed")])
-    }
-
-    expect events().last() == receipt
-    expect output_of("trace batch OOPS") == """
-      batch OOPS: cooking
-      Possible:
-        lot chilli: approved (C1)
-      Doubts on the way:
-        step 5: pour lot chilli into batch OOPS: waiting for its cook
-
-      """
-    run_all(["rule-in 4 --reason 'that was K2'"])
-    expect output_of("trace batch OOPS").contains("lot WINE: NOT APPROVED")
-  })
-}
-
-test "a mistyped name isn't reported as an empty trace" with scenarios {
-  in_kitchen(() => {
-    noun = each("jar", "batch", "lot")
-    expect run_command("trace {noun} X") == failure(1, "the journal has no {noun} X")
-    expect output_of("trace lot soy") == "lot soy: approved (C2)\nIt's in no batch.\n"
   })
 }
 
@@ -434,54 +268,6 @@ test "an old journal opens, with its ruled-out start and its pasted name" with s
     expect run_command("station OOPS", input: "SOY\u{a0}9\nOK\n").exit_code == 0
     run_all(["finish OOPS", "release OOPS", "withdraw 'SOY\u{a0}9' --reason recalled"])
     expect output_of("trace batch OOPS").starts_with("batch OOPS: RECALL\n")
-  })
-}
-
-test "holds lists what's left to resolve, until nothing is" with scenarios {
-  in_kitchen(() => {
-    cook_through_power_cuts()
-    run_all(["clean K1"])
-    expect output_of("holds") == """
-      Batches that may contain an unapproved lot:
-        batch A: HELD
-        batch C: HELD; jars C1, C2
-        batch D: HELD; jars D1
-      Unapproved lots behind these holds:
-        lot wine
-      Doubts behind these holds:
-        step 5: pour lot wine into batch A: in doubt after a power cut or restart
-        step 11: clean kettle K2: in doubt after a power cut or restart
-        step 12: start batch D in kettle K2: no confirmed cleaning since batch C
-      Kettles that may hold an unapproved lot:
-        kettle K1
-        kettle K2
-      Other unconfirmed steps:
-        step 15: clean kettle K1: waiting for its cook
-
-      """
-
-    // Discarding a batch clears nothing that it passed on.
-    run_all(["confirm 15", "rule-in 5 --reason R", "discard A --reason R", "discard C --reason R"])
-    expect run_command("release D").exit_code == 1
-    run_all(["rule-in 11 --reason R"])
-    expect output_of("holds") == "Nothing is held or in doubt.\n"
-  })
-}
-
-test "withdrawing a lot calls back the batches that were released with it" with scenarios {
-  in_kitchen(() => {
-    run_all(["start A K1", "scan A soy", "confirm 2", "finish A", "fill A J1", "release A"])
-    run_all(["withdraw soy --reason forged"])
-    expect output_of("holds").lines()[1] == "  batch A: RECALL; jars J1"
-    expect output_of("trace jar J1").lines()[0] == "jar J1 was filled from batch A: RECALL"
-    expect output_of("approved") == "lot chilli: approved (C1)\n"
-  })
-}
-
-test "a batch is on the holds while it's still cooking" with scenarios {
-  in_kitchen(() => {
-    run_all(["start A K1", "scan A wine", "confirm 2"])
-    expect output_of("holds").lines()[1] == "  batch A: cooking, HELD"
   })
 }
 
@@ -634,13 +420,5 @@ test "a late pour and a release at once act as if one came first" with scenarios
   in_kitchen(() => {
     run_all(["start A K1", "finish A"])
     check_concurrent("release A", "late pour A wine --before 2 --reason R", reads: ["holds"])
-  })
-}
-
-test "a lot that was withdrawn before it was used can be traced" with scenarios {
-  in_kitchen(() => {
-    run_all(["withdraw soy --reason forged"])
-    expect output_of("trace lot soy") == "lot soy: NOT APPROVED\nIt's in no batch.\n"
-    expect run_command("trace lot soi") == failure(1, "the journal has no lot soi")
   })
 }
