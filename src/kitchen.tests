@@ -292,8 +292,11 @@ test "a late step is a supervisor's, names what's known, and is never open" {
   expect kitchen.tell(supervisor, late(:pour("A", "soy"), 3)) fails :unknown("step", "3")
   expect kitchen.tell(supervisor, late(:clean("K9"), 2)) fails :unknown("kettle", "K9")
   expect kitchen.tell(supervisor, late(:transfer("A", "A"), 2)) fails :into_itself
+  expect kitchen.tell(supervisor, late(:transfer("Z", "Z"), 2)) fails :into_itself
   for work in [Work.pour("Z", "soy"), :transfer("Z", "A"), :transfer("A", "Z")] {
-    expect kitchen.tell(supervisor, late(work, 2)) fails :unknown("batch", "Z")
+    for before in [2, 3] {
+      expect kitchen.tell(supervisor, late(work, before)) fails :unknown("batch", "Z")
+    }
   }
 
   kitchen.tell(supervisor, late(:pour("A", "soy"), 2))

@@ -115,6 +115,34 @@ test "each command records the event that it names" with scenarios {
   })
 }
 
+const journal_of_two_users: Str = """
+  c784b12d \{"at":"2027-01-08T08:00:00Z","boot":"earlier","user":0,"event":"found"\}
+  8de3bfca \{"at":"2027-01-08T08:01:00Z","boot":"earlier","user":0,"event":\{"add_kettle":"K1"\}\}
+  e74428d0 \{"at":"2027-01-08T08:02:00Z","boot":"earlier","user":5,"event":\{"start":["A","K1"]\}\}
+  e9a316b9 \{"at":"2027-01-08T08:03:00Z","boot":"earlier","user":5,"event":\{"finish":"A"\}\}
+  85ed1ae4 \{"at":"2027-01-08T08:04:00Z","boot":"earlier","user":0,"event":\{"late":\{"work":\{"pour":["A","WINE"]\},"before":2,"reason":"paper log","is_unsure":true\}\}\}
+  0d8daea2 \{"at":"2027-01-08T08:05:00Z","boot":"earlier","user":0,"event":\{"rule_out":[3,"sealed"]\}\}
+  c51e9ada \{"at":"2027-01-08T08:06:00Z","boot":"earlier","user":0,"event":\{"was_clean":[1,"swabbed"]\}\}
+
+  """
+
+test "the history gives each record's time and user" with scenarios {
+  in_kitchen(() => {
+    write_file("books/journal", journal_of_two_users)
+    write_file("books/seal", "718 c51e9ada\n")
+    expect output_of("history") == """
+      2027-01-08T08:00:00.000Z  user 0  began the journal
+      2027-01-08T08:01:00.000Z  user 0  added kettle K1
+      2027-01-08T08:02:00.000Z  user 5  step 1: start batch A in kettle K1
+      2027-01-08T08:03:00.000Z  user 5  step 2: finish batch A in kettle K1
+      2027-01-08T08:04:00.000Z  user 0  step 3 (late, before step 2): pour lot WINE into batch A: marked unsure (paper log)
+      2027-01-08T08:05:00.000Z  user 0  ruled out step 3 (late, before step 2): pour lot WINE into batch A (sealed)
+      2027-01-08T08:06:00.000Z  user 0  ruled out residue at step 1: start batch A in kettle K1 (swabbed)
+
+      """
+  })
+}
+
 test "a refused command saves nothing" with scenarios {
   in_kitchen(() => {
     saved = saved_journal()
@@ -124,6 +152,35 @@ test "a refused command saves nothing" with scenarios {
     expect run_command("--journal elsewhere start A K1")
       == failure(3, "there's no journal in elsewhere: `kettle init` begins one")
     expect saved_journal() == saved
+  })
+}
+
+test "which refusal comes first, when a cook's command breaks several rules" with scenarios {
+  in_kitchen(() => {
+    start_in_the_wrong_kettle()
+    run_all(["scan OOPS soy", "confirm 5", "cancel OOPS --reason R"])
+    run_all(["start B K2", "finish B", "fill B J1", "release B", "start C K2", "scan C WINE"])
+    become_a_cook()
+    not_supervisor = "user 0 isn't a supervisor"
+    for (command, message) in [
+      ("late pour 'A\u{a0}' soy --before 99 --reason R", "that batch name has an invisible"),
+      ("discard 'B\u{a0}' --reason R --jars-destroyed", "that batch name has an invisible"),
+      ("release OOPS", "batch OOPS has been cancelled"),
+      ("release A", "batch A is held"),
+      ("release C", "batch C is held"),
+      ("release B", not_supervisor),
+      ("rule-out 1 --reason R", "step 1 is a start"),
+      ("late pour A soy --before 4 --reason R", not_supervisor),
+      ("late pour Z soy --before 99 --reason R", not_supervisor),
+      ("discard B --reason leftover", not_supervisor),
+      ("cancel A --reason R", "batch A is already finished"),
+      ("cancel OOPS --reason R", "batch OOPS has been cancelled"),
+      ("cancel C --reason R", "something may have gone into batch C"),
+    ] {
+      outcome = run_command(command)
+      expect outcome.exit_code == 1 and outcome.stdout == ""
+      expect outcome.stderr.starts_with("kettle: {message}")
+    }
   })
 }
 

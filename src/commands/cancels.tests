@@ -145,6 +145,27 @@ test "a residue gets past a cancel, whose batch is only blamed if something went
   })
 }
 
+test "a lot's trace has an empty cancelled batch, but doesn't blame it for the next one"
+    with scenarios {
+  in_kitchen(() => {
+    start_in_the_wrong_kettle()
+    run_all(["cancel OOPS --reason mistyped", "start NEXT K1"])
+    expect output_of("trace lot WINE") == """
+      lot WINE: NOT APPROVED
+      Definitely in:
+        batch A: HELD
+      Possibly in:
+        batch OOPS: cancelled
+        batch NEXT: cooking, HELD
+        kettle K1
+      Doubts on the way:
+        step 4: start batch OOPS in kettle K1: no confirmed cleaning since batch A
+        step 6: start batch NEXT in kettle K1: no confirmed cleaning since batch A
+
+      """
+  })
+}
+
 test "a late pour into a cancelled batch calls back its kettle's next one" with scenarios {
   in_kitchen(() => {
     run_all(["start OOPS K1", "cancel OOPS --reason R", "start NEXT K1", "finish NEXT"])

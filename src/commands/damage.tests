@@ -20,7 +20,7 @@ test "a damaged journal is neither believed nor written over" with scenarios {
     }
 
     damaged = read_file("books/journal")
-    for command in ["history", "start A K1", "init"] {
+    for command in ["history", "approved", "start A K1", "init"] {
       expect run_command(command) == failure(3, "the journal is damaged: {problem}")
     }
 

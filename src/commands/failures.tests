@@ -129,6 +129,17 @@ test "the approval list warns of a withdrawal that was cut short" with scenarios
   })
 }
 
+test "the approval list counts an approval that was cut short, and warns of it" with scenarios {
+  in_kitchen(() => {
+    old_seal = saved_seal()
+    run_all(["approve belacan --certificate C3"])
+    write_file("books/seal", old_seal)
+    expect output_of("approved")
+      == "lot belacan: approved (C3)\nlot chilli: approved (C1)\n"
+        + "lot soy: approved (C2)\n{report_warning}"
+  })
+}
+
 test "a torn write is replaced, and nothing before it is lost" with scenarios {
   in_kitchen(() => {
     whole = saved_journal()

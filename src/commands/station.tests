@@ -35,6 +35,25 @@ test "a station confirms only the pour just before an OK" with scenarios {
   })
 }
 
+test "a second OK is refused, and the station carries on" with scenarios {
+  in_kitchen(() => {
+    run_all(["start A K1"])
+    outcome = run_command("station A", input: "chilli\nOK\nOK\nWINE\n")
+    expect outcome.stdout == """
+      Batch A: scan a lot, pour it, and then scan OK.
+      step 2: pour lot chilli into batch A
+      Saved. Go ahead, and then confirm it.
+      confirmed step 2: pour lot chilli into batch A
+      NOT SAVED: no pour is waiting for an OK
+      step 3: pour lot WINE into batch A
+      STOP and call a supervisor. Not on the approval list: WINE
+      unsure of step 3: pour lot WINE into batch A
+
+      """
+    expect outcome.exit_code == 1 and outcome.stderr == "kettle: 1 line couldn't be saved\n"
+  })
+}
+
 test "others work while a station waits, and a power cut leaves its pour in doubt" with scenarios {
   in_kitchen(() => {
     run_all(["start A K1"])

@@ -128,6 +128,31 @@ test "holds lists what's left to resolve, until nothing is" with scenarios {
   })
 }
 
+test "holds keeps the doubts behind a hold apart from the other unconfirmed steps" with scenarios {
+  in_kitchen(() => {
+    run_all(["start A K1", "scan A WINE", "unsure 2", "finish A", "fill A J1"])
+    run_all(["start B K1", "scan B chilli", "confirm 5", "clean K2"])
+    cut_power()
+    expect output_of("holds") == """
+      Batches that may contain an unapproved lot:
+        batch A: HELD; jars J1
+        batch B: cooking, HELD
+      Unapproved lots behind these holds:
+        lot WINE
+      Doubts behind these holds:
+        step 2: pour lot WINE into batch A: marked unsure
+        step 4: start batch B in kettle K1: no confirmed cleaning since batch A
+      Kettles that may hold an unapproved lot:
+        kettle K1
+      Other unconfirmed steps:
+        step 6: clean kettle K2: in doubt after a power cut or restart
+
+      """
+    expect run_command("release A")
+      == failure(1, "batch A is held, as it may contain unapproved WINE")
+  })
+}
+
 test "a batch is on the holds while it's still cooking" with scenarios {
   in_kitchen(() => {
     run_all(["start A K1", "scan A wine", "confirm 2"])
