@@ -1,4 +1,6 @@
 // The state of the kitchen, and the rules for what may be recorded next.
+part kitchen/late_steps
+part kitchen/name_checks
 part kitchen/specs
 
 import ./names { Noun }
@@ -566,57 +568,6 @@ pub fn Kitchen.unapproved_lots(self) -> Set<Place> {
   lots
 }
 
-// Whether the journal has ever had this name for this kind of thing.
-pub fn Kitchen.knows(self, noun: Noun, name: Str) -> Bool {
-  match noun {
-    :lot =>
-      @approved.has(name) or @withdrawn.has(name) or @steps.any(step => step.from == :lot(name))
-    :batch => @batches.has(name)
-    :kettle => @kettles.has(name)
-    :jar => @jars.has(name)
-  }
-}
-
-// Refuses a name with a hidden character, unless the journal already has it for this kind of thing.
-pub fn Kitchen.check_name(self, noun: Noun, name: Str) {
-  claim fails == (looks_like_another(name) and not has_name(self, noun, name))
-
-  character = names.first_hidden(name) else return
-  if not @knows(noun, name) { fail Refusal.hidden_character(noun, character) }
-}
-
-fn Kitchen.check_names(self, event: Event) {
-  claim if succeeds and event is :fill(_, jars) {
-    every jar in jars { not looks_like_another(jar) or @jars.has(jar) }
-  }
-
-  match event {
-    :add_kettle(kettle) | :clean(kettle) | :late(LateEntry { work: :clean(kettle), .. }) =>
-      @check_name(:kettle, kettle)
-    :approve(lot, _) | :withdraw(lot, _) => @check_name(:lot, lot)
-    :finish(batch) | :cancel(batch, _) | :release(batch) | :discard(batch, _) =>
-      @check_name(:batch, batch)
-    :start(batch, kettle) => {
-      @check_name(:batch, batch)
-      @check_name(:kettle, kettle)
-    }
-    :pour(batch, lot) | :late(LateEntry { work: :pour(batch, lot), .. }) => {
-      @check_name(:batch, batch)
-      @check_name(:lot, lot)
-    }
-    :transfer(from, into) | :late(LateEntry { work: :transfer(from, into), .. }) => {
-      @check_name(:batch, from)
-      @check_name(:batch, into)
-    }
-    :fill(batch, jars) => {
-      @check_name(:batch, batch)
-      for jar in jars { @check_name(:jar, jar) }
-    }
-    :found | :appoint(_) | :dismiss(_) | :confirm(_) | :unsure(_) => {}
-    :rule_in(_, _) | :rule_out(_, _) | :was_clean(_, _) => {}
-  }
-}
-
 fn Kitchen.check_supervisor(self, user: User) {
   if not @supervisors.has(user) { fail Refusal.not_supervisor(user) }
 }
@@ -778,129 +729,6 @@ fn Kitchen.add_step(edit self, take step: Step, cook: User?) {
   if cook is some(user) { @open[@steps.size] = user }
   @order.push(@steps.size)
   @steps.push(step)
-}
-
-// Returns the step that a late entry stands for, if its names are known.
-fn Kitchen.late_step(self, entry: LateEntry) -> Step {
-  outcome: Outcome = if entry.is_unsure { :unsure } else { :ruled_in }
-  before = entry.before
-  match entry.work {
-    :pour(batch, lot) => {
-      _ = @batch(batch)
-      Step { kind: :pour, from: :lot(lot), into: :batch(batch), outcome, before }
-    }
-    :transfer(from, into) => {
-      if from == into { fail Refusal.into_itself }
-      _ = @batch(from)
-      _ = @batch(into)
-      Step { kind: :transfer, from: :batch(from), into: :batch(into), outcome, before }
-    }
-    :clean(kettle) => {
-      if not @kettles.has(kettle) { fail Refusal.unknown("kettle", kettle) }
-      Step { kind: :cleaning, from: :kettle(kettle), into: :kettle(kettle), outcome, before }
-    }
-  }
-}
-
-// Refuses a late step that doesn't fit what was cooking at its place.
-fn Kitchen.check_was_possible(self, entry: LateEntry) {
-  claim if succeeds { was_possible(entry.work, steps_before(self, entry.before)) }
-
-  step = @late_step(entry)
-  earlier = @order[..@position(@index_of(entry.before))]
-  starts = earlier.filter(index => @steps[index].kind == :start).map(index => copy @steps[index])
-  ends = earlier.filter(index => @steps[index].kind is :finish | :cancel)
-  ended = Set.of(ends.map(index => copy @steps[index].from))
-  cooking = starts.filter(start => not ended.has(start.into))
-
-  spec timeline = steps_before(self, entry.before)
-  prove every batch: Text {
-    ended.has(:batch(batch)) == (was_finished(timeline, batch) or was_cancelled(timeline, batch))
-  }
-
-  for index in ends {
-    end = @steps[index]
-    if end.kind == :cancel
-        and end.from is :batch(batch)
-        and (end.from == step.from or end.from == step.into) {
-      fail Refusal.was_cancelled(batch)
-    }
-  }
-
-  if step.from is :batch(source) and not starts.any(start => start.into == step.from) {
-    fail Refusal.was_not_started(source)
-  }
-
-  if step.into is :batch(batch) and not cooking.any(start => start.into == step.into) {
-    fail Refusal.was_not_cooking(batch)
-  }
-
-  if step.from is :kettle(kettle) {
-    for start in cooking {
-      if start.from == step.from and start.into is :batch(batch) {
-        fail Refusal.was_in_use(kettle, batch)
-      }
-    }
-  }
-}
-
-// An open step that comes after its place doesn't hold it up, since it was done before that was
-// saved.
-fn Kitchen.enter_late(edit self, entry: LateEntry) {
-  claim if fails { identical(self, old self) }
-  claim identical(self, Kitchen { ..old self, steps: @steps, order: @order })
-  claim if succeeds and step_of(:late(entry), @batches) is some(step) {
-    @steps == old @steps + [step]
-      and @timeline() == tracing.inserted(old @timeline(), place_of(old self, entry.before), step)
-  }
-
-  claim if succeeds {
-    (old @order).get(place_of(old self, entry.before)) == entry.before - 1
-      and @order == tracing.inserted(old @order, place_of(old self, entry.before), old @steps.size)
-  }
-
-  claim every source: Place, place: Place {
-    if may_hold(old @timeline(), place, source) and not may_hold(@timeline(), place, source) {
-      accounts_for(:late(entry), old self, source)
-    }
-  } by {
-    if succeeds
-        and step_of(:late(entry), @batches) is some(step)
-        and not accounts_for(:late(entry), old self, source) {
-      tracing.insertion_loses_nothing(
-        old @timeline(),
-        place_of(old self, entry.before),
-        step,
-        source,
-        place,
-      )
-    }
-  }
-
-  step = @late_step(entry)
-  at = @position(@index_of(entry.before))
-  for index, _ in @open {
-    if step.depends_on_order(@steps[index]) and @position(index) < at {
-      fail Refusal.waiting_for(index + 1)
-    }
-  }
-
-  prove every i in 0..at {
-    if @open.has(@order[i]) { not step.depends_on_order(@steps[@order[i]]) }
-  }
-
-  @order.insert(at, @steps.size)
-  @steps.push(step)
-}
-
-// Where a step comes in the kitchen's order. The search starts from where the next step that was
-// on time was saved, so it only has late steps to get past, however long the journal is.
-fn Kitchen.position(self, index: Size) -> Size {
-  claim result < @order.size and @order[result] == index
-
-  var first = index
-  while @steps[first].before is some(next) { first = next - 1 }
-  first + (@order[first..].find(index) else panic("every step has a place"))
 }
 
 fn Kitchen.index_of(self, number: StepNumber) -> Size {
