@@ -1,5 +1,8 @@
 // The state of the kitchen, and the rules for what may be recorded next.
+part kitchen/batches
+part kitchen/work
 part kitchen/late_steps
+part kitchen/lists
 part kitchen/name_checks
 part kitchen/specs
 
@@ -96,32 +99,6 @@ pub type Kitchen {
   }
 
 pub fn Kitchen.new() -> Kitchen { Kitchen {} }
-
-// Once the machine has restarted, the steps that were open are for a supervisor to decide.
-pub fn Kitchen.notice_boot(edit self, boot: Str) {
-  // A power cut changes no list of possible ingredients.
-  claim every source: Place, place: Place {
-    may_hold(@timeline(), place, source) == may_hold(old @timeline(), place, source)
-  } by {
-    tracing.same_effect(old @timeline(), @timeline(), :possible, source, place)
-  }
-
-  claim @steps.size == old @steps.size
-  claim every i, step in old @steps {
-    @steps[i] == step
-      or (step.outcome == :open and @steps[i] == Step { ..step, outcome: :interrupted })
-  }
-
-  // A restart interrupts every open step, and nothing else does.
-  claim if boot == old @boot { identical(self, old self) } else { @open.is_empty() }
-  claim @boot == boot
-  claim identical(self, Kitchen { ..old self, steps: @steps, open: @open, boot: @boot })
-
-  if boot == @boot { return }
-  for index, _ in @open { @steps[index].outcome = :interrupted }
-  @open.clear()
-  @boot = boot
-}
 
 // Applies a new record, or fails with the reason that it isn't allowed. `jars_destroyed` is the
 // user's word that a discard is meant to cover jars that were released.
@@ -508,10 +485,6 @@ pub fn Kitchen.apply(edit self, record: Record) {
   }
 }
 
-pub fn Kitchen.batch(self, name: Str) -> read Batch {
-  @batches.get(name) else fail Refusal.unknown("batch", name)
-}
-
 // Returns the lots that may be in a batch and aren't on the approval list.
 pub fn Kitchen.unapproved_in(self, batch: Str) -> List<Text> {
   claim every lot: Text {
@@ -568,55 +541,6 @@ pub fn Kitchen.unapproved_lots(self) -> Set<Place> {
   lots
 }
 
-fn Kitchen.check_supervisor(self, user: User) {
-  if not @supervisors.has(user) { fail Refusal.not_supervisor(user) }
-}
-
-fn Kitchen.found(edit self, user: User) {
-  if not @supervisors.is_empty() { fail Refusal.already_founded }
-  @supervisors.add(user)
-}
-
-fn Kitchen.appoint(edit self, user: User) {
-  if @supervisors.has(user) { fail Refusal.already_supervisor(user) }
-  @supervisors.add(user)
-}
-
-fn Kitchen.dismiss(edit self, user: User) {
-  @check_supervisor(user)
-  if @supervisors.size == 1 { fail Refusal.last_supervisor }
-  _ = @supervisors.swap_remove(user)
-}
-
-// Kettles are declared, because a mistyped name would otherwise pass for a new, clean kettle.
-fn Kitchen.add_kettle(edit self, kettle: Str) {
-  if @kettles.has(kettle) { fail Refusal.name_taken("kettle", kettle) }
-  @kettles[kettle] = none
-}
-
-fn Kitchen.check_free(self, kettle: Str) {
-  contents = @kettles.get(kettle) else fail Refusal.unknown("kettle", kettle)
-  if contents is some(batch) { fail Refusal.kettle_in_use(kettle, batch) }
-}
-
-fn Kitchen.check_not_cancelled(self, batch: Str) {
-  if @batches.get(batch)?.stage == :cancelled { fail Refusal.cancelled(batch) }
-}
-
-pub fn Kitchen.check_cooking(self, batch: Str) {
-  @check_not_cancelled(batch)
-  if @batch(batch).stage != :cooking { fail Refusal.already_finished(batch) }
-}
-
-fn Kitchen.check_in_stock(self, batch: Str) {
-  match @batch(batch).stage {
-    :cooking => fail Refusal.still_cooking(batch)
-    :discarded | :discarded_after_release => fail Refusal.discarded(batch)
-    :cancelled => fail Refusal.cancelled(batch)
-    :finished | :released => {}
-  }
-}
-
 fn Kitchen.check_nothing_added(self, batch: Str) {
   place = Place.batch(batch)
   if @steps.any(step => step.into == place and step.may_add()) { fail Refusal.was_added_to(batch) }
@@ -626,208 +550,4 @@ fn Kitchen.check_no_released_jars(self, batch: Str) {
   if @batches.get(batch)?.stage == :released and @jars.any((_, from) => from == batch) {
     fail Refusal.jars_released(batch)
   }
-}
-
-fn Kitchen.start(edit self, batch: Str, kettle: Str) {
-  if @batches.has(batch) { fail Refusal.name_taken("batch", batch) }
-  @check_free(kettle)
-  step = @next_step(:start, :kettle(kettle), :batch(batch))
-  @batches[batch] = Batch { kettle, stage: :cooking }
-  @kettles[kettle] = batch
-  @add_step(step, cook: none)
-}
-
-// An unapproved lot is recorded like any other, since it may be in the kettle already.
-fn Kitchen.pour(edit self, batch: Str, lot: Str, cook: User) {
-  claim if succeeds { may_hold(@timeline(), :batch(batch), :lot(lot)) }
-
-  proof tracing.lot_holds_itself(@timeline(), :lot(lot))
-  @check_cooking(batch)
-  @add_step(@next_step(:pour, :lot(lot), :batch(batch)), cook)
-}
-
-// The source may be finished, which is how a leftover is reused.
-fn Kitchen.transfer(edit self, from: Str, into: Str, cook: User) {
-  @check_not_cancelled(from)
-  if from == into { fail Refusal.into_itself }
-  if @batch(from).stage is :discarded | :discarded_after_release { fail Refusal.discarded(from) }
-  @check_cooking(into)
-  @add_step(@next_step(:transfer, :batch(from), :batch(into)), cook)
-}
-
-fn Kitchen.clean(edit self, kettle: Str, cook: User) {
-  @check_free(kettle)
-  @add_step(@next_step(:cleaning, :kettle(kettle), :kettle(kettle)), cook)
-}
-
-// Finishes or cancels a batch. Either way, whatever may be in it stays in its kettle, since a
-// cancel neither cleans that nor rules out a pour.
-fn Kitchen.end(edit self, batch: Str, kind: Kind, stage: Stage) {
-  proved require (kind, stage) is (:finish, :finished) | (:cancel, :cancelled)
-
-  @check_cooking(batch)
-  kettle = copy @batch(batch).kettle
-  @add_step(@next_step(kind, :batch(batch), :kettle(kettle)), cook: none)
-  @kettles[kettle] = none
-  @batches[batch] = Batch { kettle, stage }
-}
-
-// Returns a step that may come next. One that has a cook is open until they confirm it. It really
-// happens at some time in between, but is traced from where it was saved. So no step may come in
-// between if their order would matter.
-fn Kitchen.next_step(self, kind: Kind, take from: Place, take into: Place) -> Step {
-  claim succeeds
-    == is_independent(Step { kind, from: old from, into: old into, outcome: :open }, @steps, @open)
-  claim if succeeds {
-    result == Step {
-      kind,
-      from: old from,
-      into: old into,
-      outcome: if kind is :start | :finish | :cancel { :confirmed } else { :open },
-    }
-  }
-
-  step = Step {
-    kind,
-    from,
-    into,
-    outcome: if kind is :start | :finish | :cancel { :confirmed } else { :open },
-  }
-
-  for index, _ in @open {
-    if step.depends_on_order(@steps[index]) { fail Refusal.waiting_for(index + 1) }
-  }
-
-  step
-}
-
-fn Kitchen.add_step(edit self, take step: Step, cook: User?) {
-  proved require is_independent(step, @steps, @open)
-  proved require step.outcome == if cook is none { :confirmed } else { :open }
-  proved require if step.kind is :cleaning | :start { step.from is :kettle(_) }
-  proved require if step.kind == :cleaning { step.into == step.from and cook is not none }
-  proved require if step.into is :batch(name) { @batches.has(name) }
-  claim every place: Place { is_kept(old @timeline(), @timeline(), place) }
-  claim if old step.kind != :cleaning {
-    is_carried(old @timeline(), old step.from, @timeline(), old step.into)
-  }
-
-  claim every source: Place, place: Place {
-    if place != old step.into {
-      may_hold(@timeline(), place, source) == may_hold(old @timeline(), place, source)
-    }
-  }
-
-  claim @steps == old @steps + [old step]
-  claim every index, user in @open {
-    if index < old @steps.size { (old @open).get(index) == user } else { cook == user }
-  }
-
-  claim @order == old @order + [old @steps.size]
-  claim identical(self, Kitchen { ..old self, steps: @steps, order: @order, open: @open })
-
-  if cook is some(user) { @open[@steps.size] = user }
-  @order.push(@steps.size)
-  @steps.push(step)
-}
-
-fn Kitchen.index_of(self, number: StepNumber) -> Size {
-  if number > @steps.size { fail Refusal.unknown("step", "{number}") }
-  number - 1
-}
-
-fn Kitchen.cook_of_open_step(self, index: Size) -> User {
-  step = @steps[index]
-  @open.get(index) else fail Refusal.not_open(index + 1, step.before, step.outcome)
-}
-
-fn Kitchen.confirm(edit self, number: StepNumber, user: User) {
-  index = @index_of(number)
-  if user != @cook_of_open_step(index) { fail Refusal.not_your_step(number) }
-  @close(index, :confirmed)
-}
-
-// A supervisor may do this for a cook who has gone home.
-fn Kitchen.mark_unsure(edit self, number: StepNumber, user: User) {
-  claim every place: Place { is_kept(old @timeline(), @timeline(), place) }
-
-  index = @index_of(number)
-  if user != @cook_of_open_step(index) and not @supervisors.has(user) {
-    fail Refusal.not_your_step(number)
-  }
-
-  @close(index, :unsure)
-}
-
-fn Kitchen.close(edit self, index: Size, outcome: Outcome) {
-  proved require @open.has(index) and outcome is :confirmed | :unsure
-  claim @steps == (old @steps).with_item_at(index, Step { ..old @steps[index], outcome })
-  claim every other, cook in @open { (old @open).get(other) == cook }
-  claim identical(self, Kitchen { ..old self, steps: @steps, open: @open })
-  claim every source: Place, place: Place {
-    if not (outcome == :confirmed and is_cleaning_of(old @steps, index + 1, place)) {
-      may_hold(@timeline(), place, source) == may_hold(old @timeline(), place, source)
-    }
-  } by {
-    if outcome == :confirmed and @steps[index].kind == :cleaning {
-      at = @order.find(index) else 0
-      tracing.cleaning_stays_in_kettle(old @timeline(), @timeline(), at, source, place)
-    } else {
-      tracing.same_effect(old @timeline(), @timeline(), :possible, source, place)
-    }
-  }
-
-  @steps[index].outcome = outcome
-  _ = @open.swap_remove(index)
-}
-
-// The latest ruling stands, and may overturn a cook's word or an earlier ruling.
-fn Kitchen.rule(edit self, number: StepNumber, outcome: Outcome) {
-  proved require outcome is :ruled_in | :ruled_out
-
-  index = @index_of(number)
-  if @steps[index].kind is :finish | :cancel { fail Refusal.nothing_to_rule(number) }
-  if @open.has(index) { fail Refusal.waiting_for(number) }  // Its cook may be about to pour.
-  @steps[index].outcome = outcome
-}
-
-// This rules out the residue that a start would have picked up.
-fn Kitchen.find_clean(edit self, number: StepNumber) {
-  step = @steps[@index_of(number)]
-  if step.kind != :start { fail Refusal.not_a_start(number, step.before) }
-  @rule(number, :ruled_out)
-}
-
-fn Kitchen.withdraw(edit self, lot: Str) {
-  if @approved.swap_remove(lot) is none { fail Refusal.not_approved(lot) }
-  @withdrawn.add(lot)
-}
-
-// A batch has to be finished first, so that each of its jars holds just what it does.
-fn Kitchen.fill(edit self, batch: Str, jars: [Text]) {
-  claim if succeeds { is_filled(old @jars, batch, jars, @jars) }
-  claim if fails { identical(self, old self) }
-  claim identical(self, Kitchen { ..old self, jars: @jars })
-
-  @check_in_stock(batch)
-  var seen = Set<Text>()
-  for jar in jars {
-    if @jars.has(jar) or seen.has(jar) { fail Refusal.name_taken("jar", jar) }
-    seen.add(jar)
-  }
-
-  for jar in jars { @jars[jar] = batch }
-}
-
-fn Kitchen.release(edit self, batch: Str) {
-  @check_in_stock(batch)
-  if @batch(batch).stage == :released { fail Refusal.already_released(batch) }
-  @batches[batch].stage = :released
-}
-
-// This ends a hold or a recall. What the batch passed on to others stays in their traces.
-fn Kitchen.discard(edit self, batch: Str) {
-  @check_in_stock(batch)
-  edit stage = @batches[batch].stage
-  stage = if stage == :released { :discarded_after_release } else { :discarded }
 }
