@@ -1,4 +1,5 @@
 // The state of the kitchen, and the rules for what may be recorded next.
+part kitchen/apply
 part kitchen/batches
 part kitchen/work
 part kitchen/late_steps
@@ -102,6 +103,12 @@ pub fn Kitchen.new() -> Kitchen { Kitchen {} }
 
 // Applies a new record, or fails with the reason that it isn't allowed. `jars_destroyed` is the
 // user's word that a discard is meant to cover jars that were released.
+//
+// `apply` doesn't judge a release, or what was cooking at a
+// late step's place. Those take a pass over every step, which is too slow to repeat for each one in
+// a journal that's being read. It also accepts what older journals have: a name with a hidden
+// character, a start that's ruled out, which means that its kettle was clean, a discard of jars
+// that were released, and a cook's cancel of a batch that something had gone into.
 pub fn Kitchen.admit(edit self, record: Record, jars_destroyed: Bool = false) {
   // **No batch is released with an unapproved possible ingredient.**
   claim if succeeds and record.event is :release(batch) {
@@ -232,257 +239,6 @@ pub fn Kitchen.admit(edit self, record: Record, jars_destroyed: Bool = false) {
   }
 
   @apply(record)
-}
-
-// Applies a record that may be an old one. It doesn't judge a release, or what was cooking at a
-// late step's place. Those take a pass over every step, which is too slow to repeat for each one in
-// a journal that's being read. It also accepts what older journals have: a name with a hidden
-// character, a start that's ruled out, which means that its kettle was clean, a discard of jars
-// that were released, and a cook's cancel of a batch that something had gone into.
-pub fn Kitchen.apply(edit self, record: Record) {
-  // **A possible ingredient stays until a supervisor rules it out.** The only other thing that
-  // removes one is a cleaning that someone vouches for. A cook's only clears that kettle.
-  claim every place: Place {
-    is_kept(old @timeline(), @timeline(), place)
-      or (step_ruled_on(record.event) is not none and (old @supervisors).has(record.user))
-      or (is_sure_late_cleaning(record.event) and (old @supervisors).has(record.user))
-      or (record.event is :confirm(number) and is_cleaning_of(old @steps, number, place))
-  }
-
-  // It's there as soon as it's scanned, and follows each transfer and each use of a kettle.
-  claim if succeeds {
-    match record.event {
-      :pour(batch, lot) => may_hold(@timeline(), :batch(batch), :lot(lot))
-      :transfer(from, into) => is_carried(old @timeline(), :batch(from), @timeline(), :batch(into))
-      :finish(batch) | :cancel(batch, _) => (old @batches).get(batch) is some(cooked)
-        and is_carried(old @timeline(), :batch(batch), @timeline(), :kettle(cooked.kettle))
-      :start(batch, kettle) =>
-        is_carried(old @timeline(), :kettle(kettle), @timeline(), :batch(batch))
-      else => true
-    }
-  }
-
-  // A pour, a transfer or a cleaning only counts as done once someone vouches for that very step.
-  claim every i, step in @steps {
-    if step.kind is :pour | :transfer | :cleaning and step.outcome is :confirmed | :ruled_in {
-      (old @steps).get(i) == step
-        or (record.event is :confirm(number) | :rule_in(number, _) and number == i + 1)
-        or (record.event is :late(entry) and not entry.is_unsure and i == old @steps.size)
-    }
-  } by {
-    cases i < old @steps.size
-  }
-
-  // A ruling on one step settles no other.
-  claim every i, step in @steps {
-    if step.outcome is :ruled_in | :ruled_out and (old @steps).get(i) != step {
-      step_ruled_on(record.event) == i + 1 or (record.event is :late(_) and i == old @steps.size)
-    }
-  }
-
-  // No step is ever dropped or rewritten. Only its outcome changes, by a restart or by a record
-  // that names it, and then to just what that record says.
-  claim @steps.size >= old @steps.size
-  claim every i, step in old @steps {
-    @steps[i] == Step {
-      ..step,
-      outcome: match record.event {
-        :confirm(number) if succeeds and number == i + 1 => :confirmed
-        :unsure(number) if succeeds and number == i + 1 => :unsure
-        :rule_in(number, _) if succeeds and number == i + 1 => :ruled_in
-        :rule_out(number, _) if succeeds and number == i + 1 => :ruled_out
-        :was_clean(number, _) if succeeds and number == i + 1 => :ruled_out
-        else => if step.outcome == :open and record.boot != old @boot {
-          :interrupted
-        } else {
-          step.outcome
-        }
-      },
-    }
-  }
-
-  // A kettle is only found clean at a start.
-  claim if succeeds and record.event is :was_clean(number, _) {
-    @steps.get(number - 1)?.kind == :start
-  }
-
-  // A finish or a cancel is never ruled on.
-  claim if succeeds and step_ruled_on(record.event) is some(number) {
-    @steps.get(number - 1)?.kind is some(:pour | :transfer | :cleaning | :start)
-  }
-
-  // Only a late step can still use a cancelled or a discarded batch.
-  claim every name: Text {
-    if succeeds and names_batch(record.event, name) {
-      (old @batches).get(name)?.stage
-        is not some(:cancelled | :discarded | :discarded_after_release)
-    }
-  }
-
-  // A saved cancel of a batch that's cooking stands, whoever gave it, unless a step was open.
-  claim if record.event is :cancel(name, _)
-      and (old @batches).get(name) is some(batch)
-      and batch.stage == :cooking
-      and is_independent(ending(:cancel, name, batch), old @steps, old @open) {
-    succeeds and @kettles.get(batch.kettle) is some(none)
-  }
-
-  // A record adds the one step that it describes, if any.
-  claim if succeeds and step_of(record.event, @batches) is some(step) {
-    @steps.size == old @steps.size + 1 and @steps.last() == step
-  } else {
-    @steps.size == old @steps.size
-  }
-
-  // A late step goes just before the step that it names, any other goes last, and none changes
-  // places.
-  claim if succeeds and record.event is :late(entry) {
-    (old @order).get(place_of(old self, entry.before)) == entry.before - 1
-      and @order == tracing.inserted(old @order, place_of(old self, entry.before), old @steps.size)
-  } else if @steps.size > old @steps.size {
-    @order == old @order + [old @steps.size]
-  } else {
-    @order == old @order
-  }
-
-  // **A late step leaves everything with just the definite and possible lots that it would have had
-  // if the step had been saved at its place.**
-  claim every certainty: Certainty, source: Place, place: Place {
-    if succeeds and record.event is :late(entry) {
-      tracing.reaches(@timeline(), certainty, source, place)
-        == tracing.reaches(as_if_on_time(old self, entry), certainty, source, place)
-    }
-  } by {
-    if succeeds and record.event is :late(entry) {
-      tracing.same_effect(as_if_on_time(old self, entry), @timeline(), certainty, source, place)
-    }
-  }
-
-  // A step can only be confirmed by the cook who saved it, and before the machine restarts.
-  claim if succeeds and record.event is :confirm(number) {
-    (old @open).get(number - 1) == record.user and record.boot == old @boot
-  }
-
-  claim every index, cook in @open {
-    if index < old @steps.size { (old @open).get(index) == cook } else { cook == record.user }
-  }
-
-  // A jar comes from the batch that it was filled from.
-  claim match record.event {
-    :fill(batch, jars) if succeeds => is_filled(old @jars, batch, jars, @jars)
-    else => identical(@jars, old @jars)
-  }
-
-  // Once a batch has ended, only a ruling or a late step changes what may be in it or its jars.
-  claim every name: Text, source: Place {
-    if (old @batches).get(name) is some(batch)
-        and batch.stage != :cooking
-        and step_ruled_on(record.event) is none
-        and record.event is not :late(_) {
-      may_hold(@timeline(), :batch(name), source) == may_hold(old @timeline(), :batch(name), source)
-    }
-  }
-
-  // A batch is in the kettle that its start named, which is where its residue will be left.
-  claim if succeeds and record.event is :start(batch, kettle) {
-    @batches.get(batch)?.kettle == kettle
-  }
-
-  // A batch only moves on by a record that names it.
-  claim every name: Text {
-    @batches.get(name)?.stage == match record.event {
-      :start(named, _) if succeeds and named == name => some(Stage.cooking)
-      :finish(named) if succeeds and named == name => some(Stage.finished)
-      :cancel(named, _) if succeeds and named == name => some(Stage.cancelled)
-      :release(named) if succeeds and named == name => some(Stage.released)
-      :discard(named, _) if succeeds and named == name => match (old @batches).get(name)?.stage {
-        some(:released) => some(Stage.discarded_after_release)
-        else => some(Stage.discarded)
-      }
-      else => (old @batches).get(name)?.stage
-    }
-  }
-
-  // Only a supervisor's approval or withdrawal changes the approval list, and only for its own lot.
-  claim every lot: Text {
-    @approved.get(lot) == match record.event {
-      :approve(named, certificate) if succeeds and named == lot => some(certificate)
-      :withdraw(named, _) if succeeds and named == lot => none
-      else => (old @approved).get(lot)
-    }
-  }
-
-  // A kettle is only known once it's declared, and a lot only withdrawn once it's approved.
-  claim every name: Text {
-    @kettles.has(name)
-      == ((old @kettles).has(name)
-        or (succeeds and record.event is :add_kettle(added) and added == name))
-  }
-
-  // A lot that has ever been approved stays known.
-  claim every lot: Text {
-    if (old @approved).has(lot) or (old @withdrawn).has(lot) {
-      @approved.has(lot) or @withdrawn.has(lot)
-    }
-  }
-
-  claim every lot in @withdrawn { (old @withdrawn).has(lot) or (old @approved).has(lot) }
-
-  // Only the founding, an appointment or a dismissal changes who is a supervisor.
-  claim every user: User {
-    @supervisors.has(user) == match record.event {
-      :found if succeeds => user == record.user
-      :appoint(named) if succeeds and named == user => true
-      :dismiss(named) if succeeds and named == user => false
-      else => (old @supervisors).has(user)
-    }
-  }
-
-  // A kitchen is only founded once, so nobody can take it over that way.
-  claim if not (old @supervisors).is_empty() {
-    not @supervisors.is_empty() and (fails or record.event != :found)
-  }
-
-  // A record takes a supervisor unless it's listed as a cook's, even if it's of a new kind.
-  claim if succeeds and not (old @supervisors).has(record.user) { is_open_to_cooks(record.event) }
-
-  // A supervisor can always approve a lot, withdraw one that's on the list, or replay a release.
-  claim if (old @supervisors).has(record.user) {
-    match record.event {
-      :approve(_, _) => succeeds
-      :withdraw(lot, _) => succeeds == (old @approved).has(lot)
-      :release(batch) => succeeds == ((old @batches).get(batch)?.stage == :finished)
-      else => true
-    }
-  }
-
-  @notice_boot(record.boot)
-  user = record.user
-  if record.event.needs_supervisor() { @check_supervisor(user) }
-
-  match record.event {
-    :found => @found(user)
-    :appoint(other) => @appoint(other)
-    :dismiss(other) => @dismiss(other)
-    :add_kettle(kettle) => @add_kettle(kettle)
-    :start(batch, kettle) => @start(batch, kettle)
-    :pour(batch, lot) => @pour(batch, lot, user)
-    :transfer(from, into) => @transfer(from, into, user)
-    :clean(kettle) => @clean(kettle, user)
-    :confirm(number) => @confirm(number, user)
-    :unsure(number) => @mark_unsure(number, user)
-    :finish(batch) => @end(batch, :finish, :finished)
-    :cancel(batch, _) => @end(batch, :cancel, :cancelled)
-    :fill(batch, jars) => @fill(batch, jars)
-    :approve(lot, certificate) => @approved[lot] = certificate
-    :withdraw(lot, _) => @withdraw(lot)
-    :rule_in(number, _) => @rule(number, :ruled_in)
-    :rule_out(number, _) => @rule(number, :ruled_out)
-    :was_clean(number, _) => @find_clean(number)
-    :late(entry) => @enter_late(entry)
-    :release(batch) => @release(batch)
-    :discard(batch, _) => @discard(batch)
-  }
 }
 
 // Returns the lots that may be in a batch and aren't on the approval list.
