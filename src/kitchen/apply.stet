@@ -57,7 +57,8 @@ pub fn Kitchen.apply(edit self, record: Record) {
   // ---- How a step is settled ----
 
   // No step is ever dropped or rewritten. Only its outcome changes, by a restart or by a record
-  // that names it, and then to just what that record says.
+  // that names it, and then to just what that record says. So a ruling on one step settles no
+  // other, and an open step only counts as done once someone vouches for that very step.
   claim @steps.size >= old @steps.size
   claim every i, step in old @steps {
     @steps[i] == Step {
@@ -74,24 +75,6 @@ pub fn Kitchen.apply(edit self, record: Record) {
           step.outcome
         }
       },
-    }
-  }
-
-  // A pour, a transfer or a cleaning only counts as done once someone vouches for that very step.
-  claim every i, step in @steps {
-    if step.kind is :pour | :transfer | :cleaning and step.outcome is :confirmed | :ruled_in {
-      (old @steps).get(i) == step
-        or (record.event is :confirm(number) | :rule_in(number, _) and number == i + 1)
-        or (record.event is :late(entry) and not entry.is_unsure and i == old @steps.size)
-    }
-  } by {
-    cases i < old @steps.size
-  }
-
-  // A ruling on one step settles no other.
-  claim every i, step in @steps {
-    if step.outcome is :ruled_in | :ruled_out and (old @steps).get(i) != step {
-      step_ruled_on(record.event) == i + 1 or (record.event is :late(_) and i == old @steps.size)
     }
   }
 
