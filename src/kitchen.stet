@@ -14,7 +14,6 @@ import ./report_rules { is_held }
 import ./steps { Certainty, Kind, Outcome, Place, Step }
 import ./tracing
 
-// In the order that they come, though only a batch that's cooking can be cancelled.
 pub type Stage = cooking | finished | released | discarded | discarded_after_release | cancelled
 pub data Batch { kettle: Text, stage: Stage }
 
@@ -69,33 +68,17 @@ pub type Kitchen {
   claim every method {
     every jar, batch in old @jars { @jars.get(jar) == batch }
   }
-  // A batch is never forgotten, moved to another kettle or sent back to an earlier stage.
+  // A batch is never forgotten or moved to another kettle, and only changes stage in these ways.
   claim every method {
     every name, was in old @batches {
-      @batches.get(name) is some(now)
-        and now.kettle == was.kettle
-        and Int(now.stage) >= Int(was.stage)
-    }
-  }
-  // **A release is never forgotten,** even once the batch is discarded.
-  claim every method {
-    every name, was in old @batches {
-      if was.stage is :released | :discarded_after_release {
-        @batches.get(name)?.stage is some(:released | :discarded_after_release)
+      @batches.get(name) is some(now) and now.kettle == was.kettle and match was.stage {
+        :cooking => now.stage is :cooking | :finished | :cancelled
+        :finished => now.stage is :finished | :released | :discarded
+        // **A release is never forgotten,** even once the batch is discarded.
+        :released => now.stage is :released | :discarded_after_release
+        // These are final. So **a cancelled batch is never released,** before its cancel or after.
+        :discarded | :discarded_after_release | :cancelled => now.stage == was.stage
       }
-    }
-  }
-  // A discard is final.
-  claim every method {
-    every name, was in old @batches {
-      if was.stage is :discarded | :discarded_after_release { @batches.get(name) == was }
-    }
-  }
-  // **A cancelled batch is never released,** before its cancel or after it.
-  claim every method {
-    every name, was in old @batches {
-      was.stage == :cooking
-        or (was.stage == :cancelled) == (@batches.get(name)?.stage == :cancelled)
     }
   }
 
