@@ -5,6 +5,7 @@ part kitchen/work
 part kitchen/late_steps
 part kitchen/lists
 part kitchen/name_checks
+part kitchen/promises
 part kitchen/specs
 
 import ./names { Noun }
