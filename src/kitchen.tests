@@ -36,10 +36,10 @@ test "a kettle holds one batch, and names aren't guessed or reused" {
   var kitchen = busy_kitchen()
   expect kitchen.tell(cook, :start("C", "K1")) fails :kettle_in_use("K1", "A")
   expect kitchen.tell(cook, :clean("K1")) fails :kettle_in_use("K1", "A")
-  expect kitchen.tell(cook, :start("C", "k3")) fails :unknown("kettle", "k3")
-  expect kitchen.tell(supervisor, :add_kettle("K1")) fails :name_taken("kettle", "K1")
+  expect kitchen.tell(cook, :start("C", "k3")) fails :unknown(:kettle, "k3")
+  expect kitchen.tell(supervisor, :add_kettle("K1")) fails :name_taken(:kettle, "K1")
   kitchen.tell(cook, :finish("A"))
-  expect kitchen.tell(cook, :start("A", "K1")) fails :name_taken("batch", "A")
+  expect kitchen.tell(cook, :start("A", "K1")) fails :name_taken(:batch, "A")
   kitchen.tell(cook, :start("C", "K1"))
 }
 
@@ -49,14 +49,14 @@ test "a finished batch takes nothing in, but its leftovers can be used" {
   expect kitchen.tell(cook, :pour("A", "salt")) fails :already_finished("A")
   expect kitchen.tell(cook, :transfer("B", "A")) fails :already_finished("A")
   expect kitchen.tell(cook, :transfer("B", "B")) fails :into_itself
-  expect kitchen.tell(cook, :transfer("Z", "B")) fails :unknown("batch", "Z")
+  expect kitchen.tell(cook, :transfer("Z", "B")) fails :unknown(:batch, "Z")
   kitchen.tell(cook, :transfer("A", "B"))
 }
 
 test "a step is confirmed once, by its own cook" {
   var kitchen = busy_kitchen()
   kitchen.tell(cook, :pour("A", "salt"))
-  expect kitchen.tell(cook, :confirm(4)) fails :unknown("step", "4")
+  expect kitchen.tell(cook, :confirm(4)) fails :unknown_step(4)
   expect kitchen.tell(supervisor, :confirm(3)) fails :not_your_step(3)
   expect kitchen.tell(other_cook, :unsure(3)) fails :not_your_step(3)
   kitchen.tell(cook, :confirm(3))
@@ -143,7 +143,7 @@ test "only a supervisor finds a kettle clean, and only at a start" {
     expect kitchen.tell(supervisor, :was_clean(number, "swabbed")) fails :not_a_start(_, none)
   }
 
-  expect kitchen.tell(supervisor, :was_clean(7, "swabbed")) fails :unknown("step", "7")
+  expect kitchen.tell(supervisor, :was_clean(7, "swabbed")) fails :unknown_step(7)
   expect kitchen.tell(cook, :was_clean(1, "swabbed")) fails :not_supervisor(2)
   kitchen.tell(supervisor, :was_clean(1, "swabbed"))
   expect kitchen.tell(supervisor, :rule_out(each(1, 2), "wrong kettle")) fails :is_a_start(_)
@@ -153,9 +153,9 @@ test "a jar is filled once, from a finished batch" {
   var kitchen = busy_kitchen()
   expect kitchen.tell(cook, :fill("A", ["J1"])) fails :still_cooking("A")
   kitchen.tell(cook, :finish("A"))
-  expect kitchen.tell(cook, :fill("A", ["J1", "J1"])) fails :name_taken("jar", "J1")
+  expect kitchen.tell(cook, :fill("A", ["J1", "J1"])) fails :name_taken(:jar, "J1")
   kitchen.tell(cook, :fill("A", ["J1"]))
-  expect kitchen.tell(cook, :fill("A", ["J2", "J1"])) fails :name_taken("jar", "J1")
+  expect kitchen.tell(cook, :fill("A", ["J2", "J1"])) fails :name_taken(:jar, "J1")
   expect kitchen.jars.keys() == ["J1"]
 }
 
@@ -176,20 +176,20 @@ test "a discarded batch keeps its name, and so do its jars" {
   kitchen.tell(cook, :fill("A", ["J1"]))
   kitchen.tell(supervisor, :discard("A", "burnt"))
   expect kitchen.jars.get("J1") == "A"
-  expect kitchen.tell(cook, :fill("B", ["J1"])) fails :name_taken("jar", "J1")
-  expect kitchen.tell(cook, :start("A", "K1")) fails :name_taken("batch", "A")
+  expect kitchen.tell(cook, :fill("B", ["J1"])) fails :name_taken(:jar, "J1")
+  expect kitchen.tell(cook, :start("A", "K1")) fails :name_taken(:batch, "A")
 }
 
 test "any cook can cancel an empty batch, but only while it's cooking" {
   var kitchen = busy_kitchen()
-  expect kitchen.tell(cook, :cancel("Z", "mistyped")) fails :unknown("batch", "Z")
+  expect kitchen.tell(cook, :cancel("Z", "mistyped")) fails :unknown(:batch, "Z")
   for event in [Event.finish("B"), :release("B"), :discard("B", "burnt")] {
     kitchen.tell(supervisor, event)
     expect kitchen.tell(cook, :cancel("B", "mistyped")) fails :already_finished("B")
   }
 
   kitchen.tell(other_cook, :cancel("A", "mistyped"))
-  expect kitchen.tell(cook, :start("A", "K1")) fails :name_taken("batch", "A")
+  expect kitchen.tell(cook, :start("A", "K1")) fails :name_taken(:batch, "A")
   kitchen.tell(cook, each(Event.start("C", "K1"), Event.clean("K1")))
 }
 
@@ -289,13 +289,13 @@ test "a late step gets the next number, and goes just before the step that it na
 test "a late step is a supervisor's, names what's known, and is never open" {
   var kitchen = busy_kitchen()
   expect kitchen.tell(cook, late(:pour("A", "soy"), 1)) fails :not_supervisor(2)
-  expect kitchen.tell(supervisor, late(:pour("A", "soy"), 3)) fails :unknown("step", "3")
-  expect kitchen.tell(supervisor, late(:clean("K9"), 2)) fails :unknown("kettle", "K9")
+  expect kitchen.tell(supervisor, late(:pour("A", "soy"), 3)) fails :unknown_step(3)
+  expect kitchen.tell(supervisor, late(:clean("K9"), 2)) fails :unknown(:kettle, "K9")
   expect kitchen.tell(supervisor, late(:transfer("A", "A"), 2)) fails :into_itself
   expect kitchen.tell(supervisor, late(:transfer("Z", "Z"), 2)) fails :into_itself
   for work in [Work.pour("Z", "soy"), :transfer("Z", "A"), :transfer("A", "Z")] {
     for before in [2, 3] {
-      expect kitchen.tell(supervisor, late(work, before)) fails :unknown("batch", "Z")
+      expect kitchen.tell(supervisor, late(work, before)) fails :unknown(:batch, "Z")
     }
   }
 

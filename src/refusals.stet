@@ -7,8 +7,9 @@ pub type Refusal =
   | not_supervisor(user: Int)
   | already_supervisor(user: Int)
   | last_supervisor
-  | unknown(noun: Text, name: Text)
-  | name_taken(noun: Text, name: Text)
+  | unknown(noun: Noun, name: Text)
+  | unknown_step(step: Int)
+  | name_taken(noun: Noun, name: Text)
   | hidden_character(noun: Noun, character: Char)
   | kettle_in_use(kettle: Text, batch: Text)
   | already_finished(batch: Text)
@@ -42,8 +43,9 @@ pub fn Refusal.message(self) -> Text {
     :not_supervisor(user) => "user {user} isn't a supervisor"
     :already_supervisor(user) => "user {user} is already a supervisor"
     :last_supervisor => "the kitchen would have no supervisor left"
-    :unknown(noun, name) => "the journal has no {noun} {name}"
-    :name_taken(noun, name) => "there's already a {noun} {name}"
+    :unknown(noun, name) => "the journal has no {noun.name} {name}"
+    :unknown_step(step) => "the journal has no step {step}"
+    :name_taken(noun, name) => "there's already a {noun.name} {name}"
     :hidden_character(noun, character) =>
       "that {noun.name} name has an invisible character or an unusual space, "
         + "U+{Int(character).hex(4).upper_ascii()}, so type it again"

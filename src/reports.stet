@@ -35,7 +35,7 @@ pub fn of_jar(kitchen: Kitchen, jar: Str) -> Report {
   }
 
   kitchen.check_name(:jar, jar)
-  batch = kitchen.jars.get(jar) else fail Refusal.unknown("jar", jar)
+  batch = kitchen.jars.get(jar) else fail Refusal.unknown(:jar, jar)
   var report = contents(kitchen, batch)
   report.opening = "jar {jar} was filled from {report.opening}"
   report
@@ -117,7 +117,7 @@ pub fn of_lot(kitchen: Kitchen, lot: Str) -> Report {
   }
 
   kitchen.check_name(:lot, lot)
-  if not kitchen.knows(:lot, lot) { fail Refusal.unknown("lot", lot) }
+  if not kitchen.knows(:lot, lot) { fail Refusal.unknown(:lot, lot) }
 
   source = Place.lot(lot)
   possible = tracing.downstream(kitchen.steps, kitchen.order, :possible, Set.of([source]))

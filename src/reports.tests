@@ -311,7 +311,7 @@ fn expect_same_reports(kitchen: Kitchen, named: Set<Text>) {
     if named.has(lot) {
       expect of_lot(kitchen, lot).text() == model.spread(lot)
     } else {
-      expect of_lot(kitchen, lot) fails :unknown("lot", _)
+      expect of_lot(kitchen, lot) fails :unknown(:lot, _)
     }
   }
 }

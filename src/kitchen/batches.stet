@@ -2,7 +2,7 @@
 part of kitchen
 
 fn Kitchen.start(edit self, batch: Str, kettle: Str) {
-  if @batches.has(batch) { fail Refusal.name_taken("batch", batch) }
+  if @batches.has(batch) { fail Refusal.name_taken(:batch, batch) }
   @check_free(kettle)
   step = @next_step(:start, :kettle(kettle), :batch(batch))
   @batches[batch] = Batch { kettle, stage: :cooking }
@@ -31,7 +31,7 @@ fn Kitchen.fill(edit self, batch: Str, jars: [Text]) {
   @check_in_stock(batch)
   var seen = Set<Text>()
   for jar in jars {
-    if @jars.has(jar) or seen.has(jar) { fail Refusal.name_taken("jar", jar) }
+    if @jars.has(jar) or seen.has(jar) { fail Refusal.name_taken(:jar, jar) }
     seen.add(jar)
   }
 
@@ -52,11 +52,11 @@ fn Kitchen.discard(edit self, batch: Str) {
 }
 
 pub fn Kitchen.batch(self, name: Str) -> read Batch {
-  @batches.get(name) else fail Refusal.unknown("batch", name)
+  @batches.get(name) else fail Refusal.unknown(:batch, name)
 }
 
 fn Kitchen.check_free(self, kettle: Str) {
-  contents = @kettles.get(kettle) else fail Refusal.unknown("kettle", kettle)
+  contents = @kettles.get(kettle) else fail Refusal.unknown(:kettle, kettle)
   if contents is some(batch) { fail Refusal.kettle_in_use(kettle, batch) }
 }
 

@@ -66,7 +66,7 @@ fn Kitchen.late_step(self, entry: LateEntry) -> Step {
       Step { kind: :transfer, from: :batch(from), into: :batch(into), outcome, before }
     }
     :clean(kettle) => {
-      if not @kettles.has(kettle) { fail Refusal.unknown("kettle", kettle) }
+      if not @kettles.has(kettle) { fail Refusal.unknown(:kettle, kettle) }
       Step { kind: :cleaning, from: :kettle(kettle), into: :kettle(kettle), outcome, before }
     }
   }

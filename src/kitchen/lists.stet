@@ -23,7 +23,7 @@ fn Kitchen.check_supervisor(self, user: User) {
 
 // Kettles are declared, because a mistyped name would otherwise pass for a new, clean kettle.
 fn Kitchen.add_kettle(edit self, kettle: Str) {
-  if @kettles.has(kettle) { fail Refusal.name_taken("kettle", kettle) }
+  if @kettles.has(kettle) { fail Refusal.name_taken(:kettle, kettle) }
   @kettles[kettle] = none
 }
 

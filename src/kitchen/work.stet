@@ -171,7 +171,7 @@ fn Kitchen.find_clean(edit self, number: StepNumber) {
 }
 
 fn Kitchen.index_of(self, number: StepNumber) -> Size {
-  if number > @steps.size { fail Refusal.unknown("step", "{number}") }
+  if number > @steps.size { fail Refusal.unknown_step(number) }
   number - 1
 }
 
