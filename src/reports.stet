@@ -383,7 +383,7 @@ fn doubts(steps: [Step], route: [Size]) -> List<Text> {
     match step.kind {
       :finish | :cancel => residue_of[step.into] = step.from
       :start => if residue_of.get(step.from) is some(batch) {
-        title = wording.step_title(steps, index + 1)
+        title = wording.step_title(steps, index)
         lines.push("{title}: no confirmed cleaning since {wording.place_name(batch)}")
       }
       :pour | :transfer => if step.outcome.is_unsettled() { lines.push(step_line(steps, index)) }

@@ -41,13 +41,15 @@ fn Model.of(kitchen: Kitchen) -> Model {
     exposed = model.load(step.from).possible
     model.follow(number, step)
     if step.before is none { continue }
-    line = "{wording.step_title(kitchen.steps, number)}: {step.outcome.words()}"
+    line = "{model.title(number)}: {step.outcome.words()}"
     model.late.push(Mention { number, line, exposed })
     model.loads.get_or_insert(step.into, Load {}).late.add(number)
   }
 
   model
 }
+
+fn Model.title(self, number: Int) -> Text { wording.step_title(@kitchen.steps, number - 1) }
 
 fn Model.load(self, place: Place) -> Load {
   if place is :lot(lot) {
@@ -87,7 +89,7 @@ fn Model.follow(edit self, number: Int, step: Step) {
   }
 
   if reason is some(words) {
-    line = "{wording.step_title(@kitchen.steps, number)}: {words}"
+    line = "{@title(number)}: {words}"
     @doubts.push(Mention { number, line, exposed: from.possible })
     into.doubts.add(number)
   }
@@ -178,7 +180,7 @@ fn Model.holds(self) -> Text {
 
   var others = List<Text>()
   for (number, step) in in_kitchen_order(@kitchen) {
-    line = "{wording.step_title(@kitchen.steps, number)}: {step.outcome.words()}"
+    line = "{@title(number)}: {step.outcome.words()}"
     if step.outcome is :open | :interrupted | :unsure and not behind.has(line) { others.push(line) }
   }
 

@@ -1,7 +1,7 @@
 // Puts records and steps into words.
 import time
 import ./kitchen { Kitchen }
-import ./records { Event, LateEntry, Record }
+import ./records { Event, LateEntry, Record, StepNumber }
 import ./report_rules { is_tainted }
 import ./reports
 import ./steps { Place, Step, step_name }
@@ -14,8 +14,8 @@ pub fn place_name(place: Place) -> Text {
   }
 }
 
-pub fn step_title(steps: [Step], number: Int) -> Text {
-  step = steps[number - 1]
+pub fn step_title(steps: [Step], index: Size) -> Text {
+  step = steps[index]
   (from, into) = (place_name(step.from), place_name(step.into))
   what = match step.kind {
     :pour => "pour {from} into {into}"
@@ -26,42 +26,44 @@ pub fn step_title(steps: [Step], number: Int) -> Text {
     :cleaning => "clean {from}"
   }
 
-  "{step_name(number, step.before)}: {what}"
+  "{step_name(index + 1, step.before)}: {what}"
 }
 
 // A step with its state.
 pub fn step_line(steps: [Step], index: Size) -> Text {
-  "{step_title(steps, index + 1)}: {steps[index].outcome.words()}"
+  "{step_title(steps, index)}: {steps[index].outcome.words()}"
 }
 
 // Describes an event, given the kitchen just after it.
 fn describe(event: Event, kitchen: Kitchen) -> Text {
   steps = kitchen.steps
+  last = steps.size - 1
   match event {
     :found => "began the journal"
     :appoint(user) => "appointed user {user} as a supervisor"
     :dismiss(user) => "dismissed user {user} as a supervisor"
     :add_kettle(kettle) => "added kettle {kettle}"
-    :start(_, _) | :pour(_, _) | :transfer(_, _) | :clean(_) | :finish(_) =>
-      step_title(steps, steps.size)
-    :cancel(_, reason) => "{step_title(steps, steps.size)} ({reason})"
-    :late(entry) => "{step_line(steps, steps.size - 1)} ({entry.reason})"
-    :confirm(number) => "confirmed {step_title(steps, number)}"
-    :unsure(number) => "unsure of {step_title(steps, number)}"
+    :start(_, _) | :pour(_, _) | :transfer(_, _) | :clean(_) | :finish(_) => step_title(steps, last)
+    :cancel(_, reason) => "{step_title(steps, last)} ({reason})"
+    :late(entry) => "{step_line(steps, last)} ({entry.reason})"
+    :confirm(number) => "confirmed {step_settled(steps, number)}"
+    :unsure(number) => "unsure of {step_settled(steps, number)}"
     :fill(batch, jars) => "filled from batch {batch}: {jars.join(", ")}"
     :approve(lot, certificate) => "approved lot {lot} ({certificate})"
     :withdraw(lot, reason) => "withdrew lot {lot} ({reason})"
-    :rule_in(number, reason) => "ruled in {subject_of_ruling(steps, number)} ({reason})"
+    :rule_in(number, reason) => "ruled in {step_settled(steps, number)} ({reason})"
     :rule_out(number, reason) | :was_clean(number, reason) =>
-      "ruled out {subject_of_ruling(steps, number)} ({reason})"
+      "ruled out {step_settled(steps, number)} ({reason})"
     :release(batch) => "released batch {batch}"
     :discard(batch, reason) => "discarded batch {batch} ({reason})"
   }
 }
 
-fn subject_of_ruling(steps: [Step], number: Int) -> Text {
-  title = step_title(steps, number)
-  if steps[number - 1].kind == :start { "residue at {title}" } else { title }
+// What a confirmation or a ruling is about. At a start, there's only the residue to settle.
+fn step_settled(steps: [Step], number: StepNumber) -> Text {
+  index = number - 1
+  title = step_title(steps, index)
+  if steps[index].kind == :start { "residue at {title}" } else { title }
 }
 
 pub fn history_line(record: Record, kitchen: Kitchen) -> Text {
@@ -127,7 +129,7 @@ fn reminders(event: Event, kitchen: Kitchen) -> Text {
   for index in kitchen.order {
     step = kitchen.steps[index]
     if step.kind == :transfer and step.outcome is :interrupted | :unsure and step.from == source {
-      title = step_title(kitchen.steps, index + 1)
+      title = step_title(kitchen.steps, index)
       text += "In doubt: {title}. If it's still to be done, save it again.\n"
     }
   }
