@@ -9,7 +9,7 @@ part kitchen/promises
 part kitchen/specs
 
 import ./names { Noun }
-import ./records { Event, LateEntry, Record, StepNumber, User, Work }
+import ./records { Event, Label, LateEntry, Record, StepNumber, User, Work }
 import ./refusals { Refusal }
 import ./report_rules { is_held }
 import ./steps { Certainty, Kind, Outcome, Place, Step }

@@ -117,7 +117,7 @@ pub fn of_lot(kitchen: Kitchen, lot: Str) -> Report {
   }
 
   kitchen.check_name(:lot, lot)
-  if not kitchen.knows(:lot, lot) { fail Refusal.unknown(:lot, lot) }
+  kitchen.check_known(:lot, lot)
 
   source = Place.lot(lot)
   possible = tracing.downstream(kitchen.steps, kitchen.order, :possible, Set.of([source]))

@@ -1,5 +1,5 @@
 // The steps by which ingredients move around the kitchen.
-import ./records { StepNumber }
+import ./records { StepNumber, Work }
 
 // Anything that an ingredient can be in.
 pub type Place = lot(Text) | batch(Text) | kettle(Text)
@@ -27,6 +27,27 @@ pub data Step {
   into: Place,
   outcome: Outcome,
   before: StepNumber? = none,  // if it was entered late, the step that it was put before
+}
+
+// The step that some work stands for, whether a cook saves it on time or it's entered late.
+pub fn Step.of(take work: Work, outcome: Outcome, before: StepNumber? = none) -> Step {
+  match take work {
+    :pour(batch, lot) => Step { kind: :pour, from: :lot(lot), into: :batch(batch), outcome, before }
+    :transfer(from, into) => Step {
+      kind: :transfer,
+      from: :batch(from),
+      into: :batch(into),
+      outcome,
+      before,
+    }
+    :clean(kettle) => Step {
+      kind: :cleaning,
+      from: :kettle(kettle),
+      into: :kettle(kettle),
+      outcome,
+      before,
+    }
+  }
 }
 
 pub type Certainty = definite | possible

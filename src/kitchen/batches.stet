@@ -4,7 +4,8 @@ part of kitchen
 fn Kitchen.start(edit self, batch: Str, kettle: Str) {
   if @batches.has(batch) { fail Refusal.name_taken(:batch, batch) }
   @check_free(kettle)
-  step = @next_step(:start, :kettle(kettle), :batch(batch))
+  step = Step { kind: :start, from: :kettle(kettle), into: :batch(batch), outcome: :confirmed }
+  @check_may_come_next(step)
   @batches[batch] = Batch { kettle, stage: :cooking }
   @kettles[kettle] = batch
   @add_step(step, cook: none)
@@ -17,7 +18,9 @@ fn Kitchen.end(edit self, batch: Str, kind: Kind, stage: Stage) {
 
   @check_cooking(batch)
   kettle = copy @batch(batch).kettle
-  @add_step(@next_step(kind, :batch(batch), :kettle(kettle)), cook: none)
+  step = Step { kind, from: :batch(batch), into: :kettle(kettle), outcome: :confirmed }
+  @check_may_come_next(step)
+  @add_step(step, cook: none)
   @kettles[kettle] = none
   @batches[batch] = Batch { kettle, stage }
 }

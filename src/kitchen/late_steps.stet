@@ -34,7 +34,8 @@ fn Kitchen.enter_late(edit self, entry: LateEntry) {
     }
   }
 
-  step = @late_step(entry)
+  @check_makes_sense(entry.work)
+  step = late_step(entry)
   at = @position(@index_of(entry.before))
   for index, _ in @open {
     if step.depends_on_order(@steps[index]) and @position(index) < at {
@@ -50,25 +51,20 @@ fn Kitchen.enter_late(edit self, entry: LateEntry) {
   @steps.push(step)
 }
 
-// Returns the step that a late entry stands for, if its names are known.
-fn Kitchen.late_step(self, entry: LateEntry) -> Step {
-  outcome: Outcome = if entry.is_unsure { :unsure } else { :ruled_in }
-  before = entry.before
-  match entry.work {
-    :pour(batch, lot) => {
-      _ = @batch(batch)
-      Step { kind: :pour, from: :lot(lot), into: :batch(batch), outcome, before }
-    }
+fn late_step(entry: LateEntry) -> Step {
+  Step.of(entry.work, if entry.is_unsure { :unsure } else { :ruled_in }, entry.before)
+}
+
+// Refuses work that couldn't have been done at any place.
+fn Kitchen.check_makes_sense(self, work: Work) {
+  match work {
+    :pour(batch, _) => @check_known(:batch, batch)
     :transfer(from, into) => {
       if from == into { fail Refusal.into_itself }
-      _ = @batch(from)
-      _ = @batch(into)
-      Step { kind: :transfer, from: :batch(from), into: :batch(into), outcome, before }
+      @check_known(:batch, from)
+      @check_known(:batch, into)
     }
-    :clean(kettle) => {
-      if not @kettles.has(kettle) { fail Refusal.unknown(:kettle, kettle) }
-      Step { kind: :cleaning, from: :kettle(kettle), into: :kettle(kettle), outcome, before }
-    }
+    :clean(kettle) => @check_known(:kettle, kettle)
   }
 }
 
@@ -86,7 +82,8 @@ fn Kitchen.position(self, index: Size) -> Size {
 fn Kitchen.check_was_possible(self, entry: LateEntry) {
   claim if succeeds { was_possible(entry.work, steps_before(self, entry.before)) }
 
-  step = @late_step(entry)
+  @check_makes_sense(entry.work)
+  step = late_step(entry)
   earlier = @order[..@position(@index_of(entry.before))]
   starts = earlier.filter(index => @steps[index].kind == :start).map(index => copy @steps[index])
   ends = earlier.filter(index => @steps[index].kind is :finish | :cancel)

@@ -2,7 +2,7 @@
 part of kitchen
 
 // Whether the journal has ever had this name for this kind of thing.
-pub fn Kitchen.knows(self, noun: Noun, name: Str) -> Bool {
+fn Kitchen.knows(self, noun: Noun, name: Str) -> Bool {
   match noun {
     :lot =>
       @approved.has(name) or @withdrawn.has(name) or @steps.any(step => step.from == :lot(name))
@@ -10,6 +10,10 @@ pub fn Kitchen.knows(self, noun: Noun, name: Str) -> Bool {
     :kettle => @kettles.has(name)
     :jar => @jars.has(name)
   }
+}
+
+pub fn Kitchen.check_known(self, noun: Noun, name: Str) {
+  if not @knows(noun, name) { fail Refusal.unknown(noun, name) }
 }
 
 // Refuses a name with a hidden character, unless the journal already has it for this kind of thing.

@@ -4,55 +4,43 @@ part of kitchen
 // ---- Saving a step ----
 
 // An unapproved lot is recorded like any other, since it may be in the kettle already.
-fn Kitchen.pour(edit self, batch: Str, lot: Str, cook: User) {
+fn Kitchen.pour(edit self, batch: Label, lot: Label, cook: User) {
   claim if succeeds { may_hold(@timeline(), :batch(batch), :lot(lot)) }
 
   proof tracing.lot_holds_itself(@timeline(), :lot(lot))
   @check_cooking(batch)
-  @add_step(@next_step(:pour, :lot(lot), :batch(batch)), cook)
+  step = Step.of(:pour(batch, lot), :open)
+  @check_may_come_next(step)
+  @add_step(step, cook)
 }
 
 // The source may be finished, which is how a leftover is reused.
-fn Kitchen.transfer(edit self, from: Str, into: Str, cook: User) {
+fn Kitchen.transfer(edit self, from: Label, into: Label, cook: User) {
   @check_not_cancelled(from)
   if from == into { fail Refusal.into_itself }
   if @batch(from).stage is :discarded | :discarded_after_release { fail Refusal.discarded(from) }
   @check_cooking(into)
-  @add_step(@next_step(:transfer, :batch(from), :batch(into)), cook)
+  step = Step.of(:transfer(from, into), :open)
+  @check_may_come_next(step)
+  @add_step(step, cook)
 }
 
-fn Kitchen.clean(edit self, kettle: Str, cook: User) {
+fn Kitchen.clean(edit self, kettle: Label, cook: User) {
   @check_free(kettle)
-  @add_step(@next_step(:cleaning, :kettle(kettle), :kettle(kettle)), cook)
+  step = Step.of(:clean(kettle), :open)
+  @check_may_come_next(step)
+  @add_step(step, cook)
 }
 
-// Returns a step that may come next. One that has a cook is open until they confirm it. It really
-// happens at some time in between, but is traced from where it was saved. So no step may come in
-// between if their order would matter.
-fn Kitchen.next_step(self, kind: Kind, take from: Place, take into: Place) -> Step {
-  claim succeeds
-    == is_independent(Step { kind, from: old from, into: old into, outcome: :open }, @steps, @open)
-  claim if succeeds {
-    result == Step {
-      kind,
-      from: old from,
-      into: old into,
-      outcome: if kind is :start | :finish | :cancel { :confirmed } else { :open },
-    }
-  }
-
-  step = Step {
-    kind,
-    from,
-    into,
-    outcome: if kind is :start | :finish | :cancel { :confirmed } else { :open },
-  }
+// A step that has a cook is open until they confirm it. It really happens at some time in between,
+// but is traced from where it was saved. So no step may come in between if their order would
+// matter.
+fn Kitchen.check_may_come_next(self, step: Step) {
+  claim succeeds == is_independent(step, @steps, @open)
 
   for index, _ in @open {
     if step.depends_on_order(@steps[index]) { fail Refusal.waiting_for(index + 1) }
   }
-
-  step
 }
 
 fn Kitchen.add_step(edit self, take step: Step, cook: User?) {
