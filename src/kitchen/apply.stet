@@ -61,8 +61,8 @@ pub fn Kitchen.apply(edit self, record: Record) {
     :clean(kettle) => @clean(kettle, user)
     :confirm(number) => @confirm(number, user)
     :unsure(number) => @mark_unsure(number, user)
-    :finish(batch) => @end(batch, :finish, :finished)
-    :cancel(batch, _) => @end(batch, :cancel, :cancelled)
+    :finish(batch) => @end(batch, :finish)
+    :cancel(batch, _) => @end(batch, :cancel)
     :fill(batch, jars) => @fill(batch, jars)
     :approve(lot, certificate) => @approved[lot] = certificate
     :withdraw(lot, _) => @withdraw(lot)

@@ -11,18 +11,22 @@ fn Kitchen.start(edit self, batch: Str, kettle: Str) {
   @add_step(step, cook: none)
 }
 
+// The two ways that a batch stops cooking, each with the step that it adds and the stage after it.
+table Ending | kind: Kind | stage: Stage {
+  finish     | :finish    | :finished
+  cancel     | :cancel    | :cancelled
+}
+
 // Finishes or cancels a batch. Either way, whatever may be in it stays in its kettle, since a
 // cancel neither cleans that nor rules out a pour.
-fn Kitchen.end(edit self, batch: Str, kind: Kind, stage: Stage) {
-  proved require (kind, stage) is (:finish, :finished) | (:cancel, :cancelled)
-
+fn Kitchen.end(edit self, batch: Str, how: Ending) {
   @check_cooking(batch)
   kettle = copy @batch(batch).kettle
-  step = Step { kind, from: :batch(batch), into: :kettle(kettle), outcome: :confirmed }
+  step = Step { kind: how.kind, from: :batch(batch), into: :kettle(kettle), outcome: :confirmed }
   @check_may_come_next(step)
   @add_step(step, cook: none)
   @kettles[kettle] = none
-  @batches[batch] = Batch { kettle, stage }
+  @batches[batch] = Batch { kettle, stage: how.stage }
 }
 
 // A batch has to be finished first, so that each of its jars holds just what it does.
