@@ -1,4 +1,5 @@
 // The state of the kitchen, and the rules for what may be recorded next.
+part kitchen/admit
 part kitchen/apply
 part kitchen/batches
 part kitchen/work
@@ -85,146 +86,6 @@ pub type Kitchen {
 
 pub fn Kitchen.new() -> Kitchen { Kitchen {} }
 
-// Applies a new record, or fails with the reason that it isn't allowed. `jars_destroyed` is the
-// user's word that a discard is meant to cover jars that were released.
-//
-// `apply` doesn't judge a release, or what was cooking at a
-// late step's place. Those take a pass over every step, which is too slow to repeat for each one in
-// a journal that's being read. It also accepts what older journals have: a name with a hidden
-// character, a start that's ruled out, which means that its kettle was clean, a discard of jars
-// that were released, and a cook's cancel of a batch that something had gone into.
-pub fn Kitchen.admit(edit self, record: Record, jars_destroyed: Bool = false) {
-  // **No batch is released with an unapproved possible ingredient.**
-  claim if succeeds and record.event is :release(batch) {
-    every lot: Text {
-      if may_hold(@timeline(), :batch(batch), :lot(lot)) { @approved.has(lot) }
-    }
-  }
-
-  // A supervisor can always release a finished batch whose possible lots are all approved.
-  claim if record.event is :release(batch)
-      and (old @supervisors).has(record.user)
-      and (old @batches).get(batch)?.stage == :finished
-      and (old self).unapproved_in(batch).is_empty() {
-    succeeds
-  }
-
-  // Nothing else releases a batch.
-  claim every name, batch in @batches {
-    if batch.stage == :released and (old @batches).get(name)?.stage != :released {
-      succeeds and record.event is :release(released) and released == name
-    }
-  }
-
-  // **Only a supervisor can take a batch off the holds once something has gone into it.**
-  claim every name: Text {
-    if is_held(old self, name) and was_added_to(old @steps, name) and not is_held(self, name) {
-      (old @supervisors).has(record.user)
-    }
-  }
-
-  // Nor can a cook cancel such a batch while it isn't held.
-  claim if succeeds and record.event is :cancel(name, _) and was_added_to(old @steps, name) {
-    (old @supervisors).has(record.user)
-  }
-
-  // Any other cancel of a batch that's cooking is accepted, unless it has to wait for an open step.
-  claim if record.event is :cancel(name, _)
-      and (old @batches).get(name) is some(batch)
-      and batch.stage == :cooking
-      and is_independent(ending(:cancel, name, batch), old @steps, old @open)
-      and ((old @supervisors).has(record.user) or not was_added_to(old @steps, name)) {
-    succeeds
-  }
-
-  // **A jar that was released stays open to recall, until someone says that it was destroyed.**
-  claim every _, name in old @jars {
-    if (old @batches).get(name)?.stage == :released and not jars_destroyed {
-      @batches.get(name)?.stage == :released
-    }
-  }
-
-  // A supervisor needn't say that of any other batch.
-  claim if record.event is :discard(batch, _) and (old @supervisors).has(record.user) {
-    succeeds == match (old @batches).get(batch)?.stage {
-      some(:finished) => true
-      some(:released) => jars_destroyed or every _, from in old @jars { from != batch }
-      else => false
-    }
-  }
-
-  // **A residue only leaves a kettle when someone vouches that it was cleaned or was clean, or
-  // rules out a step that brought it.** The same goes for what's in a batch.
-  claim every source: Place, place: Place {
-    if may_hold(old @timeline(), place, source) and not may_hold(@timeline(), place, source) {
-      accounts_for(record.event, old self, source)
-    }
-  } by {
-    if not accounts_for(record.event, old self, source) {
-      if succeeds and record.event is :late(entry) {
-        at = place_of(old self, entry.before)
-        tracing.insertion_loses_nothing(
-          old @timeline(),
-          at,
-          as_if_on_time(old self, entry)[at],
-          source,
-          place,
-        )
-      } else if @steps.size == old @steps.size {
-        prove @order == old @order
-        prove every at in 0..@order.size {
-          if may_hold((old @timeline())[..at], (old @timeline())[at].from, source) {
-            kind_met(old self, @order[at] + 1, source) == (old @timeline())[at].kind
-          }
-        }
-
-        tracing.only_lost_where_met(old @timeline(), @timeline(), source, place)
-      }
-    }
-  }
-
-  // A late step is only accepted at a place where it could have been done.
-  claim if succeeds and record.event is :late(entry) {
-    was_possible(entry.work, steps_before(old self, entry.before))
-  }
-
-  // No record brings in a name that has a hidden character.
-  claim every noun: Noun, name: Text {
-    if looks_like_another(name) and has_name(self, noun, name) { has_name(old self, noun, name) }
-  }
-
-  // A new record does just what it will do when it's replayed, so `apply`'s claims hold here too.
-  claim if succeeds { identical(self, replayed(old self, record)) }
-
-  @check_names(record.event)
-  if record.event is :release(batch) {
-    @check_not_cancelled(batch)  // It isn't held, whatever may be in it.
-    lots = @unapproved_in(batch)
-    if not lots.is_empty() { fail Refusal.held(batch, lots) }
-  }
-
-  if record.event is :rule_out(number, _) and @steps.get(number - 1)?.kind == :start {
-    fail Refusal.is_a_start(number)
-  }
-
-  if record.event is :late(entry) {
-    @check_supervisor(record.user)
-    @check_was_possible(entry)
-  }
-
-  if record.event is :cancel(batch, _) and not @supervisors.has(record.user) {
-    @check_cooking(batch)
-    @check_nothing_added(batch)
-  }
-
-  if record.event is :discard(batch, _) and not jars_destroyed {
-    @check_supervisor(record.user)
-    @check_no_released_jars(batch)
-  }
-
-  @apply(record)
-}
-
 // Returns the lots that may be in a batch and aren't on the approval list.
 pub fn Kitchen.unapproved_in(self, batch: Str) -> List<Text> {
   claim every lot: Text {
@@ -279,15 +140,4 @@ pub fn Kitchen.unapproved_lots(self) -> Set<Place> {
   }
 
   lots
-}
-
-fn Kitchen.check_nothing_added(self, batch: Str) {
-  place = Place.batch(batch)
-  if @steps.any(step => step.into == place and step.may_add()) { fail Refusal.was_added_to(batch) }
-}
-
-fn Kitchen.check_no_released_jars(self, batch: Str) {
-  if @batches.get(batch)?.stage == :released and @jars.any((_, from) => from == batch) {
-    fail Refusal.jars_released(batch)
-  }
 }

@@ -53,7 +53,9 @@ pub data Record { at: Moment, boot: Text, user: User, event: Event }
 
 pub Record is Json { is_saved = true }
 
-pub table Event.needs_supervisor(self) -> Bool {
+// A cook may record the others, but not always. A new cancel takes a supervisor once something has
+// gone into its batch (`Kitchen.check_cancel`), and so does marking another cook's step unsure.
+pub table Event.always_needs_supervisor(self) -> Bool {
   :appoint(_) or :dismiss(_) or :add_kettle(_)        => true
   :approve(_, _) or :withdraw(_, _) or :release(_)    => true
   :rule_in(_, _) or :rule_out(_, _)                   => true

@@ -48,7 +48,7 @@ pub fn Kitchen.apply(edit self, record: Record) {
 
   @notice_boot(record.boot)
   user = record.user
-  if record.event.needs_supervisor() { @check_supervisor(user) }
+  if record.event.always_needs_supervisor() { @check_supervisor(user) }
 
   match record.event {
     :found => @found(user)

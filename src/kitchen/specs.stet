@@ -214,8 +214,8 @@ pub spec fn has_name(kitchen: Kitchen, noun: Noun, name: Str) -> Bool {
   }
 }
 
-// All that someone who isn't a supervisor may record. It's kept apart from `needs_supervisor`,
-// which it checks.
+// All that someone who isn't a supervisor may record. It's kept apart from
+// `always_needs_supervisor`, which it checks.
 spec fn is_open_to_cooks(event: Event) -> Bool {
   event is :found | :start(_, _) | :finish(_) | :cancel(_, _) | :fill(_, _)
     or event is :pour(_, _) | :transfer(_, _) | :clean(_) | :confirm(_) | :unsure(_)
