@@ -4,8 +4,8 @@ import io
 import unix { Process }
 import ./kitchen { Kitchen }
 import ./lines { Damage, Mark }
-import ./records { Event, Record }
-import ./refusals { Refusal }
+import ./records { Record }
+import ./requests { Request }
 
 pub type Trouble = no_journal | maybe_saved(io.Error)
 
@@ -18,29 +18,20 @@ pub data Reading { kitchen: Kitchen, is_sealed: Bool }
 // Starts a journal, with this user as its supervisor.
 pub fn create(folder: Path) -> Kitchen {
   io.make_folders(folder)
-  add(folder, :found)
+  add(folder, :plain(:found))
 }
 
-// Records an event, and returns the kitchen that results. It's on the disk when this returns.
-// `check` sees the kitchen first, under the same lock, and may refuse. `jars_destroyed` is for
-// `admit`, and isn't saved.
-pub fn add(
-  folder: Path,
-  take event: Event,
-  check: fn(Kitchen) fails Refusal = accept,
-  jars_destroyed: Bool = false,
-) -> Kitchen {
+// Records what's asked, and returns the kitchen that results. It's on the disk when this returns.
+pub fn add(folder: Path, request: Request) -> Kitchen {
   // Only a record that the kitchen's rules admitted is written, and it's synced before anyone is
   // told.
-  claim before append(_, _, written) {
-    last Kitchen.admit(_, judged, _) returned _ and judged == written
-  }
+  claim before append(_, _, written) { last Kitchen.admit returned judged and judged == written }
 
-  claim before Kitchen.admit(_, _, said) { said == jars_destroyed }
+  claim before Kitchen.admit(_, asked, _, _, _) { asked == request }
   claim if succeeds { append returned _ }
 
   // It's the event that was asked for, with the user and the boot id that the kernel gave.
-  claim before append(_, _, written) { written.event == old event }
+  claim before append(_, _, written) { written.event == request.event() }
   claim before append(_, _, written) { last Process.user returned user and written.user == user }
   claim before append(_, _, written) { last boot_id returned boot and written.boot == boot }
 
@@ -51,12 +42,10 @@ pub fn add(
   found = snapshot(folder)
   var kitchen = Kitchen.new()
   end = replay(found, edit kitchen, ignore)
-  if end.size == 0 and event != :found { fail Trouble.no_journal }
+  if end.size == 0 and request != :plain(:found) { fail Trouble.no_journal }
   if end != found.seal { settle(folder, found.journal[..end.size], end) }
 
-  check(kitchen)
-  record = Record { at: Clock.now(), boot: boot_id(), user: Process.user(), event }
-  kitchen.admit(record, jars_destroyed)
+  record = kitchen.admit(request, Clock.now(), boot_id(), Process.user())
   append(folder, end, record) catch e { fail Trouble.maybe_saved(e) }
   kitchen
 }
@@ -78,7 +67,6 @@ pub fn read_back(folder: Path, edit kitchen: Kitchen, visit: fn(Record, Kitchen)
   end == found.seal
 }
 
-pub fn accept(_kitchen: Kitchen) {}
 fn ignore(_record: Record, _kitchen: Kitchen) {}
 
 // Linux draws a new id each time that it starts, which is how a power cut is noticed.

@@ -13,6 +13,7 @@ import ./names { Noun }
 import ./records { Event, Label, LateEntry, Record, StepNumber, User, Work }
 import ./refusals { Refusal }
 import ./report_rules { is_held }
+import ./requests { Pour, Request }
 import ./steps { Certainty, Kind, Outcome, Place, Step }
 import ./tracing
 

@@ -8,7 +8,7 @@ const cook = 2
 const other_cook = 3
 
 fn Kitchen.tell(edit self, user: User, event: Event, boot: Str = "first") {
-  @admit(Record { at: Moment.epoch(), boot, user, event })
+  _ = @admit(:plain(event), Moment.epoch(), boot, user)
 }
 
 // Batch A is cooking in K1 and B in K2, which took steps 1 and 2. K3 is free.

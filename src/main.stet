@@ -10,6 +10,7 @@ import ./output { OutputLost, print }
 import ./records { Event, Jars, Label, LateEntry, StepNumber, User, Work }
 import ./refusals { Refusal }
 import ./reports
+import ./requests { Request }
 import ./station
 import ./wording
 
@@ -17,7 +18,9 @@ import ./wording
 claim never uses files except [journal.add, files.read, io.lock, io.make_folders]
 
 // **A cook is only told to go ahead once that very step is saved.**
-claim before wording.receipt(event, _) { last journal.add(_, saved) returned _ and saved == event }
+claim before wording.receipt(event, _) {
+  last journal.add(_, saved) returned _ and saved.event() == event
+}
 
 // Records each ingredient before it's poured, and traces which lots reached each jar.
 data Options {
@@ -109,7 +112,9 @@ fn run(folder: Path, command: Command) {
     :late(:transfer(from, into, given)) => record(folder, given.event(:transfer(from, into)))
     :late(:clean(kettle, given)) => record(folder, given.event(:clean(kettle)))
     :release(batch) => record(folder, :release(batch))
-    :discard(batch, given) => record(folder, :discard(batch, given.reason), given.jars_destroyed)
+    :discard(batch, given) if given.jars_destroyed =>
+      submit(folder, :discard_with_jars(batch, given.reason))
+    :discard(batch, given) => record(folder, :discard(batch, given.reason))
     :appoint(user) => record(folder, :appoint(user))
     :dismiss(user) => record(folder, :dismiss(user))
   }
@@ -119,8 +124,11 @@ fn Late.event(self, work: Work) -> Event {
   :late(LateEntry { work, before: @before, reason: @reason, is_unsure: @unsure })
 }
 
-fn record(folder: Path, event: Event, jars_destroyed: Bool = false) {
-  print(wording.receipt(event, journal.add(folder, event, jars_destroyed: jars_destroyed)))
+fn record(folder: Path, take event: Event) { submit(folder, :plain(event)) }
+
+fn submit(folder: Path, request: Request) {
+  kitchen = journal.add(folder, request)
+  print(wording.receipt(request.event(), kitchen))
 }
 
 fn show(folder: Path, report_on: fn(Kitchen) -> Text fails Refusal) {

@@ -1,6 +1,7 @@
 // Compares every report and receipt with a slow and plain model's, on random histories.
 import random
-import ./records { Event, LateEntry, Record, Work }
+import ./records { Event, LateEntry, User, Work }
+import ./requests { Request }
 import ./steps { Certainty, Outcome }
 
 // What the model knows of a place. Doubts and late steps are given by their numbers.
@@ -318,8 +319,11 @@ fn expect_same_reports(kitchen: Kitchen, named: Set<Text>) {
   }
 }
 
-fn record_of(event: Event, boots: Int = 0) -> Record {
-  Record { at: Moment.epoch(), boot: "{boots}", user: 1, event }
+const supervisor = 1
+const cook = 2
+
+fn Kitchen.ask(edit self, request: Request, boots: Int = 0, user: User = supervisor) {
+  _ = @admit(request, Moment.epoch(), "{boots}", user)
 }
 
 fn new_kitchen() -> Kitchen {
@@ -327,7 +331,7 @@ fn new_kitchen() -> Kitchen {
   opening = [Event.found]
     + kettles.map(kettle => Event.add_kettle(kettle))
     + pantry[..3].map(lot => Event.approve(lot, "C"))
-  for event in opening { kitchen.admit(record_of(event)) }
+  for event in opening { kitchen.ask(:plain(event)) }
   kitchen
 }
 
@@ -338,8 +342,13 @@ test "every report and receipt is the same as the model's" (seed: u64) {
     for _ in 0..50 {
       if rng.below(15) == 0 { boots += 1 }
       event = random_event(edit rng, kitchen)
+      request: Request = match event {
+        :discard(batch, reason) if rng.below(2) == 0 => :discard_with_jars(batch, reason)
+        else => :plain(event)
+      }
+
       was = copy kitchen
-      kitchen.admit(record_of(event, boots), jars_destroyed: rng.below(2) == 0) catch _ { continue }
+      kitchen.ask(request, boots) catch _ { continue }
 
       if lot_named(event) is some(lot) { named.add(lot) }
       advice = wording.receipt(event, kitchen).lines()[1..].map(line => copy line)
@@ -362,10 +371,10 @@ test "nothing that a cook records takes a batch off the holds, once something ha
   var kitchen = new_kitchen(), rng = random.new(seed), boots = 0
   for _ in 0..200 {
     if rng.below(15) == 0 { boots += 1 }
-    record = record_of(random_event(edit rng, kitchen), boots)
+    request = Request.plain(random_event(edit rng, kitchen))
     was = copy kitchen
-    kitchen.admit(Record { ..record, user: 2 }) catch _ {
-      kitchen.admit(record) catch _ {}
+    kitchen.ask(request, boots, user: cook) catch _ {
+      kitchen.ask(request, boots) catch _ {}
       continue
     }
 
@@ -381,7 +390,7 @@ fn next_batch_reports(take kitchen: Kitchen, kettle: Str, mistaken_in: Str) -> L
     :cancel("OOPS", "mistyped"),
     :start("NEXT", kettle),
   ] {
-    kitchen.admit(record_of(event)) catch _ { return none }
+    kitchen.ask(:plain(event)) catch _ { return none }
   }
 
   [of_batch(kitchen, "NEXT").text(), holds(kitchen).text()]
@@ -390,7 +399,7 @@ fn next_batch_reports(take kitchen: Kitchen, kettle: Str, mistaken_in: Str) -> L
 test "a start that's taken back leaves no mark on its kettle's next batch" (seed: u64) {
   var kitchen = new_kitchen(), rng = random.new(seed)
   for _ in 0..100 {
-    kitchen.admit(record_of(random_event(edit rng, kitchen))) catch _ { continue }
+    kitchen.ask(:plain(random_event(edit rng, kitchen))) catch _ { continue }
     for kettle in kettles {
       expect next_batch_reports(kitchen, kettle, mistaken_in: kettle)
         == next_batch_reports(kitchen, kettle, mistaken_in: "spare")
@@ -422,7 +431,7 @@ fn saved_on_time(steps: [Step]) -> Kitchen? {
     }
 
     for event in [saving] + settling {
-      kitchen.admit(record_of(event)) catch _ { return none }
+      kitchen.ask(:plain(event)) catch _ { return none }
     }
   }
 
@@ -459,17 +468,17 @@ test "a late step is accepted and traced just as if it had been saved at its pla
     kitchen.notice_boot("{boots}")
     event = random_event(edit rng, kitchen)
     :late(entry) = event else {
-      kitchen.admit(record_of(event, boots)) catch _ {}
+      kitchen.ask(:plain(event), boots) catch _ {}
       continue
     }
 
     on_time = if with_entry(kitchen, entry) is some(steps) { saved_on_time(steps) } else { none }
     some(twin) = on_time else {
-      expect kitchen.admit(record_of(event, boots)) fails _
+      expect kitchen.ask(:plain(event), boots) fails _
       continue
     }
 
-    kitchen.admit(record_of(event, boots))
+    kitchen.ask(:plain(event), boots)
     for lot in pantry {
       for certainty in Certainty.all {
         expect places_of(kitchen, lot, certainty) == places_of(twin, lot, certainty)

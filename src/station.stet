@@ -2,15 +2,12 @@
 // or OK to confirm the latest one.
 import io
 import ./journal
-import ./kitchen { Kitchen }
 import ./names
 import ./output { print }
-import ./records { Label, StepNumber }
+import ./records { Label }
 import ./refusals { Refusal }
+import ./requests { Pour }
 import ./wording
-
-// A pour that waits for its OK.
-type Pour { step: StepNumber, batch: Label, lot: Label }
 
 // The lock is only held while a line is saved, so any number of stations can run at once.
 pub fn run(folder: Path, batch: Label) {
@@ -44,14 +41,14 @@ fn check_batch(folder: Path, batch: Label) {
 fn handle(folder: Path, batch: Label, code: [u8], pending: Pour?) -> Pour? {
   if code.equals_no_case_ascii("OK") {
     pour = pending else fail Refusal.nothing_to_confirm
-    kitchen = journal.add(folder, :confirm(pour.step), now => pour.check_saved(now))
+    kitchen = journal.add(folder, :confirm_pour(pour))
     print(wording.receipt(:confirm(pour.step), kitchen))
     return none
   }
 
   if pending is some(pour) { abandon(folder, pour) }
   lot = read_lot(code)
-  kitchen = journal.add(folder, :pour(batch, lot))
+  kitchen = journal.add(folder, :plain(:pour(batch, lot)))
   print(wording.receipt(:pour(batch, lot), kitchen))
   Pour { step: kitchen.steps.size, batch, lot }
 }
@@ -67,21 +64,6 @@ fn read_lot(code: [u8]) -> Label {
 
 // Leaves a pour that got no OK to a supervisor, unless it was closed from somewhere else.
 fn abandon(folder: Path, pour: Pour) {
-  kitchen = journal.add(
-    folder,
-    :unsure(pour.step),
-    now => pour.check_saved(now),
-  ) catch Refusal(:not_open(_, _, _)) {
-    return
-  }
-
+  kitchen = journal.add(folder, :abandon_pour(pour)) catch Refusal(:not_open(_, _, _)) { return }
   print(wording.receipt(:unsure(pour.step), kitchen))
-}
-
-// If a backup was restored while the station waited, the number may now be another step's.
-fn Pour.check_saved(self, kitchen: Kitchen) {
-  step = kitchen.steps.get(@step - 1) else fail Refusal.pour_lost(@step)
-  if step.from != :lot(@lot) or step.into != :batch(@batch) or step.before is not none {
-    fail Refusal.pour_lost(@step)
-  }
 }

@@ -1,21 +1,23 @@
 // What's asked of just a new record. It has to pass `apply` too, as every record does each time
-// that the journal is read. The rules here can't go there, for one of two reasons:
+// that the journal is read. The rules here can't go there, for one of three reasons:
 // - They take a pass over every step, which is too slow to repeat for each record in a journal.
 //   Those are the check of a release's lots, and of what was cooking at a late step's place.
+// - They go by something that isn't saved: `--jars-destroyed`, or the pour that a station waits on.
 // - Older journals have records that break them, and still have to open. That's all the others.
 part of kitchen
 
 // These checks come before `apply`, so they pick the refusal that a user sees. Some begin with one
 // of `apply`'s own, where its refusal tells the user more than theirs would.
-fn Kitchen.check_new(self, record: Record, jars_destroyed: Bool) {
-  @check_names(record.event)
-  match record.event {
-    :release(batch) => @check_release(batch)
-    :rule_out(number, _) => @check_rule_out(number)
-    :late(entry) => @check_late(entry, record.user)
-    :cancel(batch, _) => @check_cancel(batch, record.user)
-    :discard(batch, _) if not jars_destroyed => @check_discard(batch, record.user)
-    else => {}
+fn Kitchen.check_new(self, request: Request, user: User) {
+  @check_names(request.event())
+  match request {
+    :plain(:release(batch)) => @check_release(batch)
+    :plain(:rule_out(number, _)) => @check_rule_out(number)
+    :plain(:late(entry)) => @check_late(entry, user)
+    :plain(:cancel(batch, _)) => @check_cancel(batch, user)
+    :plain(:discard(batch, _)) => @check_discard(batch, user)
+    :confirm_pour(pour) | :abandon_pour(pour) => @check_still_saved(pour)
+    :plain(_) | :discard_with_jars(_, _) => {}
   }
 }
 
@@ -52,19 +54,29 @@ fn Kitchen.check_discard(self, batch: Str, user: User) {
   }
 }
 
-// Applies a new record, or fails with the reason that it isn't allowed. `jars_destroyed` is the
-// user's word that a discard is meant to cover jars that were released.
-pub fn Kitchen.admit(edit self, record: Record, jars_destroyed: Bool = false) {
+// If a backup was restored while a station waited, its pour's number may now be another step's.
+fn Kitchen.check_still_saved(self, pour: Pour) {
+  step = @steps.get(pour.step - 1) else fail Refusal.pour_lost(pour.step)
+  if step.from != :lot(pour.lot) or step.into != :batch(pour.batch) or step.before is not none {
+    fail Refusal.pour_lost(pour.step)
+  }
+}
+
+// Carries out a request and returns the record to save, or fails with the reason that it isn't
+// allowed.
+pub fn Kitchen.admit(edit self, request: Request, time: Moment, boot: Str, user: User) -> Record {
+  spec event = request.event()
+
   // **No batch is released with an unapproved possible ingredient.**
-  claim if succeeds and record.event is :release(batch) {
+  claim if succeeds and event is :release(batch) {
     every lot: Text {
       if may_hold(@timeline(), :batch(batch), :lot(lot)) { @approved.has(lot) }
     }
   }
 
   // A supervisor can always release a finished batch whose possible lots are all approved.
-  claim if record.event is :release(batch)
-      and (old @supervisors).has(record.user)
+  claim if event is :release(batch)
+      and (old @supervisors).has(user)
       and (old @batches).get(batch)?.stage == :finished
       and (old self).unapproved_in(batch).is_empty() {
     succeeds
@@ -73,43 +85,44 @@ pub fn Kitchen.admit(edit self, record: Record, jars_destroyed: Bool = false) {
   // Nothing else releases a batch.
   claim every name, batch in @batches {
     if batch.stage == :released and (old @batches).get(name)?.stage != :released {
-      succeeds and record.event is :release(released) and released == name
+      succeeds and event is :release(released) and released == name
     }
   }
 
   // **Only a supervisor can take a batch off the holds once something has gone into it.**
   claim every name: Text {
     if is_held(old self, name) and was_added_to(old @steps, name) and not is_held(self, name) {
-      (old @supervisors).has(record.user)
+      (old @supervisors).has(user)
     }
   }
 
   // Nor can a cook cancel such a batch while it isn't held.
-  claim if succeeds and record.event is :cancel(name, _) and was_added_to(old @steps, name) {
-    (old @supervisors).has(record.user)
+  claim if succeeds and event is :cancel(name, _) and was_added_to(old @steps, name) {
+    (old @supervisors).has(user)
   }
 
   // Any other cancel of a batch that's cooking is accepted, unless it has to wait for an open step.
-  claim if record.event is :cancel(name, _)
+  claim if event is :cancel(name, _)
       and (old @batches).get(name) is some(batch)
       and batch.stage == :cooking
       and is_independent(ending(:cancel, name, batch), old @steps, old @open)
-      and ((old @supervisors).has(record.user) or not was_added_to(old @steps, name)) {
+      and ((old @supervisors).has(user) or not was_added_to(old @steps, name)) {
     succeeds
   }
 
   // **A jar that was released stays open to recall, until someone says that it was destroyed.**
   claim every _, name in old @jars {
-    if (old @batches).get(name)?.stage == :released and not jars_destroyed {
+    if (old @batches).get(name)?.stage == :released and request is not :discard_with_jars(_, _) {
       @batches.get(name)?.stage == :released
     }
   }
 
   // A supervisor needn't say that of any other batch.
-  claim if record.event is :discard(batch, _) and (old @supervisors).has(record.user) {
+  claim if event is :discard(batch, _) and (old @supervisors).has(user) {
     succeeds == match (old @batches).get(batch)?.stage {
       some(:finished) => true
-      some(:released) => jars_destroyed or every _, from in old @jars { from != batch }
+      some(:released) => request is :discard_with_jars(_, _)
+        or every _, from in old @jars { from != batch }
       else => false
     }
   }
@@ -118,11 +131,11 @@ pub fn Kitchen.admit(edit self, record: Record, jars_destroyed: Bool = false) {
   // rules out a step that brought it.** The same goes for what's in a batch.
   claim every source: Place, place: Place {
     if may_hold(old @timeline(), place, source) and not may_hold(@timeline(), place, source) {
-      accounts_for(record.event, old self, source)
+      accounts_for(event, old self, source)
     }
   } by {
-    if not accounts_for(record.event, old self, source) {
-      if succeeds and record.event is :late(entry) {
+    if not accounts_for(event, old self, source) {
+      if succeeds and event is :late(entry) {
         at = place_of(old self, entry.before)
         tracing.insertion_loses_nothing(
           old @timeline(),
@@ -145,7 +158,7 @@ pub fn Kitchen.admit(edit self, record: Record, jars_destroyed: Bool = false) {
   }
 
   // A late step is only accepted at a place where it could have been done.
-  claim if succeeds and record.event is :late(entry) {
+  claim if succeeds and event is :late(entry) {
     was_possible(entry.work, steps_before(old self, entry.before))
   }
 
@@ -154,9 +167,14 @@ pub fn Kitchen.admit(edit self, record: Record, jars_destroyed: Bool = false) {
     if looks_like_another(name) and has_name(self, noun, name) { has_name(old self, noun, name) }
   }
 
-  // A new record does just what it will do when it's replayed, so `apply`'s claims hold here too.
-  claim if succeeds { identical(self, replayed(old self, record)) }
+  // The record has what was asked for, and nothing else.
+  claim if succeeds { result == Record { at: time, boot, user, event } }
 
-  @check_new(record, jars_destroyed)
+  // A new record does just what it will do when it's replayed, so `apply`'s claims hold here too.
+  claim if succeeds { identical(self, replayed(old self, result)) }
+
+  @check_new(request, user)
+  record = Record { at: time, boot, user, event: request.event() }
   @apply(record)
+  record
 }
