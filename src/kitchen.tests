@@ -1,7 +1,7 @@
 import random
+import ./receipts
 import ./records { Label }
 import ./steps { Certainty }
-import ./wording
 
 const supervisor = 1
 const cook = 2
@@ -385,7 +385,7 @@ fn World.mix(edit self, from: Str, into: Str) {
 
 fn World.plan(edit self, event: Event, take chore: Chore) {
   if not @is_accepted(cook, event) { return }
-  receipt = wording.receipt(event, @kitchen)
+  receipt = receipts.receipt(event, @kitchen)
   for edit task in @tasks {
     if receipt.contains("In doubt: step {task.number}:") { task.is_called_off = true }
   }

@@ -7,6 +7,7 @@ import ./journal { Trouble }
 import ./kitchen { Kitchen }
 import ./lines { Damage }
 import ./output { OutputLost, print }
+import ./receipts
 import ./records { Event, Jars, Label, LateEntry, StepNumber, User, Work }
 import ./refusals { Refusal }
 import ./reports
@@ -18,7 +19,7 @@ import ./wording
 claim never uses files except [journal.add, files.read, io.lock, io.make_folders]
 
 // **A cook is only told to go ahead once that very step is saved.**
-claim before wording.receipt(event, _) {
+claim before receipts.receipt(event, _) {
   last journal.add(_, saved) returned _ and saved.event() == event
 }
 
@@ -85,7 +86,7 @@ Late is cli.Cli { before as "--before STEP" }
 
 fn run(folder: Path, command: Command) {
   match command {
-    :init => print(wording.receipt(:found, journal.create(folder)))
+    :init => print(receipts.receipt(:found, journal.create(folder)))
     :start(batch, kettle) => record(folder, :start(batch, kettle))
     :scan(batch, lot) => record(folder, :pour(batch, lot))
     :station(batch) => station.run(folder, batch)
@@ -128,7 +129,7 @@ fn record(folder: Path, take event: Event) { submit(folder, :plain(event)) }
 
 fn submit(folder: Path, request: Request) {
   kitchen = journal.add(folder, request)
-  print(wording.receipt(request.event(), kitchen))
+  print(receipts.receipt(request.event(), kitchen))
 }
 
 fn show(folder: Path, report_on: fn(Kitchen) -> Text fails Refusal) {

@@ -1,5 +1,6 @@
 // Compares every report and receipt with a slow and plain model's, on random histories.
 import random
+import ./receipts
 import ./records { Event, LateEntry, User, Work }
 import ./requests { Request }
 import ./steps { Certainty, Outcome }
@@ -351,7 +352,7 @@ test "every report and receipt is the same as the model's" (seed: u64) {
       kitchen.ask(request, boots) catch _ { continue }
 
       if lot_named(event) is some(lot) { named.add(lot) }
-      advice = wording.receipt(event, kitchen).lines()[1..].map(line => copy line)
+      advice = receipts.receipt(event, kitchen).lines()[1..].map(line => copy line)
       expect advice == Model.of(kitchen).advice(event, was)
     }
 

@@ -4,10 +4,10 @@ import io
 import ./journal
 import ./names
 import ./output { print }
+import ./receipts
 import ./records { Label }
 import ./refusals { Refusal }
 import ./requests { Pour }
-import ./wording
 
 // The lock is only held while a line is saved, so any number of stations can run at once.
 pub fn run(folder: Path, batch: Label) {
@@ -42,14 +42,14 @@ fn handle(folder: Path, batch: Label, code: [u8], pending: Pour?) -> Pour? {
   if code.equals_no_case_ascii("OK") {
     pour = pending else fail Refusal.nothing_to_confirm
     kitchen = journal.add(folder, :confirm_pour(pour))
-    print(wording.receipt(:confirm(pour.step), kitchen))
+    print(receipts.receipt(:confirm(pour.step), kitchen))
     return none
   }
 
   if pending is some(pour) { abandon(folder, pour) }
   lot = read_lot(code)
   kitchen = journal.add(folder, :plain(:pour(batch, lot)))
-  print(wording.receipt(:pour(batch, lot), kitchen))
+  print(receipts.receipt(:pour(batch, lot), kitchen))
   Pour { step: kitchen.steps.size, batch, lot }
 }
 
@@ -65,5 +65,5 @@ fn read_lot(code: [u8]) -> Label {
 // Leaves a pour that got no OK to a supervisor, unless it was closed from somewhere else.
 fn abandon(folder: Path, pour: Pour) {
   kitchen = journal.add(folder, :abandon_pour(pour)) catch Refusal(:not_open(_, _, _)) { return }
-  print(wording.receipt(:unsure(pour.step), kitchen))
+  print(receipts.receipt(:unsure(pour.step), kitchen))
 }
