@@ -157,24 +157,25 @@ fn history(folder: Path) -> Text {
   text
 }
 
-fn report(exit_code: u8, message: Str) -> u8 {
+// Returns the exit code, for main to return.
+fn print_error(exit_code: u8, message: Str) -> u8 {
   io.report(exit_code, "kettle: {system.unquoted_line(message)}")
 }
 
 fn main() -> u8 {
   options = cli.read<Options>("kettle") catch e { return cli.report(e) }
-  from_environment = settings.path("KETTLE_JOURNAL") catch e { return report(2, "{e}") }
+  from_environment = settings.path("KETTLE_JOURNAL") catch e { return print_error(2, "{e}") }
   folder = options.journal?.path() else from_environment else "/var/lib/kettle"
   run(folder, options.command) catch failure {
     return match failure {
-      Refusal(refusal) => report(1, refusal.message())
+      Refusal(refusal) => print_error(1, refusal.message())
       Trouble(:no_journal) =>
-        report(3, "there's no journal in {folder.display()}: `kettle init` begins one")
+        print_error(3, "there's no journal in {folder.display()}: `kettle init` begins one")
       Trouble(:maybe_saved(e)) =>
-        report(3, "{e}: this may not have been saved, so check `kettle history`")
-      Damage(damage) => report(3, "the journal is damaged: {damage.message()}")
-      io.Error(e) => report(3, "{e}")
-      OutputLost(_) => report(4, "the command was carried out, but its output was lost")
+        print_error(3, "{e}: this may not have been saved, so check `kettle history`")
+      Damage(damage) => print_error(3, "the journal is damaged: {damage.message()}")
+      io.Error(e) => print_error(3, "{e}")
+      OutputLost(_) => print_error(4, "the command was carried out, but its output was lost")
     }
   }
 

@@ -125,6 +125,9 @@ pub fn of_lot(kitchen: Kitchen, lot: Str) -> Report {
   held = kitchen.trace_unapproved().places
   surely = batch_lines(kitchen, definite, held)
   maybe = batch_lines(kitchen, possible.places.difference(definite), held)
+
+  // Going forward, an empty cancel leads the search nowhere new, since its kettle had the lot
+  // already. So it can be left out afterward, and one search gives both the places and the route.
   route = without_empty_cancels(kitchen.steps, possible.route)
 
   var opening = "{lot_line(kitchen, lot)}\n"
@@ -238,7 +241,10 @@ fn still_around(kitchen: Kitchen, places: Set<Place>) -> Set<Place> {
   found
 }
 
-// Lists the steps that are waiting or in doubt, apart from those that are listed already.
+// Lists the steps that are waiting or in doubt, apart from those that are listed already. It goes
+// by their lines, and not by the route, since `doubts` doesn't list every such step on a route: a
+// cleaning with no residue to remove is left out. A line has its step's number, so no two are
+// alike.
 fn other_unsettled(kitchen: Kitchen, already: [Text]) -> List<Text> {
   claim every index, step in kitchen.steps {
     if step.outcome is :open | :interrupted | :unsure {
@@ -353,7 +359,9 @@ spec fn is_grouped(
   }
 }
 
-// Returns the steps that explain what's in these places.
+// Returns the steps that explain what's in these places. Empty cancels are left out before the
+// search. Going backward, one would lead it into the cancelled batch, and put that batch's start on
+// the route.
 fn route_to(kitchen: Kitchen, targets: Set<Place>) -> List<Size> {
   order = without_empty_cancels(kitchen.steps, kitchen.order)
   tracing.upstream(kitchen.steps, order, :possible, targets).route
