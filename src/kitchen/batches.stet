@@ -2,6 +2,9 @@
 part of kitchen
 
 fn Kitchen.start(edit self, batch: Str, kettle: Str) {
+  claim every name: Text { @kettles.has(name) == (old @kettles).has(name) }
+  claim identical(@open, old @open)
+
   if @batches.has(batch) { fail Refusal.name_taken(:batch, batch) }
   @check_free(kettle)
   step = Step { kind: :start, from: :kettle(kettle), into: :batch(batch), outcome: :confirmed }
@@ -20,6 +23,9 @@ table Ending | kind: Kind | stage: Stage {
 // Finishes or cancels a batch. Either way, whatever may be in it stays in its kettle, since a
 // cancel neither cleans that nor rules out a pour.
 fn Kitchen.end(edit self, batch: Str, how: Ending) {
+  claim every name: Text { @kettles.has(name) == (old @kettles).has(name) }
+  claim identical(@open, old @open)
+
   @check_cooking(batch)
   kettle = copy @batch(batch).kettle
   step = Step { kind: how.kind, from: :batch(batch), into: :kettle(kettle), outcome: :confirmed }
@@ -32,6 +38,7 @@ fn Kitchen.end(edit self, batch: Str, how: Ending) {
 // A batch has to be finished first, so that each of its jars holds just what it does.
 fn Kitchen.fill(edit self, batch: Str, jars: [Text]) {
   claim if succeeds { is_filled(old @jars, batch, jars, @jars) }
+  claim if succeeds { not is_dropped(old self, batch) }
   claim if fails { identical(self, old self) }
   claim identical(self, Kitchen { ..old self, jars: @jars })
 
@@ -46,6 +53,8 @@ fn Kitchen.fill(edit self, batch: Str, jars: [Text]) {
 }
 
 fn Kitchen.release(edit self, batch: Str) {
+  claim succeeds == ((old @batches).get(batch)?.stage == :finished)
+
   @check_in_stock(batch)
   if @batch(batch).stage == :released { fail Refusal.already_released(batch) }
   @batches[batch].stage = :released
@@ -72,11 +81,15 @@ fn Kitchen.check_not_cancelled(self, batch: Str) {
 }
 
 pub fn Kitchen.check_cooking(self, batch: Str) {
+  claim succeeds == (@batches.get(batch)?.stage == :cooking)
+
   @check_not_cancelled(batch)
   if @batch(batch).stage != :cooking { fail Refusal.already_finished(batch) }
 }
 
 fn Kitchen.check_in_stock(self, batch: Str) {
+  claim succeeds == (@batches.get(batch)?.stage is some(:finished | :released))
+
   match @batch(batch).stage {
     :cooking => fail Refusal.still_cooking(batch)
     :discarded | :discarded_after_release => fail Refusal.discarded(batch)

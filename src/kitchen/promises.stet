@@ -155,10 +155,12 @@ spec fn starts_in_its_kettle(event: Event, now: Kitchen) -> Bool {
 
 // Only a late step can still use a cancelled or a discarded batch.
 spec fn uses_no_dropped_batch(was: Kitchen, event: Event) -> Bool {
-  every name: Text {
-    if names_batch(event, name) {
-      was.batches.get(name)?.stage is not some(:cancelled | :discarded | :discarded_after_release)
-    }
+  match event {
+    :start(batch, _) | :pour(batch, _) | :finish(batch) | :cancel(batch, _) =>
+      not is_dropped(was, batch)
+    :fill(batch, _) | :release(batch) | :discard(batch, _) => not is_dropped(was, batch)
+    :transfer(from, into) => not is_dropped(was, from) and not is_dropped(was, into)
+    else => true
   }
 }
 

@@ -141,14 +141,8 @@ spec fn as_if_on_time(kitchen: Kitchen, entry: LateEntry) -> [Step] {
 
 // ---- Batches and jars ----
 
-// Whether an event that's on time does anything with this batch.
-spec fn names_batch(event: Event, name: Str) -> Bool {
-  match event {
-    :start(batch, _) | :pour(batch, _) | :finish(batch) | :cancel(batch, _) => batch == name
-    :fill(batch, _) | :release(batch) | :discard(batch, _) => batch == name
-    :transfer(from, into) => from == name or into == name
-    else => false
-  }
+spec fn is_dropped(kitchen: Kitchen, batch: Str) -> Bool {
+  kitchen.batches.get(batch)?.stage is some(:cancelled | :discarded | :discarded_after_release)
 }
 
 spec fn was_started(steps: [Step], batch: Str) -> Bool {

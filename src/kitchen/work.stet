@@ -16,6 +16,8 @@ fn Kitchen.pour(edit self, batch: Label, lot: Label, cook: User) {
 
 // The source may be finished, which is how a leftover is reused.
 fn Kitchen.transfer(edit self, from: Label, into: Label, cook: User) {
+  claim if succeeds { uses_no_dropped_batch(old self, :transfer(from, into)) }
+
   @check_not_cancelled(from)
   if from == into { fail Refusal.into_itself }
   if @batch(from).stage is :discarded | :discarded_after_release { fail Refusal.discarded(from) }
@@ -61,6 +63,7 @@ fn Kitchen.add_step(edit self, take step: Step, cook: User?) {
   }
 
   claim @steps == old @steps + [old step]
+  claim if cook is none { identical(@open, old @open) }
   claim every index, user in @open {
     if index < old @steps.size { (old @open).get(index) == user } else { cook == user }
   }
@@ -128,6 +131,10 @@ pub fn Kitchen.notice_boot(edit self, boot: Str) {
   claim every i, step in old @steps {
     @steps[i] == step
       or (step.outcome == :open and @steps[i] == Step { ..step, outcome: :interrupted })
+  }
+
+  claim if boot != old @boot {
+    every step in @steps { step.outcome != :open }
   }
 
   // A restart interrupts every open step, and nothing else does.
