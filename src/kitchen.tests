@@ -1,4 +1,5 @@
 import random
+import ./choices { recent }
 import ./receipts
 import ./records { Label }
 import ./steps { Certainty }
@@ -426,7 +427,7 @@ fn World.investigate(edit self, index: Int) {
 }
 
 // A cook goes back to a pour or a transfer that was left in doubt, and records nothing.
-fn World.carry_out_late(edit self, index: Int) {
+fn World.go_back_to(edit self, index: Int) {
   if not @tasks[index].is_abandoned or @tasks[index].is_called_off { return }
   if @tasks[index].chore is :clean(_) { return }
   @tasks[index].is_abandoned = false
@@ -437,11 +438,6 @@ fn World.carry_out_late(edit self, index: Int) {
 fn World.cut_power(edit self) {
   @boots += 1
   for edit task in @tasks { task.is_abandoned = true }
-}
-
-// Mostly picks one of the latest few, so that things meet.
-fn recent(edit rng: random.Rng, count: Int) -> Int {
-  if rng.below(5) == 0 { rng.below(count) } else { count - 1 - rng.below(min(count, 3)) }
 }
 
 fn World.act(edit self, edit rng: random.Rng) {
@@ -500,14 +496,14 @@ test "what's really in a batch lies between its definite and possible lots" (see
   }
 }
 
-test "a step that's done late gets no lot past the trace, if cooks heed their receipts" (
+test "going back to a step in doubt gets no lot past the trace, if cooks heed their receipts" (
   seed: u64,
 ) {
   var world = World { kitchen: busy_kitchen() }, rng = random.new(seed)
   for _ in 0..200 {
     world.act(edit rng)
     if not world.tasks.is_empty() and rng.below(4) == 0 {
-      world.carry_out_late(rng.below(world.tasks.size))
+      world.go_back_to(rng.below(world.tasks.size))
     }
 
     for batch, _ in world.kettle_of {

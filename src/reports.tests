@@ -1,5 +1,6 @@
 // Compares every report and receipt with a slow and plain model's, on random histories.
 import random
+import ./choices { recent }
 import ./receipts
 import ./records { Event, LateEntry, User, Work }
 import ./requests { Request }
@@ -240,11 +241,6 @@ fn Model.reminders(self, batch: Str) -> List<Text> {
 // A lot, a batch and a kettle may have the same name, so these overlap.
 const kettles: List<Text> = ["0", "1"]
 const pantry: List<Text> = ["0", "1", "2", "3", "4"]
-
-// Mostly picks one of the latest few, so that things meet.
-fn recent(edit rng: random.Rng, count: Int) -> Int {
-  max(0, count - 1 - rng.below(if rng.below(4) == 0 { count + 1 } else { 3 }))
-}
 
 fn random_entry(edit rng: random.Rng, kitchen: Kitchen) -> LateEntry {
   batch = "{recent(edit rng, kitchen.batches.size)}"

@@ -33,8 +33,8 @@ LOSSES = [
 
 
 def shown(comment):
-    """The README's command whose first line ends with this comment."""
-    return re.search(rf"^.*# {comment}\n(?:(?!```|.*# restore one\n).*\n)*", README, re.M)[0]
+    """The README's block whose first line ends with this comment."""
+    return re.search(rf"^```sh\n(.*# {comment}\n(?:.*\n)*?)```$", README, re.M)[1]
 
 
 def shell(command, umask=0o022, is_privileged=True):
