@@ -1,13 +1,14 @@
-// The state of the kitchen, and the rules for what may be recorded next.
-part kitchen/admit
-part kitchen/apply
+// The state of the kitchen, and what's always true of it. The rules that change it are in the
+// parts.
+part kitchen/admit  // what's asked of just a new record
+part kitchen/apply  // what any record does, which hands it to one of the next four
 part kitchen/batches
 part kitchen/work
 part kitchen/late_steps
 part kitchen/lists
 part kitchen/name_checks
-part kitchen/promises
-part kitchen/specs
+part kitchen/promises  // what `apply` claims
+part kitchen/specs     // the terms that claims use
 
 import ./names { Noun }
 import ./records { Event, Label, LateEntry, Record, StepNumber, User, Work }

@@ -34,7 +34,7 @@ fn Kitchen.check_rule_out(self, number: StepNumber) {
 }
 
 fn Kitchen.check_late(self, entry: LateEntry, user: User) {
-  @check_supervisor(user)  // First, since no other place would be accepted from a cook.
+  @check_supervisor(user)  // First, since choosing another place wouldn't help a cook.
   @check_was_possible(entry)
 }
 
