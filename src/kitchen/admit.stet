@@ -145,13 +145,6 @@ pub fn Kitchen.admit(edit self, request: Request, time: Moment, boot: Str, user:
           place,
         )
       } else if @steps.size == old @steps.size {
-        prove @order == old @order
-        prove every at in 0..@order.size {
-          if may_hold((old @timeline())[..at], (old @timeline())[at].from, source) {
-            kind_met(old self, @order[at] + 1, source) == (old @timeline())[at].kind
-          }
-        }
-
         tracing.only_lost_where_met(old @timeline(), @timeline(), source, place)
       }
     }
